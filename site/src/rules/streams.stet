@@ -1,0 +1,131 @@
+// What a stream is, and the record of which stream each request belongs to. The search can only
+// propose streams. They're accepted or refused here.
+import ./request { Request }
+
+// Any two requests make a stride, so it takes a second step to show a pattern.
+pub type MinSteps = Int where 2 <= it <= 1000, "Choose from 2 to 1,000 steps."
+
+// The search's time grows with its reach, which is why that has a limit.
+pub type Reach = Int where 1 <= it <= 4096, "Choose from 1 to 4,096 requests."
+pub type Distance = Int where 0 <= it < 1 << 48, "Give a number of blocks, from 0 up."
+
+pub data Rule {
+  min_steps: MinSteps = 8,
+  reach: Reach = 512,      // How many places later in the trace a stream's next request may be.
+  max_skip: Distance = 0,  // How many blocks a sequential stream may leave out at a step.
+  max_stride: Distance = 65_536,
+}
+
+// A stride is measured from one request's first block to the next one's.
+pub type Pattern = sequential | strided(Int)
+
+// `members` are positions in the trace.
+pub data Stream { pattern: Pattern, members: List<Size> }
+
+// Whether `next` is where the pattern says that the request after `last` should be.
+pub fn Rule.fits(self, pattern: Pattern, last: Request, next: Request) -> Bool {
+  // A stream never stands still, turns back, or mixes reads with writes.
+  claim if result {
+    next.address > last.address and next.operation == last.operation
+  }
+
+  moved = next.address - last.address
+  is_in_place = match pattern {
+    :sequential => last.length <= moved <= last.length + @max_skip
+    :strided(stride) => moved == stride and 0 < stride <= @max_stride
+  }
+
+  is_in_place and next.operation == last.operation
+}
+
+pub fn Rule.allows_step(self, requests: [Request], pattern: Pattern, from: Size, to: Size) -> Bool {
+  from < to < requests.size and to - from <= @reach and @fits(pattern, requests[from], requests[to])
+}
+
+// A stream has enough steps, and every one of them fits its pattern.
+pub spec fn is_stream(stream: Stream, requests: [Request], rule: Rule) -> Bool {
+  stream.members.size - 1 >= rule.min_steps and every step in 1..stream.members.size {
+    rule.allows_step(requests, stream.pattern, stream.members[step - 1], stream.members[step])
+  }
+}
+
+fn check_stream(stream: Stream, requests: [Request], rule: Rule) -> Bool {
+  claim result == is_stream(stream, requests, rule)
+  claim if result {
+    every member in stream.members { member < requests.size }
+  }
+
+  members = stream.members
+  if members.size <= rule.min_steps { return false }
+  for step in 1..members.size {
+    if not rule.allows_step(requests, stream.pattern, members[step - 1], members[step]) {
+      return false
+    }
+  }
+
+  true
+}
+
+// The requests, divided among streams and the random remainder. `owners` has each request's
+// stream, as a position in `streams`, or none if the request is random.
+pub type Partition {
+  pub readonly requests: List<Request>,
+  pub readonly rule: Rule,
+  pub readonly streams: List<Stream>,
+  pub readonly owners: List<Size?>,
+}
+  claim @owners.size == @requests.size
+  claim every stream in @streams { is_stream(stream, @requests, @rule) }
+  // A stream owns all of its members, so no request is in two streams.
+  claim every id, stream in @streams {
+    every member in stream.members { member < @owners.size and @owners[member] == id }
+  }
+  // A request that isn't random is a member of the stream that owns it.
+  claim every position, owner in @owners {
+    if owner is some(id) { id < @streams.size and @streams[id].members.has(position) }
+  }
+
+// Every request starts out as random.
+pub fn Partition.new(take requests: List<Request>, rule: Rule) -> Partition {
+  owners = List<Size?>.filled(requests.size, none)
+  Partition { requests, rule, streams: [], owners }
+}
+
+pub fn Partition.is_random(self, position: Size) -> Bool { @owners[position] is none }
+
+// Adds the stream, unless it breaks the rule or wants a request that another stream has.
+pub fn Partition.declare(edit self, stream: Stream) -> Bool {
+  claim result
+    == (is_stream(stream, @requests, @rule)
+      and every member in stream.members { (old @owners)[member] is none })
+  claim if result { @streams == old @streams + [stream] } else { identical(self, old self) }
+  claim @requests == old @requests and @rule == old @rule
+
+  if not check_stream(stream, @requests, @rule) { return false }
+  if not stream.members.all(member => @is_random(member)) { return false }
+  assign(edit @owners, stream.members, @streams.size)
+  @streams.push(stream)
+  true
+}
+
+fn assign(edit owners: List<Size?>, members: [Size], id: Size) {
+  proved require every member in members { member < owners.size }
+  claim owners.size == old owners.size
+  claim every position, owner in owners {
+    owner == if members.has(position) { some(id) } else { (old owners)[position] }
+  }
+
+  for member in members { owners[member] = id }
+}
+
+// The brief's first rule, in its own words, with no mention of `owners`.
+pub proof fn belongs_to_exactly_one(partition: Partition, position: Size) {
+  require position < partition.requests.size
+  claim partition.is_random(position)
+    == not partition.streams.any(stream => stream.members.has(position))
+  claim every first, one in partition.streams {
+    every second, other in partition.streams {
+      if one.members.has(position) and other.members.has(position) { first == second }
+    }
+  }
+}
