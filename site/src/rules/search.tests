@@ -1,0 +1,84 @@
+import random
+import ./samples { Small, at_addresses, from_small }
+
+const three_steps = Rule { min_steps: 3 }
+
+fn found(requests: List<Request>, rule: Rule = three_steps) -> List<(Pattern, List<Size>)> {
+  untangle(requests, rule).streams.map(stream => (stream.pattern, stream.members))
+}
+
+expect found([]) == []
+
+test "interleaved streams are pulled apart, and the rest is random" {
+  partition = untangle(at_addresses([0, 5000, 8, 777, 5100, 16, 5200, 24, 31, 5300]), three_steps)
+  expect partition.streams.map(stream => stream.pattern) == [:sequential, :strided(100)]
+  expect partition.owners == [0, 1, 0, none, 1, 0, 1, 0, none, 1]
+}
+
+test "a run that's one step short stays random" {
+  stride = each(8, 100)
+  expect found(at_addresses([0, stride, 2 * stride])) == []
+  expect found(at_addresses([0, stride, 2 * stride, 3 * stride])).size == 1
+}
+
+test "steps that fit but aren't consecutive don't add up" {
+  expect found(at_addresses([0, 8, 16, 1000, 1008, 1016])) == []
+}
+
+test "a sequential stream's lengths may vary" {
+  requests = [(0, 8), (8, 64), (72, 1), (73, 8)].map(((address, length)) => Request {
+    time: 0,
+    address,
+    length,
+  })
+
+  expect found(requests) == [(:sequential, [0, 1, 2, 3])]
+}
+
+test "two readers of the same blocks are two streams" {
+  expect found(at_addresses([0, 8, 0, 16, 8, 24, 16, 24]))
+    == [(:sequential, [0, 1, 3, 5]), (:sequential, [2, 4, 6, 7])]
+}
+
+test "a step may be as far away as the reach, and no further" {
+  stride = each(8, 100)
+  var requests = at_addresses([0, stride, 2 * stride, 3 * stride])
+  requests.insert(each(1, 2, 3), Request { time: 0, address: 9999, length: 1 })
+  expect found(requests, rule: Rule { ..three_steps, reach: 2 }).size == 1
+  expect found(requests, rule: Rule { ..three_steps, reach: 1 }) == []
+}
+
+test "a stray request doesn't steal every third request of a stream" {
+  requests = at_addresses([700] + List.filled_by(12, step => 1000 + 100 * step))
+  expect found(requests) == [(:strided(100), List.filled_by(12, step => step + 1))]
+}
+
+test "streams are found whole, however they're shuffled together" (seed: u16) {
+  var rng = random.new(seed), taken = [0; 4]
+  var sources = List.filled_by(80, i => i % 4)
+  rng.shuffle(edit sources)
+  var requests = List<Request>()
+  for time, source in sources {
+    address = source * 1_000_000 + taken[source] * [8, 8, 24, 1000][source]
+    requests.push(Request { time, address, length: 8 })
+    taken[source] += 1
+  }
+
+  partition = untangle(requests, Rule {})
+  expect partition.streams.map(stream => stream.members.size) == [20, 20, 20, 20]
+  for stream in partition.streams {
+    expect stream.members.all(member => sources[member] == sources[stream.members[0]])
+  }
+}
+
+test "no stream stops while a random request would continue it" (smalls: List<Small>) {
+  rule = Rule { min_steps: 2, reach: 6, max_skip: each(0, 2) }
+  partition = untangle(from_small(smalls), rule)
+  for stream in partition.streams {
+    last = stream.members[stream.members.size - 1]
+    for next in 0..smalls.size {
+      expect not (partition.is_random(next)
+        and rule.allows_step(partition.requests, stream.pattern, last, next))
+    }
+  }
+}
