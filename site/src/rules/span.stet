@@ -16,3 +16,13 @@ pub fn Span.overlap(self, other: Span) -> Span? {
   (from, to) = (max(@from, other.from), min(@to, other.to))
   if from < to { Span { from, to } } else { none }
 }
+
+// Cuts the span into parts that are as near to equal as whole numbers allow.
+pub fn Span.slices(self, count: Int) -> List<Span> {
+  require count >= 1
+
+  List.filled_by(count, i => Span {
+    from: @from + @size() * i / count,
+    to: @from + @size() * (i + 1) / count,
+  })
+}
