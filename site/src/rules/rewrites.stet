@@ -1,0 +1,101 @@
+// How soon each block that's written is written again.
+import sorted { SortedMap }
+import ./blocks
+import ./request { Request, millisecond, second }
+import ./span { Span }
+
+// Some blocks of the write at position `writer`, whose very next write came `delay` later.
+pub data Rewrite { writer: Size, blocks: Span, delay: Int }
+
+// Blocks that were last written by one request.
+data Extent { blocks: Span, writer: Size }
+
+// A write may be overwritten a piece at a time, so it can have several rewrites. The requests have
+// to be in order of time.
+pub fn find_rewrites(requests: [Request]) -> List<Rewrite> {
+  var rewrites = List<Rewrite>()
+
+  // These never overlap, and each one's key is its end.
+  var extents = SortedMap<Int, Extent>()
+  for position, request in requests {
+    if request.operation != :write { continue }
+    written = request.blocks()
+    while cut_out(edit extents, written) is some(lost) {
+      delay = request.time - requests[lost.writer].time
+      rewrites.push(Rewrite { writer: lost.writer, blocks: lost.blocks, delay })
+    }
+
+    keep(edit extents, written, position)
+  }
+
+  rewrites
+}
+
+// Removes and returns the lowest piece of an extent that lies in `written`.
+fn cut_out(edit extents: SortedMap<Int, Extent>, written: Span) -> Extent? {
+  var later = extents.iter().greater_than(written.from)
+  extent = copy (try later.next()).value
+  shared = try extent.blocks.overlap(written)
+  _ = extents.remove(extent.blocks.to)
+  keep(edit extents, Span { from: extent.blocks.from, to: shared.from }, extent.writer)
+  keep(edit extents, Span { from: shared.to, to: extent.blocks.to }, extent.writer)
+  Extent { blocks: shared, writer: extent.writer }
+}
+
+fn keep(edit extents: SortedMap<Int, Extent>, span: Span, writer: Size) {
+  if span.size() > 0 { _ = extents.put(span.to, Extent { blocks: span, writer }) }
+}
+
+// Delays run from microseconds to hours, so they're grouped by powers of ten.
+pub table Band | below: Int        | label: Str {
+  instant      | millisecond       | "under 1 ms"
+  milliseconds | 10 * millisecond  | "1–10 ms"
+  hundredths   | 100 * millisecond | "10–100 ms"
+  tenths       | second            | "0.1–1 s"
+  seconds      | 10 * second       | "1–10 s"
+  longer       | Int.max_value()   | "10 s or more"
+}
+
+pub fn band_of(delay: Int) -> Band {
+  Band.all.first_where(band => delay < band.below) else :longer
+}
+
+// Each block counts once for every time that it was overwritten, except in `distinct_blocks`.
+pub data Rewriting {
+  blocks: Int,
+  distinct_blocks: Int,
+  soonest: Int?,
+  median: Int?,
+  blocks_by_band: List<Int>,
+}
+
+pub fn summarize(take rewrites: List<Rewrite>) -> Rewriting {
+  proved require every rewrite in rewrites { rewrite.blocks.from >= 0 }
+
+  distinct_blocks = blocks.count_distinct(rewrites.map(rewrite => rewrite.blocks))
+  var blocks_by_band = List.filled(Band.all.size, 0)
+  for rewrite in rewrites {
+    blocks_by_band[Int(band_of(rewrite.delay))] += rewrite.blocks.size()
+  }
+
+  rewrites.sort_by_int(rewrite => rewrite.delay)
+  Rewriting {
+    blocks: blocks_by_band.sum(),
+    distinct_blocks,
+    soonest: rewrites.first()?.delay,
+    median: median_delay(rewrites),
+    blocks_by_band,
+  }
+}
+
+// The least delay within which half of the blocks were overwritten.
+fn median_delay(soonest_first: [Rewrite]) -> Int? {
+  total = soonest_first.sum(rewrite => rewrite.blocks.size())
+  var so_far = 0
+  for rewrite in soonest_first {
+    so_far += rewrite.blocks.size()
+    if 2 * so_far >= total { return rewrite.delay }
+  }
+
+  none
+}
