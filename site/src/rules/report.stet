@@ -1,0 +1,129 @@
+// What's reported about a boxed area of the plot.
+import ./blocks
+import ./queue { Depth }
+import ./request { Request }
+import ./rewrites { Rewrite, Rewriting }
+import ./span { Span }
+import ./streams { Partition }
+
+const profile_slices = 100
+
+pub data Area { times: Span, addresses: Span }
+  where times.from < times.to and 0 <= addresses.from < addresses.to
+
+// The smallest area that has every request, from its issue to its completion.
+pub fn area_around(requests: [Request]) -> Area? {
+  first = try requests.first()
+  var earliest = Int(first.time), latest = 0, lowest = Int(first.address), highest = 0
+  for request in requests {
+    earliest = min(earliest, request.time)
+    latest = max(latest, request.time + max(request.latency, 1))
+    lowest = min(lowest, request.address)
+    highest = max(highest, request.blocks().to)
+  }
+
+  Area { times: Span { from: earliest, to: latest }, addresses: Span { from: lowest, to: highest } }
+}
+
+// A box has the requests that were issued during it, but only those of their blocks that it covers.
+pub fn Area.part_of(self, time: Int, span: Span) -> Span? {
+  if @times.has(time) { span.overlap(@addresses) } else { none }
+}
+
+// How many of the area's requests are in one stream.
+pub data Share { key stream: Size, requests: Int }
+
+pub data Census { reads: Int = 0, writes: Int = 0, random: Int = 0, shares: List<Share> = [] }
+
+pub fn Census.total(self) -> Int { @reads + @writes }
+
+pub data Report {
+  area: Area,
+  census: Census,
+  depth: Depth,
+  drive_depth: Depth,  // For the same time, at every address.
+  blocks_moved: Int,   // This and the next count a block again each time that it's requested.
+  blocks_written: Int,
+  distinct_blocks: Int,
+  rewriting: Rewriting,
+}
+
+pub fn measure(partition: Partition, all_rewrites: [Rewrite], area: Area) -> Report {
+  claim every end: Size {
+    if end >= area.addresses.to {
+      result.distinct_blocks == blocks.covered_below(touched(partition.requests, area), end)
+    }
+  }
+
+  requests = partition.requests[..]
+  parts = touched(requests, area)
+  Report {
+    area,
+    census: take_census(partition, area),
+    depth: depth_of(
+      requests,
+      area.times,
+      request => request.blocks().overlap(area.addresses) is not none,
+    ),
+    drive_depth: depth_of(requests, area.times, _ => true),
+    blocks_moved: parts.sum(part => part.size()),
+    blocks_written: count_written(requests, area),
+    distinct_blocks: blocks.count_distinct(parts),
+    rewriting: rewrites.summarize(rewrites_from(requests, all_rewrites, area)),
+  }
+}
+
+// The part of each request that's in the area.
+pub fn touched(requests: [Request], area: Area) -> List<Span> {
+  claim every block: Int {
+    blocks.covers(result, block)
+      == (area.addresses.from <= block < area.addresses.to and any request in requests {
+        area.times.from <= request.time < area.times.to
+          and request.address <= block < request.address + request.length
+      })
+  }
+
+  claim every part in result { 0 <= part.from and part.to <= area.addresses.to }
+
+  requests.filter_map(request => area.part_of(request.time, request.blocks()))
+}
+
+fn take_census(partition: Partition, area: Area) -> Census {
+  var census = Census {}, counts = List.filled(partition.streams.size, 0)
+  for position, request in partition.requests {
+    if area.part_of(request.time, request.blocks()) is none { continue }
+    if request.operation == :read { census.reads += 1 } else { census.writes += 1 }
+    if partition.owners[position] is some(stream) {
+      counts[stream] += 1
+    } else {
+      census.random += 1
+    }
+  }
+
+  for stream, requests in counts {
+    if requests > 0 { census.shares.push(Share { stream, requests }) }
+  }
+
+  census
+}
+
+fn depth_of(requests: [Request], window: Span, counts: fn(Request) -> Bool) -> Depth {
+  flights = requests.filter_map(request => if counts(request) { request.in_flight() } else { none })
+  queue.measure_depth(flights, window, profile_slices)
+}
+
+fn count_written(requests: [Request], area: Area) -> Int {
+  requests.sum(request => {
+    if request.operation == :read { return 0 }
+    area.part_of(request.time, request.blocks())?.size() else 0
+  })
+}
+
+// What became of the writes in the area. The next write may be at any later time, in the box or
+// not.
+fn rewrites_from(requests: [Request], all_rewrites: [Rewrite], area: Area) -> List<Rewrite> {
+  all_rewrites.filter_map(rewrite => {
+    part = try area.part_of(requests[rewrite.writer].time, rewrite.blocks)
+    Rewrite { ..rewrite, blocks: part }
+  })
+}
