@@ -60,6 +60,14 @@ pub fn band_of(delay: Int) -> Band {
   Band.all.first_where(band => delay < band.below) else :longer
 }
 
+// For each request, how soon any part of it was overwritten. `find_rewrites` lists a write's
+// soonest rewrite first.
+pub fn soonest_bands(rewrites: [Rewrite], request_count: Size) -> List<Band?> {
+  var bands = List<Band?>.filled(request_count, none)
+  for rewrite in reverse rewrites { bands[rewrite.writer] = band_of(rewrite.delay) }
+  bands
+}
+
 // Each block counts once for every time that it was overwritten, except in `distinct_blocks`.
 pub data Rewriting {
   blocks: Int,

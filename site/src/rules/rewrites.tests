@@ -58,3 +58,4 @@ test "the median goes by blocks, and not by requests" {
 expect summarize([]).median is none
 expect summarize([rewrite(0, 0, 8, 9), rewrite(1, 8, 16, 4)]).median == 4
 expect band_of(10 * second - 1) == :seconds and band_of(10 * second) == :longer
+expect soonest_bands([rewrite(0, 0, 4, 5), rewrite(0, 4, 8, second)], 2) == [:instant, none]

@@ -1,0 +1,47 @@
+.plot {
+  display: grid;
+  grid-template: "addresses field" minmax(0, 1fr) ". times" 1.9rem / 6rem minmax(0, 1fr);
+  flex: 1;
+  min-height: 0;
+  padding-right: 1rem;
+  overflow-x: clip;
+  user-select: none;
+}
+
+.field {
+  grid-area: field;
+  position: relative;
+  overflow: clip;
+  background: #0a0e16;
+  box-shadow: 0 0 0 1px var(--border);
+}
+
+canvas { position: absolute; max-width: none; image-rendering: pixelated }
+
+.axis {
+  position: relative;
+  color: var(--muted-foreground);
+  font-size: 0.7rem;
+  font-variant-numeric: tabular-nums;
+  white-space: nowrap;
+}
+
+.axis span { position: absolute }
+.axis span::after { content: ""; position: absolute; background: currentColor }
+
+.addresses { grid-area: addresses }
+.addresses span { right: 0; padding-right: 9px; translate: 0 50% }
+.addresses span::after { top: 50%; right: 0; width: 5px; height: 1px }
+
+.addresses small {
+  position: absolute;
+  inset: 0 auto 0 0.4rem;
+  font-size: inherit;
+  text-align: center;
+  writing-mode: vertical-rl;
+  rotate: 180deg;
+}
+
+.times { grid-area: times }
+.times span { padding-top: 7px; translate: -50% 0 }
+.times span::after { top: 0; left: 50%; width: 1px; height: 5px }
