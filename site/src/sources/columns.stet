@@ -1,0 +1,89 @@
+// Which field of a pasted line is which, and what unit it's in.
+import ../units { TimeUnit }
+
+pub table SizeUnit | size: Int | label: Str {
+  blocks           | 512       | "512-byte blocks"
+  pages            | 4096      | "4 KiB blocks"
+  bytes            | 1         | "bytes"
+}
+
+pub type Role = time | address | length | operation | latency | completion
+
+// Each column has both kinds of unit, and uses the one that suits its role.
+pub data Column { position: Size, time_unit: TimeUnit, size_unit: SizeUnit }
+
+pub type Columns { by_role: List<Column?> }
+
+pub fn Columns.get(self, role: Role) -> Column? { @by_role[Int(role)] }
+
+// With no header, the columns come in the order of their roles, and there's no completion.
+pub fn Columns.in_usual_order(time_unit: TimeUnit, size_unit: SizeUnit) -> Columns {
+  Columns {
+    by_role: Role.all.map(role => {
+      if role == :completion {
+        none
+      } else {
+        some(Column { position: Size(Int(role)), time_unit, size_unit })
+      }
+    }),
+  }
+}
+
+// A title may end with a unit, as "time_ms" and "Offset (bytes)" do, which replaces the given one.
+// Titles that aren't known are passed over, and so is a second one for the same role.
+pub fn Columns.from_header(titles: [Str], time_unit: TimeUnit, size_unit: SizeUnit) -> Columns {
+  var by_role = List<Column?>.filled(Role.all.size, none)
+  for position, title in reverse titles {
+    spaced = to_words(title)
+    words = spaced.words().list()
+    last = words.last() else continue
+    (own_time, own_size) = (time_unit_named(last), size_unit_named(last))
+    has_suffix = words.size > 1 and (own_time is not none or own_size is not none)
+    role = role_named(words[..words.size - Int(has_suffix)].join("")) else continue
+    by_role[Int(role)] = Column {
+      position,
+      time_unit: own_time else time_unit,
+      size_unit: own_size else size_unit,
+    }
+  }
+
+  Columns { by_role }
+}
+
+fn to_words(title: Str) -> Text {
+  var words = title.lower_ascii()
+  for mark in ["_", "-", "(", ")", "[", "]"] { words = words.replace(mark, " ") }
+  words
+}
+
+fn role_named(name: Str) -> Role? {
+  match name {
+    "time" | "timestamp" | "ts" | "issued" | "issuetime" | "starttime" => :time
+    "address" | "addr" | "lba" | "sector" | "block" | "offset" => :address
+    "length" | "len" | "size" | "blocks" | "sectors" | "bytes" => :length
+    "operation" | "op" | "opcode" | "type" | "iotype" | "rw" | "r/w" | "rwbs" | "direction" =>
+      :operation
+    "latency" | "lat" | "duration" | "response" | "responsetime" => :latency
+    "completion" | "completed" | "completiontime" | "endtime" => :completion
+    else => none
+  }
+}
+
+fn time_unit_named(name: Str) -> TimeUnit? {
+  match name {
+    "s" | "sec" | "seconds" => :seconds
+    "ms" | "msec" => :milliseconds
+    "us" | "µs" | "μs" | "usec" => :microseconds
+    "ns" | "nsec" => :nanoseconds
+    else => none
+  }
+}
+
+// "blocks" isn't here, since it doesn't say how large a block is.
+fn size_unit_named(name: Str) -> SizeUnit? {
+  match name {
+    "bytes" => :bytes
+    "sector" | "sectors" => :blocks
+    else => none
+  }
+}

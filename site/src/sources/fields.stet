@@ -1,0 +1,57 @@
+// Reading the fields of one pasted line.
+import ../units { TimeUnit }
+
+// Fields are separated by tabs, semicolons, commas or spaces, whichever of those comes first in
+// this list. Only spaces can't leave a field empty.
+pub fn split(line: Str) -> List<Str> {
+  for separator in [u8('\t'), ';', ','] {
+    if line.bytes.has(separator) {
+      return line.split(separator).list().map(field => unquoted(field.trim()))
+    }
+  }
+
+  line.words().list()
+}
+
+fn unquoted(field: Str) -> Str { field.strip_prefix("\"")?.strip_suffix("\"") else field }
+
+// A time in nanoseconds. The digits are read one by one, since a float would round away the
+// microseconds of a time that's counted from 1970.
+pub fn read_time(field: Str, unit: TimeUnit) -> Int? {
+  if field.has('e') or field.has('E') { return read_scientific(field, unit) }
+  (whole, fraction) = field.cut('.')
+  var time = if whole.is_empty() and field.size > 1 {
+    0
+  } else {
+    try (try whole.parse_digits(10)).checked_mul(unit.size)
+  }
+
+  var place = unit.size
+  for digit in (fraction else "").bytes {
+    place /= 10
+    time = try time.checked_add(place * try digit.to_digit(10))
+  }
+
+  time
+}
+
+fn read_scientific(field: Str, unit: TimeUnit) -> Int? {
+  time = try ((try field.to_float()) * F64(unit.size)).round().to_int()
+  if time >= 0 { time } else { none }
+}
+
+pub fn read_whole(field: Str) -> Int? {
+  if field.starts_with("0x") or field.starts_with("0X") {
+    field[2..].parse_digits(16)
+  } else {
+    field.parse_digits(10)
+  }
+}
+
+expect split("1, \"2\",,4") == ["1", "2", "", "4"] and split(" 1   2 ") == ["1", "2"]
+expect read_time("1800000000.000000123", :seconds) == 1_800_000_000_000_000_123
+expect read_time("1.5", :milliseconds) == 1_500_000 and read_time(".0019", :microseconds) == 1
+expect read_time("1e-05", :seconds) == 10_000
+expect read_time(each("", ".", "-1", "-1e3", "1.2.3", "1e99", "99999999999"), :seconds) is none
+expect read_whole("0x1F") == 31 and read_whole("31") == 31
+expect read_whole(each("", "0x", "-1", "1.5")) is none

@@ -1,0 +1,153 @@
+// Reading a trace from text, which has one request on each line.
+import ../rules/request { Address, Length, Operation, Request, Time, block_bytes, microsecond }
+import ../units { TimeUnit }
+import ./columns { Columns, Role, SizeUnit }
+import ./fields
+
+// What to take for granted where the text doesn't say.
+pub data Assumptions {
+  time_unit: TimeUnit = :microseconds,
+  size_unit: SizeUnit = :blocks,
+  latency: Time = 200 * microsecond,
+}
+
+// How many lines lacked something, or weren't for a read or a write of any blocks.
+pub data Caveats { no_latency: Int = 0, no_operation: Int = 0, left_out: Int = 0 }
+
+pub data Reading { requests: List<Request>, caveats: Caveats }
+
+pub data Unreadable { message: Text }
+
+// A request whose time is still as it was written, which may be far beyond a `Time`.
+data Row { line_number: Int, time: Int, request: Request }
+
+type Line { number: Int, fields: List<Str> }
+
+// The requests come back in order of time, with the first at 0. One bad line refuses the whole
+// text, since figures from part of a trace would look just like figures from all of it.
+pub fn read(text: Str, assumptions: Assumptions) -> Reading fails Unreadable {
+  var rows = List<Row>(), caveats = Caveats {}, is_first = true
+  var columns = Columns.in_usual_order(assumptions.time_unit, assumptions.size_unit)
+  var number = 0
+  for content in text.split('\n') {
+    number += 1
+    if content.is_blank() or content.trim().starts_with("#") { continue }
+    line = Line { number, fields: fields.split(content) }
+    if replace(edit is_first, false) and line.is_header() {
+      columns = line.read_header(assumptions)
+    } else if line.read_row(columns, assumptions.latency, edit caveats) is some(row) {
+      rows.push(row)
+    } else {
+      caveats.left_out += 1
+    }
+  }
+
+  Reading { requests: from_time_zero(rows), caveats }
+}
+
+fn from_time_zero(take rows: List<Row>) -> List<Request> {
+  rows.sort_by_int(row => row.time)
+  start = rows.first()?.time else fail Unreadable { message: "There are no reads or writes here." }
+  rows.map(row => {
+    time = Time.of(row.time - start) else fail Unreadable {
+      message: "Line {row.line_number} is over 52 days after the first request. Is the unit of time right?",
+    }
+
+    Request { ..row.request, time }
+  })
+}
+
+fn Line.is_header(self) -> Bool {
+  not @fields.any(field => field.size > 0 and field[0].is_digit())
+}
+
+fn Line.read_header(self, assumptions: Assumptions) -> Columns {
+  columns = Columns.from_header(@fields, assumptions.time_unit, assumptions.size_unit)
+  for role in [Role.time, :address, :length] {
+    if columns.get(role) is none {
+      fail @problem("looks like a header, but has no column named “{role.name}”")
+    }
+  }
+
+  columns
+}
+
+// Gives none for a request that moves no data, such as a flush.
+fn Line.read_row(self, columns: Columns, usual_latency: Time, edit caveats: Caveats) -> Row? {
+  kind = @field(columns, :operation).lower_ascii()
+  if kind is "d" | "ds" | "discard" | "t" | "trim" | "unmap" | "f" | "ff" | "fn" | "flush" | "n" {
+    return none
+  }
+
+  time = @time(columns, :time)
+  (address, length) = try @blocks(columns)
+  (operation, latency) = (@operation(kind), @latency(columns, time))
+  caveats.no_operation += Int(operation is none)
+  caveats.no_latency += Int(latency is none)
+  request = Request {
+    time: 0,
+    address,
+    length,
+    operation: operation else :write,
+    latency: latency else usual_latency,
+  }
+
+  Row { line_number: @number, time, request }
+}
+
+// Only the first letter matters, so blktrace's "WS" and "RA" are understood too.
+fn Line.operation(self, kind: Str) -> Operation? {
+  if kind.is_empty() { return none }
+  if kind.starts_with("r") { return :read }
+  if kind.starts_with("w") or kind.starts_with("fw") { return :write }
+  fail @problem("has “{kind.first_bytes(40)}” where R or W should be")
+}
+
+// A request in bytes takes in every block that it touches.
+fn Line.blocks(self, columns: Columns) -> (Address, Length)? {
+  (start, size) = (@bytes(columns, :address), @bytes(columns, :length))
+  if size == 0 { return none }
+  address = Address.of(start / block_bytes) else fail @problem("has an address beyond 128 PiB")
+  length = Length.of((start + size - 1) / block_bytes - address + 1)
+    else fail @problem("has a length of over 512 GiB")
+  (address, length)
+}
+
+fn Line.latency(self, columns: Columns, issued: Int) -> Time? {
+  latency = if not @field(columns, :latency).is_empty() {
+    @time(columns, :latency)
+  } else if not @field(columns, :completion).is_empty() {
+    @time(columns, :completion) - issued
+  } else {
+    return none
+  }
+
+  if latency < 0 { fail @problem("completes before it's issued") }
+  Time.of(latency) else fail @problem("has a latency of over 52 days")
+}
+
+fn Line.time(self, columns: Columns, role: Role) -> Int {
+  column = columns.get(role) else fail @bad_field("", role)
+  field = @field(columns, role)
+  fields.read_time(field, column.time_unit) else fail @bad_field(field, role)
+}
+
+fn Line.bytes(self, columns: Columns, role: Role) -> i128 {
+  column = columns.get(role) else fail @bad_field("", role)
+  field = @field(columns, role)
+  count = fields.read_whole(field) else fail @bad_field(field, role)
+  i128(count) * column.size_unit.size
+}
+
+// A field that isn't there is read as an empty one.
+fn Line.field(self, columns: Columns, role: Role) -> Str {
+  column = columns.get(role) else return ""
+  @fields.get(column.position) else ""
+}
+
+fn Line.bad_field(self, field: Str, role: Role) -> Unreadable {
+  if field.is_empty() { return @problem("has no {role.name}") }
+  @problem("has “{field.first_bytes(40)}”, which can't be its {role.name}")
+}
+
+fn Line.problem(self, what: Str) -> Unreadable { Unreadable { message: "Line {@number} {what}." } }

@@ -1,0 +1,66 @@
+fn requests_in(text: Str, assumptions: Assumptions = Assumptions {}) -> List<Request> {
+  read(text, assumptions).requests
+}
+
+fn problem_with(text: Str) -> Text {
+  _ = read(text, Assumptions {}) catch problem { return problem.message }
+  "none"
+}
+
+const one_read = Request { time: 0, address: 16, length: 8, operation: :read, latency: 1500 }
+
+test "the same request can be written in many ways" {
+  text = each(
+    "7 16 8 R 1.5",
+    "# a comment\r\n\r\n7,0x10,8,read,1.5\r\n",
+    "7\t16\t8\tRA\t1.5\tanything",
+    "Host;Type;Size (bytes);Offset [bytes];Timestamp;latency_ns\nweb;Read;4096;8192;7;1500",
+    "time_ms lba len op completed_us\n2 16 8 r 2001.5",
+  )
+
+  expect read(text, Assumptions {}) == Reading { requests: [one_read], caveats: Caveats {} }
+}
+
+test "the chosen units apply unless the header has its own" {
+  chosen = Assumptions { time_unit: :nanoseconds, size_unit: :pages }
+  expect requests_in("7 2 1 R 1500", assumptions: chosen) == [one_read]
+  expect requests_in("time sector sectors op lat_us\n7 16 8 R 1.5", assumptions: chosen)
+    == [one_read]
+}
+
+test "bytes that straddle two blocks touch both" {
+  [request] = requests_in("0 1023 2", assumptions: Assumptions { size_unit: :bytes })
+    else panic("there's one line")
+  expect (request.address, request.length) == (1, 2)
+}
+
+test "requests are put in order from time 0, and ties keep their order" {
+  requests = requests_in("1800000000000009 1 8\n1800000000000002 3 8\n1800000000000002 2 8")
+  expect requests.map(request => (request.time, request.address)) == [(0, 3), (0, 2), (7000, 1)]
+}
+
+test "what's assumed or left out is counted" {
+  reading = read("0 0 8\n1 8 8 R\n2 0 0 FWS\n3 64 8 trim\n4 0 8 W 9", Assumptions { latency: 77 })
+  expect reading.caveats == Caveats { no_latency: 2, no_operation: 1, left_out: 2 }
+  expect reading.requests.map(request => (request.operation, request.latency))
+    == [(:write, 77), (:read, 77), (:write, 9000)]
+}
+
+expect problem_with(each("", "# nothing", "time,lba,size")) == "There are no reads or writes here."
+expect problem_with("0 0 8\n\n1 8") == "Line 3 has no length."
+expect problem_with("0 -8 8") == "Line 1 has “-8”, which can't be its address."
+expect problem_with("0 0 8\nsoon 0 8") == "Line 2 has “soon”, which can't be its time."
+expect problem_with("0 0 8 x") == "Line 1 has “x” where R or W should be."
+
+expect problem_with("time,lba\n1,2")
+  == "Line 1 looks like a header, but has no column named “length”."
+
+expect problem_with("time lba len completed\n5 0 8 4") == "Line 2 completes before it's issued."
+expect problem_with("0 9223372036854775807 8") == "Line 1 has an address beyond 128 PiB."
+expect problem_with("0 0 9223372036854775807") == "Line 1 has a length of over 512 GiB."
+expect problem_with("0 0 8\n9000000000000 0 8").starts_with("Line 2 is over 52 days after")
+
+test "no text makes it panic" (text: Text, time: Int, address: Int, length: Int, latency: Int) {
+  _ = problem_with(text)
+  _ = problem_with("{time} {address} {length} W {latency}\n{text},{text},{text}")
+}
