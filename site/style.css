@@ -4,7 +4,7 @@
 
 :root { --spacing: 3.5px; --font-size: 0.875rem; --radius: 6px }
 
-.app { display: flex; flex-direction: column; height: 100dvh }
+.app { display: flex; flex-direction: column; gap: 0; height: 100dvh; padding: 0; border: 0; border-radius: 0 }
 .app > main { display: flex; flex: 1; min-height: 0 }
 
 .masthead {
@@ -22,3 +22,7 @@
 
 .stage { display: flex; flex: 1; flex-direction: column; height: 100%; min-width: 0 }
 .toolbar { display: flex; flex-wrap: wrap; align-items: center; gap: 0.4rem 0.75rem; padding: 0.6rem 1rem }
+
+dialog.roomy { width: min(44rem, 100vw - 2rem); max-width: none }
+dialog textarea { height: 12rem; field-sizing: fixed; font-family: ui-monospace, monospace; white-space: pre }
+.fields { display: grid; grid-template-columns: repeat(auto-fit, minmax(11.5rem, 1fr)); align-items: start; gap: 1rem }

@@ -1,19 +1,39 @@
 import icons { Icon }
 import site
+import uploads
 import ./state/session
 import ./units
+import ./views/paste_dialog { PasteDialog }
 import ./views/plot { Plot }
 import ./views/toolbar { Toolbar }
 
 const config = site.Config { wasm: ["site/src/workload"] }
 
 view Page() {
-  <div class="app dark">
-    <Masthead/>
-    <main>
-      <section class="stage" aria-label="Plot"><Toolbar/><Plot/></section>
-    </main>
+  <div class="dark" on.paste={take_paste(event)}>
+    if session.has_stopped {
+      <p class="alert danger" role="alert">
+        "The plot has stopped. The browser may have run out of memory. Reload the page to start again."
+      </p>
+    } else {
+      <uploads.DropZone
+        class="app"
+        on.files={for file in value { paste_dialog.show_with_file(file) }}
+      >
+        <Masthead/>
+        <main>
+          <section class="stage" aria-label="Plot"><Toolbar/><Plot/></section>
+        </main>
+        <PasteDialog/>
+      </uploads.DropZone>
+    }
   </div>
+}
+
+fn take_paste(event: TextEvent) {
+  if not event.in_text_field and not event.text.is_blank() {
+    paste_dialog.show_with_text(event.text)
+  }
 }
 
 view Masthead() {
@@ -21,8 +41,17 @@ view Masthead() {
     <h1><Icon name={icons.hard_drive}/>"Drive Access Pattern Plot"</h1>
     <p class="muted" role="status">
       if session.overview is some(overview) {
-        "{overview.requests.with_noun("request", "requests")} in {units.rough_time(overview.whole.times.size())}"
+        "{session.name}: {overview.requests.with_noun("request", "requests")}"
+        " in {units.rough_time(overview.whole.times.size())}"
+        if overview.caveats.left_out > 0 {
+          ", leaving out {overview.caveats.left_out.with_commas()} that moved no data"
+        }
       }
     </p>
+    <div class="row">
+      <button class="primary" on.click={paste_dialog.show()}>
+        <Icon name={icons.clipboard_paste}/>"Paste requests"
+      </button>
+    </div>
   </header>
 }

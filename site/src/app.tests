@@ -1,10 +1,66 @@
-import test_tabs { css, open_tab, wait }
+import test_tabs { css, role }
+import ./driving { headline, open_page, plot_text, settle }
 
-test "the page opens on a generated mixture" with test_tabs {
-  tab = open_tab("/?requests=1000")
-  wait(1s)
-  expect tab.has_text(css(".masthead p"), "1,000 requests in 59.7 ms")
+with test_tabs
+
+const first_headline = "Generated mixture: 1,000 requests in 59.7 ms"
+
+test "the page opens on a generated mixture" {
+  tab = open_page()
+  expect headline(tab) == first_headline
   expect tab.texts(css(".times span"))
     == ["0 ms", "10 ms", "20 ms", "30 ms", "40 ms", "50 ms", "60 ms"]
   expect tab.is_visible(css("canvas"))
+}
+
+test "typed requests are read in the chosen units, and can be read again in others" {
+  tab = open_page()
+  tab.click("Paste requests")
+  expect tab.is_disabled("Plot them")
+  tab.type("Lines of requests", "5 0 8\n9 8 8\n9 0 0")
+  tab.click("Plot them")
+  settle()
+  expect headline(tab) == "Pasted requests: 2 requests in 204 µs, leaving out 1 that moved no data"
+
+  tab.click("Paste requests")
+  tab.type("Times are in", "milliseconds")
+  tab.type("Latency if none is given, in µs", "")
+  expect tab.is_disabled("Plot them")
+  tab.type("Latency if none is given, in µs", "1000")
+  tab.click("Plot them")
+  settle()
+  expect headline(tab).starts_with("Pasted requests: 2 requests in 5 ms")
+}
+
+test "a bad line is named, and both the plot and the text are kept" {
+  tab = open_page()
+  plot_text(tab, "0 0 8\n1 oops 8")
+  expect tab.texts(role(:alert)) == ["Line 2 has “oops”, which can't be its address."]
+  expect tab.value("Lines of requests") == "0 0 8\n1 oops 8"
+  tab.click("Close")
+  expect headline(tab) == first_headline
+}
+
+test "a long paste is kept out of the field" {
+  tab = open_page()
+  tab.click("Paste requests")
+  tab.paste("Lines of requests", "0 1000 8 W 50\n".repeat(8000))
+  expect tab.has_text(css(".attachment"), "109 KiB")
+  tab.click("Plot them")
+  settle()
+  expect headline(tab) == "Pasted requests: 8,000 requests in 50 µs"
+}
+
+test "a file can be dropped on the page, if it's text" {
+  tab = open_page()
+  tab.add_file("trace.bin", "application/octet-stream", [0xff, 0xfe, 0xff])
+  tab.add_file("trace.csv", "text/csv", "time_s,lba,size,latency_s\n1,0,8,2".bytes)
+  tab.drop_files(css(".field"), ["trace.bin"])
+  settle()
+  expect tab.texts(role(:alert)) == ["trace.bin couldn't be read as text."]
+  tab.drop_files("Lines of requests", ["trace.csv"])
+  settle()
+  tab.click("Plot them")
+  settle()
+  expect headline(tab) == "trace.csv: 1 request in 2 s"
 }

@@ -35,7 +35,7 @@ pub fn rough_time(time: Int) -> Text {
 
 pub fn size_of_blocks(blocks: Int) -> Text { size_of_bytes(F64(blocks) * F64(block_bytes)) }
 
-fn size_of_bytes(bytes: F64) -> Text {
+pub fn size_of_bytes(bytes: F64) -> Text {
   var amount = bytes
   for unit in ["B", "KiB", "MiB", "GiB", "TiB"] {
     if amount < 1024.0 { return "{three_figures(amount)} {unit}" }

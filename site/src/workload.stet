@@ -1,8 +1,8 @@
 // A trace and all that's worked out from it. This module is built as Wasm, and its one Workload
 // stays in a worker, so the page only ever receives pictures and summaries.
+import ./sources/pasted { Assumptions, Caveats, Reading }
 import ./plot/picture { Picture, Scene }
 import ./rules/report { Area }
-import ./rules/request { Request }
 import ./rules/rewrites { Band, Rewrite }
 import ./rules/search
 import ./rules/streams { Partition, Rule }
@@ -10,28 +10,39 @@ import ./sources/mixture { Recipe }
 
 pub unique type Workload {
   partition: Partition,
+  caveats: Caveats = Caveats {},
   rewrites: List<Rewrite> = [],
   soonest_rewrites: List<Band?> = [],
 }
 
-pub data Overview { requests: Int, whole: Area, rule: Rule }
+pub type Source = mixture(Recipe) | text(Text, Assumptions)
+
+pub type Outcome = loaded(Overview) | refused(Text)
+
+pub data Overview { requests: Int, whole: Area, caveats: Caveats, rule: Rule }
 
 export fn Workload.new() -> Workload { Workload { partition: Partition([], Rule {}) } }
 
-export fn Workload.generate(edit self, recipe: Recipe, rule: Rule) -> Overview {
-  @load(mixture.generate(recipe), rule)
-}
+// A source that's refused leaves the workload as it was.
+export fn Workload.load(edit self, source: Source, rule: Rule) -> Outcome {
+  reading = match source {
+    :mixture(recipe) => Reading { requests: mixture.generate(recipe), caveats: Caveats {} }
+    :text(text, assumptions) => pasted.read(text, assumptions) catch problem {
+      return :refused(problem.message)
+    }
+  }
 
-fn Workload.load(edit self, take requests: List<Request>, rule: Rule) -> Overview {
+  Reading { requests, caveats } = take reading
+  @caveats = caveats
   @rewrites = rewrites.find_rewrites(requests)
   @soonest_rewrites = rewrites.soonest_bands(@rewrites, requests.size)
   @partition = search.untangle(requests, rule)
-  @overview()
+  :loaded(@overview())
 }
 
 fn Workload.overview(self) -> Overview {
   whole = report.area_around(@partition.requests) else panic("no source gives an empty trace")
-  Overview { requests: @partition.requests.size, whole, rule: @partition.rule }
+  Overview { requests: @partition.requests.size, whole, caveats: @caveats, rule: @partition.rule }
 }
 
 export fn Workload.draw(self, scene: Scene) -> Picture {

@@ -1,48 +1,75 @@
 // Keeps the worker's answers up to date with what the page wants to show. The worker does one job
 // at a time, and always the one that's wanted now, so a fast gesture never builds up a backlog.
 import router
+import tasks
 import worker { Kept }
 import ../plot/picture { Picture, Scene }
 import ../rules/streams { Rule }
 import ../sources/mixture { Recipe, RequestCount }
-import ../workload { Overview, Workload }
+import ../workload { Overview, Source, Workload }
 import ./camera
 
-type Job = load(Recipe) | draw(Scene)
+type Job = load | draw(Scene)
 
-var waiting: Recipe? = first_recipe()
+data Order { name: Text, source: Source }
 
+var order: Order? = Order { name: "Generated mixture", source: :mixture(first_recipe()) }
+var refusal: Text? = none
+
+pub var name = ""
 pub var overview: Overview? = none
 pub var drawn: Picture? = none
+pub var has_stopped = false
 
+pub live is_busy = @order is not none
 live next_job = choose_job()
 
 // An address such as /?requests=5000 starts with a mixture of that size.
-fn first_recipe() -> Recipe {
+pub fn first_recipe() -> Recipe {
   requests = RequestCount.of(router.query("requests")?.to_int() else 0) else return Recipe {}
   Recipe { requests }
 }
 
+// Waits until the source has been loaded. If it's refused, this returns why, and nothing changes.
+pub fn open(source_name: Str, take source: Source) -> Text? {
+  await until @order is none
+  @order = Order { name: source_name, source }
+  await until @order is none
+  @refusal
+}
+
 fn choose_job() -> Job? {
-  if @waiting is some(recipe) { return :load(recipe) }
+  if @order is not none { return :load }
   if camera.scene is some(scene) and @drawn?.scene != scene { return :draw(scene) }
   none
 }
 
-task serve {
+// The work only ends if the worker can't start, or runs out of memory.
+task keep_working {
+  await tasks.isolated(() => await work()) catch _ {}
+  @has_stopped = true
+}
+
+fn work() {
   var engine = await worker.keep(() => Workload()) else return
   loop {
     await until @next_job is not none
     match @next_job else continue {
-      :load(recipe) => await load(edit engine, recipe)
+      :load => await load(edit engine)
       :draw(scene) => @drawn = await engine.run(it => it.draw(scene))
     }
   }
 }
 
-fn load(edit engine: Kept<Workload>, recipe: Recipe) {
-  loaded = await engine.run((edit it) => it.generate(recipe, Rule {}))
-  camera.start_over(loaded.whole)
-  @overview = loaded
-  @waiting = none
+fn load(edit engine: Kept<Workload>) {
+  wanted = @order else return
+  match await engine.run((edit it) => it.load(wanted.source, Rule {})) {
+    :refused(why) => @refusal = why
+    :loaded(loaded) => {
+      camera.start_over(loaded.whole)
+      (@name, @overview, @refusal, @drawn) = (wanted.name, loaded, none, none)
+    }
+  }
+
+  @order = none
 }

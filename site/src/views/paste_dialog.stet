@@ -1,0 +1,136 @@
+// Taking in a trace, whether it's typed, pasted, chosen or dropped.
+import uploads
+import widgets/dialog
+import ../rules/request { microsecond }
+import ../sources/columns { SizeUnit }
+import ../sources/pasted { Assumptions }
+import ../state/session
+import ../units { TimeUnit }
+
+// A browser takes minutes to lay out a million lines, so a longer paste is kept out of the field.
+const most_bytes_in_field = 100_000
+
+const example =
+  "time,address,length,op,latency\n0,2048,8,W,180\n35,917504,256,R,420\n60,2056,8,W,175"
+
+type Microseconds = Int where 1 <= it <= 60_000_000, "Choose from 1 to 60,000,000."
+
+data Attachment { name: Text, text: Text }
+
+// These outlast the dialog, so that a trace can be read again with other units.
+var is_open = false
+var typed = ""
+var attachment: Attachment? = none
+var time_unit = Assumptions {}.time_unit
+var size_unit = Assumptions {}.size_unit
+var usual_latency: Microseconds? = Assumptions {}.latency / microsecond
+var problem: Text? = none
+
+pub fn show() { (@is_open, @problem) = (true, none) }
+
+pub fn show_with_text(text: Str) {
+  show()
+  if text.size > most_bytes_in_field {
+    @attachment = Attachment { name: "Pasted requests", text }
+  } else {
+    (@typed, @attachment) = (text, none)
+  }
+}
+
+pub action show_with_file(file: File) {
+  restart if running
+
+  show()
+  name = Files.name(file)
+  @attachment = (await Files.read_text(file)).map(text => Attachment { name, text })
+  if @attachment is none { @problem = "{name} couldn't be read as text." }
+}
+
+action submit() {
+  skip if running
+
+  latency = (@usual_latency else return) * microsecond
+  assumptions = Assumptions { time_unit: @time_unit, size_unit: @size_unit, latency }
+  given = @attachment else Attachment { name: "Pasted requests", text: @typed }
+  @problem = none
+  @problem = await session.open(given.name, :text(given.text, assumptions))
+  @is_open = @problem is not none
+}
+
+pub view PasteDialog() {
+  if not @is_open { return }
+
+  is_ready = @usual_latency is not none and (@attachment is not none or not @typed.is_blank())
+
+  <dialog.Dialog class="roomy" aria-label="Your requests" on.close={@is_open = false}>
+    <form on.submit={submit()}>
+      <h2>"Your requests"</h2>
+      <p class="muted">
+        "Give each request a line with its time, address and length, and then R or W and its latency "
+        "if you have them. A header can put the columns in any order, and name their units, as in "
+        <code>"time_ms"</code> " or " <code>"offset_bytes"</code> ". Nothing leaves this browser."
+      </p>
+      <Lines/>
+      <Units/>
+      if @problem is some(problem) { <p class="alert danger" role="alert">{problem}</p> }
+      <footer>
+        <uploads.FileButton multiple={false} on.files={for file in value { show_with_file(file) }}>
+          "Choose a file"
+        </uploads.FileButton>
+        <button type="button" class="ghost" on.click={@is_open = false}>"Close"</button>
+        <button class="primary" disabled={not is_ready or submit.running or show_with_file.running}>
+          if submit.running { "Untangling…" } else { "Plot them" }
+        </button>
+      </footer>
+    </form>
+  </dialog.Dialog>
+}
+
+view Lines() {
+  fn divert_if_long(event: TextEvent) {
+    if event.text.size <= most_bytes_in_field { return }
+    event.prevent_default()
+    show_with_text(event.text)
+  }
+
+  if @attachment is some(attachment) {
+    <div class="card row attachment">
+      <strong>{attachment.name}</strong>
+      <span class="muted">{units.size_of_bytes(F64(attachment.text.size))}</span>
+      <button type="button" class="small end" on.click={(@attachment, @problem) = (none, none)}>
+        "Remove"
+      </button>
+    </div>
+  } else {
+    <textarea
+      aria-label="Lines of requests"
+      autofocus
+      spellcheck="false"
+      wrap="off"
+      placeholder={example}
+      value={edit @typed}
+      on.paste={divert_if_long(event)}
+    ></textarea>
+  }
+}
+
+view Units() {
+  <div class="fields">
+    <label>
+      "Times are in"
+      <select value={edit @time_unit}>
+        for unit in TimeUnit.all { <option value={unit.name}>{unit.name}</option> }
+      </select>
+    </label>
+    <label>
+      "Addresses and lengths are in"
+      <select value={edit @size_unit}>
+        for unit in SizeUnit.all { <option value={unit.name}>{unit.label}</option> }
+      </select>
+    </label>
+    <label>
+      "Latency if none is given, in µs"
+      <input inputmode="numeric" required value={edit @usual_latency}/>
+    </label>
+  </div>
+}
