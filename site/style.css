@@ -23,6 +23,9 @@
 .stage { display: flex; flex: 1; flex-direction: column; height: 100%; min-width: 0 }
 .toolbar { display: flex; flex-wrap: wrap; align-items: center; gap: 0.4rem 0.75rem; padding: 0.6rem 1rem }
 
+.toolbar .zoom { display: flex; align-items: center; margin-left: auto }
+.toolbar .zoom span { margin: 0 0.2rem 0 0.6rem }
+
 dialog.roomy { width: min(44rem, 100vw - 2rem); max-width: none }
 dialog textarea { height: 12rem; field-sizing: fixed; font-family: ui-monospace, monospace; white-space: pre }
 .fields { display: grid; grid-template-columns: repeat(auto-fit, minmax(11.5rem, 1fr)); align-items: start; gap: 1rem }

@@ -1,6 +1,7 @@
 import icons { Icon }
 import site
 import uploads
+import widgets/tooltips
 import ./state/session
 import ./units
 import ./views/paste_dialog { PasteDialog }
@@ -25,6 +26,7 @@ view Page() {
           <section class="stage" aria-label="Plot"><Toolbar/><Plot/></section>
         </main>
         <PasteDialog/>
+        <tooltips.Tooltips/>
       </uploads.DropZone>
     }
   </div>

@@ -18,3 +18,56 @@ pub fn plot_text(tab: BrowserTab, text: Str) {
 }
 
 pub fn headline(tab: BrowserTab) -> Text { tab.texts(css(".masthead p")).join("") }
+
+// Over 100 ms and 1,000 blocks, this has two streams and four random requests:
+// - 9 sequential writes of 10 blocks from block 100, one every 10 ms from 0.
+// - 9 reads of 5 blocks from block 500 with a stride of 40, one every 10 ms from 2 ms.
+// - Two writes at 25 and 33 ms, which overlap each other and the first stream's blocks.
+// - A read at each end of the addresses.
+pub fn known_trace() -> Text {
+  var text = "time_ms,address,length,op,latency_ms\n"
+  for step in 0..9 {
+    text.add("{10 * step},{100 + 10 * step},10,W,4\n{10 * step + 2},{500 + 40 * step},5,R,4\n")
+  }
+
+  text + "25,105,20,W,10\n33,120,15,W,1\n50,0,8,R,2\n95,992,8,R,5\n"
+}
+
+pub fn open_known_trace() -> BrowserTab {
+  tab = open_page()
+  plot_text(tab, known_trace())
+  tab
+}
+
+// The pixel for a time and an address of the known trace, while all of it is in view.
+pub fn pixel_for(tab: BrowserTab, milliseconds: F64, address: F64) -> (F64, F64) {
+  field = tab.bounding_box(css(".field"))
+  (field.width * (milliseconds + 1.0) / 102.0, field.height * (1010.0 - address) / 1020.0)
+}
+
+pub fn point_to(tab: BrowserTab, milliseconds: F64, address: F64) {
+  (x, y) = pixel_for(tab, milliseconds, address)
+  tab.point_at(css(".field"), x, y)
+}
+
+// What's at the plot's edges, as someone would work it out with a ruler from the axes' labels.
+pub fn axes(tab: BrowserTab) -> Text {
+  field = tab.bounding_box(css(".field"))
+  across = tab.bounding_boxes(css(".times span")).map(box => box.x + box.width / 2.0)
+  up = tab.bounding_boxes(css(".addresses span")).map(box => box.y + box.height / 2.0)
+  (times, addresses) = (tab.texts(css(".times span")), tab.texts(css(".addresses span")))
+  (left, right) =
+    (read_off(times, across, field.x, 0.5), read_off(times, across, field.x + field.width, 0.5))
+  (bottom, top) =
+    (read_off(addresses, up, field.y + field.height, 5.0), read_off(addresses, up, field.y, 5.0))
+  "{left} to {right} ms, blocks {bottom} to {top}"
+}
+
+fn read_off(labels: [Text], places: [F64], place: F64, precision: F64) -> F64 {
+  values = labels.map(
+    label => label.replace(",", "").replace(" ms", "").to_float() else panic("a label is a number")
+  )
+  last = values.size - 1
+  value = values[0] + (place - places[0]) * (values[last] - values[0]) / (places[last] - places[0])
+  (value / precision).round() * precision
+}

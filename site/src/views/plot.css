@@ -16,6 +16,19 @@
   box-shadow: 0 0 0 1px var(--border);
 }
 
+.layers { position: absolute; inset: 0; pointer-events: none }
+
+.busy {
+  position: absolute;
+  inset: 0;
+  display: flex;
+  align-items: center;
+  justify-content: center;
+  gap: 0.6rem;
+  margin: 0;
+  background: #0a0e16b0;
+}
+
 canvas { position: absolute; max-width: none; image-rendering: pixelated }
 
 .axis {
@@ -29,7 +42,7 @@ canvas { position: absolute; max-width: none; image-rendering: pixelated }
 .axis span { position: absolute }
 .axis span::after { content: ""; position: absolute; background: currentColor }
 
-.addresses { grid-area: addresses }
+.addresses { grid-area: addresses; cursor: ns-resize }
 .addresses span { right: 0; padding-right: 9px; translate: 0 50% }
 .addresses span::after { top: 50%; right: 0; width: 5px; height: 1px }
 
@@ -42,6 +55,6 @@ canvas { position: absolute; max-width: none; image-rendering: pixelated }
   rotate: 180deg;
 }
 
-.times { grid-area: times }
+.times { grid-area: times; cursor: ew-resize }
 .times span { padding-top: 7px; translate: -50% 0 }
 .times span::after { top: 0; left: 50%; width: 1px; height: 5px }

@@ -1,8 +1,10 @@
 // The plot and its two axes.
 import browser
+import extra/gestures
+import ../state/pointer
 import ../plot/ticks
 import ../plot/viewport { Viewport }
-import ../state/camera
+import ../state/camera { Axes }
 import ../state/session
 
 const pixels_per_time_tick = 110
@@ -10,16 +12,48 @@ const pixels_per_address_tick = 48
 
 pub view Plot() {
   <div class="plot">
-    <div class="field" on.mount={watch_size(element)}>
-      if camera.shown is some(shown) {
-        <Canvas shown={shown}/>
-      }
-    </div>
+    <Surface
+      axes={:both}
+      class="field"
+      tabindex="0"
+      role="group"
+      aria-label="The plot, which the arrow keys pan"
+      on.keydown={pan_by_arrow(event)}
+    >
+      <div class="layers" on.mount={watch_size(element)}>
+        if camera.shown is some(shown) { <Canvas shown={shown}/> }
+        if session.is_busy {
+          <p class="busy" role="status"><span class="spinner"></span>"Untangling…"</p>
+        }
+      </div>
+    </Surface>
     if camera.shown is some(shown) {
       <AddressAxis shown={shown}/>
       <TimeAxis shown={shown}/>
     }
   </div>
+}
+
+// A part of the plot that takes gestures.
+view Surface(axes: Axes, children: view(), ...div) {
+  <div
+    style.touch-action="none"
+    on.pointerdown={pointer.press(event)}
+    on.pointermove={pointer.move(event, axes)}
+    on.pointerup={pointer.lift(event)}
+    on.pointercancel={pointer.cancel(event)}
+    on.wheel={pointer.turn_wheel(event, axes)}
+    ...
+  >
+    children()
+  </div>
+}
+
+fn pan_by_arrow(event: KeyEvent) {
+  if not event.key.starts_with("Arrow") { return }
+  motion = gestures.key(event, F64(camera.width), F64(camera.height)) else return
+  event.prevent_default()
+  camera.follow(motion, :both)
 }
 
 fn watch_size(element: HTMLElement) {
@@ -56,18 +90,18 @@ view Canvas(shown: Viewport) {
 }
 
 view AddressAxis(shown: Viewport) {
-  <div class="axis addresses">
+  <Surface axes={:address} class="axis addresses">
     <small>"Block address"</small>
     for tick in ticks.address_ticks(shown.addresses, camera.height / pixels_per_address_tick) {
       <span style.bottom="{100.0 * tick.share}%">{tick.label}</span>
     }
-  </div>
+  </Surface>
 }
 
 view TimeAxis(shown: Viewport) {
-  <div class="axis times">
+  <Surface axes={:time} class="axis times">
     for tick in ticks.time_ticks(shown.times, camera.width / pixels_per_time_tick) {
       <span style.left="{100.0 * tick.share}%">{tick.label}</span>
     }
-  </div>
+  </Surface>
 }

@@ -1,6 +1,7 @@
 // The controls above the plot.
+import icons { Icon }
 import ../plot/picture { Coloring }
-import ../state/camera
+import ../state/camera { Axes }
 
 pub view Toolbar() {
   <div class="toolbar">
@@ -11,5 +12,28 @@ pub view Toolbar() {
         </button>
       }
     </div>
+    <div class="zoom">
+      <ZoomButtons label="Time" axes={:time}/>
+      <ZoomButtons label="Address" axes={:address}/>
+      <button
+        class="ghost icon"
+        aria-label="Show everything"
+        data-tip="Show everything"
+        disabled={not camera.is_zoomed}
+        on.click={camera.show_all()}
+      >
+        <Icon name={icons.maximize}/>
+      </button>
+    </div>
   </div>
+}
+
+view ZoomButtons(label: Str, axes: Axes) {
+  <span class="muted">{label}</span>
+  <button class="ghost icon" aria-label="Zoom out of {axes.name}" on.click={camera.zoom(axes, 0.5)}>
+    <Icon name={icons.zoom_out}/>
+  </button>
+  <button class="ghost icon" aria-label="Zoom in on {axes.name}" on.click={camera.zoom(axes, 2.0)}>
+    <Icon name={icons.zoom_in}/>
+  </button>
 }
