@@ -29,3 +29,6 @@
 dialog.roomy { width: min(44rem, 100vw - 2rem); max-width: none }
 dialog textarea { height: 12rem; field-sizing: fixed; font-family: ui-monospace, monospace; white-space: pre }
 .fields { display: grid; grid-template-columns: repeat(auto-fit, minmax(11.5rem, 1fr)); align-items: start; gap: 1rem }
+
+.swatch { display: inline-block; flex: none; width: 0.7rem; height: 0.7rem; border-radius: 2px }
+.swatch.mixed { background: linear-gradient(90deg, #4cc9f0, #7ee081, #ffb03b, #ff6b9d) }

@@ -2,6 +2,7 @@ import icons { Icon }
 import site
 import uploads
 import widgets/tooltips
+import ./views/report_panel { ReportPanel }
 import ./state/session
 import ./units
 import ./views/paste_dialog { PasteDialog }
@@ -24,6 +25,7 @@ view Page() {
         <Masthead/>
         <main>
           <section class="stage" aria-label="Plot"><Toolbar/><Plot/></section>
+          <ReportPanel/>
         </main>
         <PasteDialog/>
         <tooltips.Tooltips/>

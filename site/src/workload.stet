@@ -2,7 +2,7 @@
 // stays in a worker, so the page only ever receives pictures and summaries.
 import ./sources/pasted { Assumptions, Caveats, Reading }
 import ./plot/picture { Picture, Scene }
-import ./rules/report { Area }
+import ./rules/report { Area, Report }
 import ./rules/rewrites { Band, Rewrite }
 import ./rules/search
 import ./rules/streams { Partition, Rule }
@@ -47,4 +47,8 @@ fn Workload.overview(self) -> Overview {
 
 export fn Workload.draw(self, scene: Scene) -> Picture {
   picture.draw(@partition, @soonest_rewrites, scene)
+}
+
+export fn Workload.measure(self, area: Area) -> Report {
+  report.measure(@partition, @rewrites, area)
 }

@@ -3,13 +3,14 @@
 import router
 import tasks
 import worker { Kept }
+import ../rules/report { Area, Report }
 import ../plot/picture { Picture, Scene }
 import ../rules/streams { Rule }
 import ../sources/mixture { Recipe, RequestCount }
 import ../workload { Overview, Source, Workload }
 import ./camera
 
-type Job = load | draw(Scene)
+type Job = load | draw(Scene) | measure(Area)
 
 data Order { name: Text, source: Source }
 
@@ -19,6 +20,7 @@ var refusal: Text? = none
 pub var name = ""
 pub var overview: Overview? = none
 pub var drawn: Picture? = none
+pub var measured: Report? = none
 pub var has_stopped = false
 
 pub live is_busy = @order is not none
@@ -41,6 +43,7 @@ pub fn open(source_name: Str, take source: Source) -> Text? {
 fn choose_job() -> Job? {
   if @order is not none { return :load }
   if camera.scene is some(scene) and @drawn?.scene != scene { return :draw(scene) }
+  if @overview?.whole is some(area) and @measured?.area != area { return :measure(area) }
   none
 }
 
@@ -57,6 +60,7 @@ fn work() {
     match @next_job else continue {
       :load => await load(edit engine)
       :draw(scene) => @drawn = await engine.run(it => it.draw(scene))
+      :measure(area) => @measured = await engine.run(it => it.measure(area))
     }
   }
 }
@@ -67,9 +71,13 @@ fn load(edit engine: Kept<Workload>) {
     :refused(why) => @refusal = why
     :loaded(loaded) => {
       camera.start_over(loaded.whole)
-      (@name, @overview, @refusal, @drawn) = (wanted.name, loaded, none, none)
+      (@name, @refusal) = (wanted.name, none)
+      adopt(loaded)
     }
   }
 
   @order = none
 }
+
+// Whatever was worked out from the old streams is forgotten, so that it's worked out again.
+fn adopt(newest: Overview) { (@overview, @drawn, @measured) = (newest, none, none) }

@@ -1,0 +1,46 @@
+import test_tabs { css }
+import ../driving { open_known_trace, open_page, plot_text }
+
+with test_tabs
+
+test "with no box, the whole trace is measured" {
+  tab = open_known_trace()
+
+  // 18 of the 22 requests are in streams, and 11 are writes.
+  expect tab.texts(css("#census dd")) == ["22", "81.8%", "50.0%"]
+  expect tab.is_visible("in 2 streams")
+  widths = tab.bounding_boxes(css(".makeup .swatch")).map(box => box.width)
+  expect widths.map(width => (22.0 * width / widths.sum()).round()) == [9.0, 9.0, 4.0]
+
+  // The latencies come to 90 ms, and at 33 ms both streams and both random writes are in flight.
+  expect tab.texts(css("#depth dd")) == ["0.90", "4"]
+  expect tab.texts(css("figcaption span")) == ["4", "0"]
+  expect (tab.attribute(css("polygon.inside"), "points") else "").contains(
+    " 33,1.00 33,0.00 34,0.00 34,2.00 "
+  )
+
+  // The streams touch 90 and 45 blocks, and the random reads 16. The random writes add no new ones.
+  expect tab.texts(css("#blocks dd")) == ["151", "93 KiB", "1.23"]
+  expect tab.is_visible("or 75.5 KiB")
+
+  // Of 125 blocks written, 5 each were overwritten after 3, 5, 8, 13 and 25 ms, and 10 after 15.
+  expect tab.texts(css("#rewrites dd")) == ["28.0%", "13 ms", "3 ms"]
+  expect tab.texts(css("#rewrites li")) == [
+    "under 1 ms 0%", "1–10 ms 12.0%", "10–100 ms 16.0%", "0.1–1 s 0%", "1–10 s 0%",
+    "10 s or more 0%", "never 72.0%",
+  ]
+  expect tab.is_visible("The rewrites fell on 30 distinct blocks.")
+  expect tab.count(css(".report .warning")) == 0
+}
+
+test "figures that rest on an assumption say so" {
+  tab = open_page()
+  plot_text(tab, "0 0 8\n100 4 8 R")
+  expect tab.texts(css("#depth dd")) == ["1.33", "2"]
+  expect tab.texts(css("#blocks dd")) == ["12", "8 KiB", "1.33"]
+  expect tab.is_visible("None of the 4 KiB written here was written again.")
+  expect tab.texts(css(".report .warning")) == [
+    "This is an estimate, since the latency of 2 requests in the trace was assumed.",
+    "A write was assumed for 1 request in the trace with no R or W.",
+  ]
+}
