@@ -71,3 +71,13 @@ fn read_off(labels: [Text], places: [F64], place: F64, precision: F64) -> F64 {
   value = values[0] + (place - places[0]) * (values[last] - values[0]) / (places[last] - places[0])
   (value / precision).round() * precision
 }
+
+pub fn set_edges(tab: BrowserTab, from: Str, to: Str, first: Str, last: Str) {
+  tab.click("Set edges")
+  tab.type("From, in seconds", from)
+  tab.type("Until, in seconds", to)
+  tab.type("First block", first)
+  tab.type("Last block", last)
+  tab.click("Measure")
+  settle()
+}

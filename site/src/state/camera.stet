@@ -1,12 +1,13 @@
 // How the workload is being looked at. Nothing here reaches the search for streams.
 import extra/gestures { Motion }
 import ../plot/picture { Coloring, Scene }
-import ../plot/viewport { Move, Viewport }
+import ../plot/viewport { Move, Point, Viewport }
 import ../rules/report { Area }
 
 pub type Axes = both | time | address
 
-var bounds: Viewport? = none
+var whole: Area? = none
+live bounds = @whole.map(area => Viewport.around(area))
 
 pub var shown: Viewport? = none
 pub var coloring = Coloring.streams
@@ -21,8 +22,8 @@ pub live scene: Scene? = if @shown is some(viewport) and @width > 0 and @height 
   none
 }
 
-pub fn start_over(whole: Area) {
-  @bounds = Viewport.around(whole)
+pub fn start_over(area: Area) {
+  @whole = area
   show_all()
 }
 
@@ -31,6 +32,12 @@ pub fn resize(new_width: Size, new_height: Size) { (@width, @height) = (new_widt
 pub fn color_by(chosen: Coloring) { @coloring = chosen }
 
 pub fn show_all() { @shown = @bounds }
+
+pub fn zoom_to(area: Area) { @shown = Viewport.around(area) }
+
+pub fn area_between(one: Point, other: Point) -> Area? {
+  (try @shown).area_between(one, other, try @whole)
+}
 
 pub fn zoom(axes: Axes, scale: F64) { move(axes, Move { scale }, Move { scale }) }
 

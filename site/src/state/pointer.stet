@@ -1,20 +1,58 @@
 // What drags, pinches and the wheel do to the plot. On an axis, they move only that axis.
 import extra/gestures
+import ../plot/viewport { Point }
+import ./selection
 import ./camera { Axes }
 
+pub type Tool = box | pan
+
+pub var tool = Tool.box
 var pointers = gestures.Pointers()
 
-pub fn press(event: PointerEvent) {
-  if event.button == 0 { @pointers.press(event) }
+// Where the drag began, if it's one that makes a box.
+var corner: Point? = none
+
+pub fn use_tool(chosen: Tool) { @tool = chosen }
+
+// Shift swaps the tools for one drag, and a second finger makes it a pinch.
+pub fn press(event: PointerEvent, axes: Axes) {
+  if event.button != 0 { return }
+  @pointers.press(event)
+  drop_sketch()
+  if axes == :both and @pointers.count() == 1 and (@tool == :box) != event.shift {
+    @corner = point_of(event)
+  }
 }
 
 pub fn move(event: PointerEvent, axes: Axes) {
-  if @pointers.move(event) is some(motion) { camera.follow(motion, axes) }
+  motion = @pointers.move(event) else return
+  if @corner is some(corner) {
+    selection.sketch(camera.area_between(corner, point_of(event)))
+  } else {
+    camera.follow(motion, axes)
+  }
 }
 
-pub fn lift(event: PointerEvent) { @pointers.lift(event) }
+pub fn lift(event: PointerEvent) {
+  @pointers.lift(event)
+  if selection.sketched is some(area) { selection.choose(area) }
+  drop_sketch()
+}
 
-pub fn cancel(event: PointerEvent) { @pointers.cancel(event) }
+// Ends any drag, and leaves the box as it was before.
+pub fn cancel() {
+  @pointers = gestures.Pointers()
+  drop_sketch()
+}
+
+fn drop_sketch() {
+  @corner = none
+  selection.sketch(none)
+}
+
+fn point_of(event: PointerEvent) -> Point {
+  Point { across: event.x / event.width, up: 1.0 - event.y / event.height }
+}
 
 pub fn turn_wheel(event: PointerEvent, under: Axes) {
   event.prevent_default()

@@ -3,6 +3,7 @@
 import router
 import tasks
 import worker { Kept }
+import ./selection
 import ../rules/report { Area, Report }
 import ../plot/picture { Picture, Scene }
 import ../rules/streams { Rule }
@@ -24,6 +25,7 @@ pub var measured: Report? = none
 pub var has_stopped = false
 
 pub live is_busy = @order is not none
+live wanted_area: Area? = if selection.boxed is none { @overview?.whole } else { selection.boxed }
 live next_job = choose_job()
 
 // An address such as /?requests=5000 starts with a mixture of that size.
@@ -43,7 +45,7 @@ pub fn open(source_name: Str, take source: Source) -> Text? {
 fn choose_job() -> Job? {
   if @order is not none { return :load }
   if camera.scene is some(scene) and @drawn?.scene != scene { return :draw(scene) }
-  if @overview?.whole is some(area) and @measured?.area != area { return :measure(area) }
+  if @wanted_area is some(area) and @measured?.area != area { return :measure(area) }
   none
 }
 
@@ -71,6 +73,7 @@ fn load(edit engine: Kept<Workload>) {
     :refused(why) => @refusal = why
     :loaded(loaded) => {
       camera.start_over(loaded.whole)
+      selection.choose(none)
       (@name, @refusal) = (wanted.name, none)
       adopt(loaded)
     }

@@ -16,6 +16,11 @@
   box-shadow: 0 0 0 1px var(--border);
 }
 
+.tool-box { cursor: crosshair }
+.tool-pan { cursor: grab }
+.tool-pan:active { cursor: grabbing }
+
+.box { position: absolute; outline: 1.5px solid white; box-shadow: 0 0 0 200vmax #0a0e1660 }
 .layers { position: absolute; inset: 0; pointer-events: none }
 
 .busy {

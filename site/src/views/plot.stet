@@ -1,6 +1,7 @@
 // The plot and its two axes.
 import browser
 import extra/gestures
+import ../state/selection
 import ../state/pointer
 import ../plot/ticks
 import ../plot/viewport { Viewport }
@@ -14,14 +15,14 @@ pub view Plot() {
   <div class="plot">
     <Surface
       axes={:both}
-      class="field"
+      class="field tool-{pointer.tool.name}"
       tabindex="0"
       role="group"
       aria-label="The plot, which the arrow keys pan"
       on.keydown={pan_by_arrow(event)}
     >
       <div class="layers" on.mount={watch_size(element)}>
-        if camera.shown is some(shown) { <Canvas shown={shown}/> }
+        if camera.shown is some(shown) { <Canvas shown={shown}/><Outline shown={shown}/> }
         if session.is_busy {
           <p class="busy" role="status"><span class="spinner"></span>"Untangling…"</p>
         }
@@ -38,10 +39,10 @@ pub view Plot() {
 view Surface(axes: Axes, children: view(), ...div) {
   <div
     style.touch-action="none"
-    on.pointerdown={pointer.press(event)}
+    on.pointerdown={pointer.press(event, axes)}
     on.pointermove={pointer.move(event, axes)}
     on.pointerup={pointer.lift(event)}
-    on.pointercancel={pointer.cancel(event)}
+    on.pointercancel={pointer.cancel()}
     on.wheel={pointer.turn_wheel(event, axes)}
     ...
   >
@@ -87,6 +88,18 @@ view Canvas(shown: Viewport) {
     style.width="{frame.width}%"
     style.height="{frame.height}%"
   ></canvas>
+}
+
+view Outline(shown: Viewport) {
+  frame = shown.frame_around(selection.outlined else return)
+
+  <div
+    class="box"
+    style.left="{frame.left}%"
+    style.top="{frame.top}%"
+    style.width="{frame.width}%"
+    style.height="{frame.height}%"
+  ></div>
 }
 
 view AddressAxis(shown: Viewport) {

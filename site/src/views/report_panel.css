@@ -1,5 +1,8 @@
 .report { flex: none; width: 22rem; overflow-y: auto; border-left: 1px solid var(--border) }
 
+/* While a box is being dragged or measured, these figures are still those of the last one. */
+.stale { opacity: 0.35 }
+
 section { display: grid; gap: 0.45rem; padding: 0.7rem 1rem 0.8rem; border-top: 1px solid var(--border) }
 h3 { margin: 0; color: var(--primary-text); font-size: 0.7rem; letter-spacing: 0.06em; text-transform: uppercase }
 p { margin: 0; font-size: 0.78rem }

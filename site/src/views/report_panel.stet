@@ -1,4 +1,6 @@
 // The figures for the boxed area, or for the whole trace while there's no box.
+import ../state/selection
+import ./box_heading { BoxHeading }
 import ../plot/inks
 import ../rules/report { Census, Report }
 import ../rules/rewrites { Band }
@@ -13,8 +15,10 @@ const most_shares_drawn = 40
 
 pub view ReportPanel() {
   <aside class="report" aria-label="Measurements">
-    (some(report), some(overview)) = (session.measured, session.overview) else return
-    <div class="figures">
+    overview = session.overview else return
+    <BoxHeading whole={overview.whole}/>
+    report = session.measured else return
+    <div class="figures" class.stale={report.area != (selection.outlined else overview.whole)}>
       <Requests report={report}/>
       <QueueDepth report={report} caveats={overview.caveats}/>
       <DistinctBlocks report={report}/>

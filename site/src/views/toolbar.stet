@@ -1,5 +1,6 @@
 // The controls above the plot.
 import icons { Icon }
+import ../state/pointer
 import ../plot/picture { Coloring }
 import ../state/camera { Axes }
 
@@ -11,6 +12,14 @@ pub view Toolbar() {
           {coloring.label}
         </button>
       }
+    </div>
+    <div class="segmented" role="group" aria-label="What a drag does">
+      <button aria-pressed={pointer.tool == :box} on.click={pointer.use_tool(:box)}>
+        <Icon name={icons.square_dashed}/>"Box"
+      </button>
+      <button aria-pressed={pointer.tool == :pan} on.click={pointer.use_tool(:pan)}>
+        <Icon name={icons.hand}/>"Pan"
+      </button>
     </div>
     <div class="zoom">
       <ZoomButtons label="Time" axes={:time}/>
