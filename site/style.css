@@ -20,7 +20,8 @@
 .masthead h1 svg { color: var(--primary-text) }
 .masthead p { flex: 1; min-width: 12rem; margin: 0; overflow-wrap: anywhere }
 
-.stage { display: flex; flex: 1; flex-direction: column; height: 100%; min-width: 0 }
+.workbench { flex: 1; min-width: 0 }
+.stage { display: flex; flex-direction: column; height: 100%; min-width: 0 }
 .toolbar { display: flex; flex-wrap: wrap; align-items: center; gap: 0.4rem 0.75rem; padding: 0.6rem 1rem }
 
 .toolbar .zoom { display: flex; align-items: center; margin-left: auto }
@@ -32,3 +33,9 @@ dialog textarea { height: 12rem; field-sizing: fixed; font-family: ui-monospace,
 
 .swatch { display: inline-block; flex: none; width: 0.7rem; height: 0.7rem; border-radius: 2px }
 .swatch.mixed { background: linear-gradient(90deg, #4cc9f0, #7ee081, #ffb03b, #ff6b9d) }
+
+@media (width < 56rem) {
+  .app { height: auto }
+  .app > main { display: block }
+  .workbench { height: 50rem }
+}

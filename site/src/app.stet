@@ -1,7 +1,10 @@
 import icons { Icon }
 import site
 import uploads
+import extra/panes { Pane, Panes }
 import widgets/tooltips
+import ./views/stream_table { StreamTable }
+import ./views/color_key { ColorKey }
 import ./views/report_panel { ReportPanel }
 import ./state/session
 import ./units
@@ -10,6 +13,11 @@ import ./views/plot { Plot }
 import ./views/toolbar { Toolbar }
 
 const config = site.Config { wasm: ["site/src/workload"] }
+
+const layout = [
+  Pane { label: "Plot", least: 260 },
+  Pane { label: "Streams", size: 236, least: 100, collapses: true },
+]
 
 view Page() {
   <div class="dark" on.paste={take_paste(event)}>
@@ -24,7 +32,7 @@ view Page() {
       >
         <Masthead/>
         <main>
-          <section class="stage" aria-label="Plot"><Toolbar/><Plot/></section>
+          <Workbench/>
           <ReportPanel/>
         </main>
         <PasteDialog/>
@@ -58,4 +66,18 @@ view Masthead() {
       </button>
     </div>
   </header>
+}
+
+view Workbench() {
+  <div class="workbench">
+    <Panes panes={layout} is_stacked={true}>
+      view pane(index) {
+        if index == 0 {
+          <section class="stage"><Toolbar/><ColorKey/><Plot/></section>
+        } else if session.overview is some(overview) {
+          <StreamTable overview={overview}/>
+        }
+      }
+    </Panes>
+  </div>
 }

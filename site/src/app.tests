@@ -10,6 +10,7 @@ test "the page opens on a generated mixture" {
   expect headline(tab) == first_headline
   expect tab.texts(css(".times span"))
     == ["0 ms", "10 ms", "20 ms", "30 ms", "40 ms", "50 ms", "60 ms"]
+  expect not tab.overflows_horizontally(css(".report"))
   expect tab.is_visible(css("canvas"))
 }
 
@@ -63,4 +64,12 @@ test "a file can be dropped on the page, if it's text" {
   tab.click("Plot them")
   settle()
   expect headline(tab) == "trace.csv: 1 request in 2 s"
+}
+
+test "the page fits a phone" {
+  tab = open_page()
+  tab.resize(390, 800)
+  settle()
+  expect not tab.overflows_horizontally(css("html"))
+  expect tab.bounding_box(css(".field")).height > 250.0
 }

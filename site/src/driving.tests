@@ -81,3 +81,10 @@ pub fn set_edges(tab: BrowserTab, from: Str, to: Str, first: Str, last: Str) {
   tab.click("Measure")
   settle()
 }
+
+pub fn color_for(tab: BrowserTab, milliseconds: F64, address: F64) -> (Int, Int, Int) {
+  settle()
+  (x, y) = pixel_for(tab, milliseconds, address)
+  color = tab.color_at(css("canvas"), x, y)
+  (color.r, color.g, color.b)
+}

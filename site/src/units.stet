@@ -45,6 +45,9 @@ pub fn size_of_bytes(bytes: F64) -> Text {
   "{three_figures(amount)} PiB"
 }
 
+// People count streams from 1.
+pub fn stream_name(stream: Size) -> Text { "Stream {stream + 1}" }
+
 // Only none is 0%, and only all is 100%.
 pub fn percent(part: Int, whole: Int) -> Text {
   if part == 0 { return "0%" }

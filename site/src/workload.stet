@@ -1,5 +1,6 @@
 // A trace and all that's worked out from it. This module is built as Wasm, and its one Workload
 // stays in a worker, so the page only ever receives pictures and summaries.
+import ./rules/roster { Entry }
 import ./sources/pasted { Assumptions, Caveats, Reading }
 import ./plot/picture { Picture, Scene }
 import ./rules/report { Area, Report }
@@ -7,6 +8,9 @@ import ./rules/rewrites { Band, Rewrite }
 import ./rules/search
 import ./rules/streams { Partition, Rule }
 import ./sources/mixture { Recipe }
+
+// A loose rule can find more streams than a table can hold.
+const most_streams_listed = 10_000
 
 pub unique type Workload {
   partition: Partition,
@@ -19,7 +23,15 @@ pub type Source = mixture(Recipe) | text(Text, Assumptions)
 
 pub type Outcome = loaded(Overview) | refused(Text)
 
-pub data Overview { requests: Int, whole: Area, caveats: Caveats, rule: Rule }
+pub data Overview {
+  requests: Int,
+  whole: Area,
+  caveats: Caveats,
+  rule: Rule,
+  random: Int,
+  streams: Int,
+  listed: List<Entry>,
+}
 
 export fn Workload.new() -> Workload { Workload { partition: Partition([], Rule {}) } }
 
@@ -42,7 +54,15 @@ export fn Workload.load(edit self, source: Source, rule: Rule) -> Outcome {
 
 fn Workload.overview(self) -> Overview {
   whole = report.area_around(@partition.requests) else panic("no source gives an empty trace")
-  Overview { requests: @partition.requests.size, whole, caveats: @caveats, rule: @partition.rule }
+  Overview {
+    requests: @partition.requests.size,
+    whole,
+    caveats: @caveats,
+    rule: @partition.rule,
+    random: @partition.owners.count(owner => owner is none),
+    streams: @partition.streams.size,
+    listed: roster.largest(@partition, most_streams_listed),
+  }
 }
 
 export fn Workload.draw(self, scene: Scene) -> Picture {

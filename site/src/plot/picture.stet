@@ -43,7 +43,7 @@ table Crowding | pixels_each: Int | mark_size: Int | paper_weight: Int | has_tai
   light        | 150              | 3              | 8                 | true
   busy         | 15               | 2              | 24                | false
   dense        | 3                | 1              | 24                | false
-  packed       | 0                | 1              | 72                | false
+  packed       | 0                | 1              | 56                | false
 }
 
 const faint = 2
@@ -60,7 +60,8 @@ pub fn draw(partition: Partition, soonest_rewrites: [Band?], scene: Scene) -> Pi
   for position, request in partition.requests {
     if not scene.shows(request) { continue }
     ink = scene.ink_for(request, partition.owners[position], soonest_rewrites[position])
-    mark = scene.mark_for(request, crowding.mark_size)
+    mark =
+      scene.mark_for(request, max(crowding.mark_size, if ink.weight == strong { 2 } else { 1 }))
     raster.fill(mark, ink)
     if crowding.has_tails {
       tail = Rectangle { ..mark, left: mark.right, right: scene.column_at(request.in_flight().to) }

@@ -1,6 +1,6 @@
 // How the workload is being looked at. Nothing here reaches the search for streams.
 import extra/gestures { Motion }
-import ../plot/picture { Coloring, Scene }
+import ../plot/picture { Coloring, Scene, Spotlight }
 import ../plot/viewport { Move, Point, Viewport }
 import ../rules/report { Area }
 
@@ -11,13 +11,14 @@ live bounds = @whole.map(area => Viewport.around(area))
 
 pub var shown: Viewport? = none
 pub var coloring = Coloring.streams
+pub var spotlight = Spotlight.everything
 pub var width: Size = 0
 pub var height: Size = 0
 
 pub live is_zoomed = @shown != @bounds
 
 pub live scene: Scene? = if @shown is some(viewport) and @width > 0 and @height > 0 {
-  Scene { viewport, width: @width, height: @height, coloring: @coloring }
+  Scene { viewport, width: @width, height: @height, coloring: @coloring, spotlight: @spotlight }
 } else {
   none
 }
@@ -30,6 +31,12 @@ pub fn start_over(area: Area) {
 pub fn resize(new_width: Size, new_height: Size) { (@width, @height) = (new_width, new_height) }
 
 pub fn color_by(chosen: Coloring) { @coloring = chosen }
+
+pub fn toggle_spotlight(target: Spotlight) {
+  @spotlight = if @spotlight == target { :everything } else { target }
+}
+
+pub fn clear_spotlight() { @spotlight = :everything }
 
 pub fn show_all() { @shown = @bounds }
 

@@ -83,4 +83,7 @@ fn load(edit engine: Kept<Workload>) {
 }
 
 // Whatever was worked out from the old streams is forgotten, so that it's worked out again.
-fn adopt(newest: Overview) { (@overview, @drawn, @measured) = (newest, none, none) }
+fn adopt(newest: Overview) {
+  (@overview, @drawn, @measured) = (newest, none, none)
+  camera.clear_spotlight()
+}

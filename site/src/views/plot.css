@@ -63,3 +63,11 @@ canvas { position: absolute; max-width: none; image-rendering: pixelated }
 .times { grid-area: times; cursor: ew-resize }
 .times span { padding-top: 7px; translate: -50% 0 }
 .times span::after { top: 0; left: 50%; width: 1px; height: 5px }
+
+/* A phone has no room for a margin, so the addresses are written over the plot's edge. */
+@media (width < 36rem) {
+  .plot { grid-template-columns: 1.5rem minmax(0, 1fr) }
+  .addresses span { right: auto; left: 100%; padding: 0 0 0 7px; pointer-events: none }
+  .addresses span::after { left: 0 }
+  .addresses small { left: 0.2rem }
+}

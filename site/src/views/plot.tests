@@ -1,18 +1,11 @@
 import test_tabs { BrowserTab, css }
-import ../driving { axes, open_known_trace, pixel_for, plot_text, settle }
+import ../driving { axes, open_known_trace, color_for, plot_text }
 
 with test_tabs
 
 const everything = "-1 to 101 ms, blocks -10 to 1010"
 const paper = (10, 14, 22)
 const first_stream = (73, 193, 231)
-
-fn color_for(tab: BrowserTab, milliseconds: F64, address: F64) -> (Int, Int, Int) {
-  settle()
-  (x, y) = pixel_for(tab, milliseconds, address)
-  color = tab.color_at(css("canvas"), x, y)
-  (color.r, color.g, color.b)
-}
 
 test "each request is drawn where the axes say, in its stream's color" {
   tab = open_known_trace()

@@ -3,7 +3,7 @@
 /* While a box is being dragged or measured, these figures are still those of the last one. */
 .stale { opacity: 0.35 }
 
-section { display: grid; gap: 0.45rem; padding: 0.7rem 1rem 0.8rem; border-top: 1px solid var(--border) }
+section { display: flex; flex-direction: column; gap: 0.45rem; padding: 0.7rem 1rem 0.8rem; border-top: 1px solid var(--border) }
 h3 { margin: 0; color: var(--primary-text); font-size: 0.7rem; letter-spacing: 0.06em; text-transform: uppercase }
 p { margin: 0; font-size: 0.78rem }
 p:not(.warning) { color: var(--muted-foreground) }

@@ -1,0 +1,48 @@
+import test_tabs { css }
+import ../driving { axes, color_for, open_known_trace, open_page, plot_text, settle }
+
+with test_tabs
+
+// The first moves 45 KiB in 84 ms, and the second half as much.
+const known_rows: List<Text> = [
+  "Stream 1 sequential writes 9 5 KiB 536 KiB/s",
+  "Stream 2 every 40 blocks reads 9 2.50 KiB 268 KiB/s",
+]
+
+const faded = (32, 39, 52)
+
+test "each stream is listed, and the counts add up to the trace" {
+  tab = open_known_trace()
+  expect tab.texts(css("tbody tr:has(.pick)")) == known_rows
+  expect tab.texts(css(".streams header [aria-pressed]")) == ["18 in 2 streams", "4 random"]
+  expect tab.count(css(".timeline[aria-label='2 ms to 86 ms']")) == 1
+}
+
+test "zooming in until a stream's steps are out of view changes nothing about it" {
+  tab = open_known_trace()
+  before = color_for(tab, 50.0, 155.0)
+  for _ in 0..5 { tab.click("Zoom in on time") }
+  expect color_for(tab, 50.0, 155.0) == before
+  expect tab.texts(css("tbody tr:has(.pick)")) == known_rows and tab.is_visible("18 in 2 streams")
+}
+
+test "choosing a stream or the remainder fades the rest, until it's chosen again" {
+  tab = open_known_trace()
+  tab.click("Stream 2")
+  expect color_for(tab, 0.0, 105.0) == faded and color_for(tab, 12.0, 542.0) != faded
+  tab.click("4 random")
+  expect color_for(tab, 12.0, 542.0) == faded and color_for(tab, 25.0, 115.0) != faded
+  tab.click("4 random")
+  expect color_for(tab, 12.0, 542.0) != faded
+}
+
+test "a stream can be zoomed to, and a new trace forgets which was chosen" {
+  tab = open_known_trace()
+  tab.click("Zoom to Stream 2")
+  expect axes(tab) == "1 to 87 ms, blocks 495 to 830"
+  tab.click("18 in 2 streams")
+  expect tab.count(css(".streams [aria-pressed=true]")) == 1
+  plot_text(tab, "0 0 8")
+  expect tab.count(css(".streams [aria-pressed=true]")) == 0
+  expect tab.is_visible("Nothing here keeps to a pattern for 8 steps in a row.")
+}
