@@ -24,11 +24,38 @@ fn find_sequential(edit partition: Partition) {
   }
 }
 
+// Where streams cross, a stranger may ask for just the block that this stream wants next. So the
+// soonest request that fits gives way to a later one for the same block, if that one keeps the
+// stream's length or if the soonest leads nowhere.
 fn next_in_sequence(partition: Partition, position: Size) -> Size? {
+  requests = partition.requests[..]
+  soonest = try first_in_sequence(partition, position, _ => true)
+  (address, length) = (requests[soonest].address, requests[position].length)
+  if requests[soonest].length == length { return soonest }
+
+  rival = first_in_sequence(
+    partition,
+    position,
+    next => next > soonest and requests[next].address == address,
+  ) else return soonest
+  alike = first_in_sequence(
+    partition,
+    position,
+    next => requests[next].address == address and requests[next].length == length,
+  )
+  if alike is not none { return alike }
+  if first_in_sequence(partition, soonest, _ => true) is none { rival } else { soonest }
+}
+
+fn first_in_sequence(partition: Partition, position: Size, is_wanted: fn(Size) -> Bool) -> Size? {
   (requests, rule) = (partition.requests[..], partition.rule)
   last = requests[position]
   for next in position + 1..min(position + 1 + rule.reach, requests.size) {
-    if rule.fits(:sequential, last, requests[next]) and partition.is_random(next) { return next }
+    if rule.fits(:sequential, last, requests[next])
+        and partition.is_random(next)
+        and is_wanted(next) {
+      return next
+    }
   }
 
   none

@@ -1,4 +1,5 @@
 import random
+import ./request { Address, Length }
 import ./samples { Small, at_addresses, from_small }
 
 const three_steps = Rule { min_steps: 3 }
@@ -25,14 +26,23 @@ test "steps that fit but aren't consecutive don't add up" {
   expect found(at_addresses([0, 8, 16, 1000, 1008, 1016])) == []
 }
 
-test "a sequential stream's lengths may vary" {
-  requests = [(0, 8), (8, 64), (72, 1), (73, 8)].map(((address, length)) => Request {
-    time: 0,
-    address,
-    length,
-  })
+fn with_lengths(pairs: [(Address, Length)]) -> List<Request> {
+  pairs.map(((address, length)) => Request { time: 0, address, length })
+}
 
-  expect found(requests) == [(:sequential, [0, 1, 2, 3])]
+test "a sequential stream's lengths may vary" {
+  expect found(with_lengths([(0, 8), (8, 64), (72, 1), (73, 8)])) == [(:sequential, [0, 1, 2, 3])]
+}
+
+test "streams that cross at one block don't swap their ends" {
+  requests =
+    with_lengths([(84, 8), (60, 20), (92, 8), (80, 20), (100, 20), (100, 8), (120, 20), (108, 8)])
+  expect found(requests) == [(:sequential, [0, 2, 5, 7]), (:sequential, [1, 3, 4, 6])]
+}
+
+test "a stray request for a stream's next block doesn't cut it short" {
+  expect found(with_lengths([(0, 8), (8, 16), (24, 1), (24, 4), (28, 8)]))
+    == [(:sequential, [0, 1, 3, 4])]
 }
 
 test "two readers of the same blocks are two streams" {

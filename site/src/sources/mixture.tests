@@ -39,3 +39,10 @@ test "pure noise has no streams" {
   requests = generate(Recipe { requests: 10_000, random_percent: 100 })
   expect search.untangle(requests, Rule {}).streams == []
 }
+
+// At this size, some streams cross at the very same block.
+test "each stream of the opening million is found whole" {
+  set_time_limit(2m)
+  sizes = search.untangle(generate(Recipe {}), Rule {}).streams.map(stream => stream.members.size)
+  expect sizes.sorted() == List.filled_by(10, i => 42_000 + 4000 * i)
+}
