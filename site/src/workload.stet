@@ -52,6 +52,11 @@ export fn Workload.load(edit self, source: Source, rule: Rule) -> Outcome {
   :loaded(@overview())
 }
 
+export fn Workload.untangle(edit self, rule: Rule) -> Overview {
+  @partition = search.untangle(@partition.requests, rule)
+  @overview()
+}
+
 fn Workload.overview(self) -> Overview {
   whole = report.area_around(@partition.requests) else panic("no source gives an empty trace")
   Overview {

@@ -11,7 +11,7 @@ import ../sources/mixture { Recipe, RequestCount }
 import ../workload { Overview, Source, Workload }
 import ./camera
 
-type Job = load | draw(Scene) | measure(Area)
+type Job = load | untangle(Rule) | draw(Scene) | measure(Area)
 
 data Order { name: Text, source: Source }
 
@@ -19,12 +19,13 @@ var order: Order? = Order { name: "Generated mixture", source: :mixture(first_re
 var refusal: Text? = none
 
 pub var name = ""
+pub var rule = Rule {}
 pub var overview: Overview? = none
 pub var drawn: Picture? = none
 pub var measured: Report? = none
 pub var has_stopped = false
 
-pub live is_busy = @order is not none
+pub live is_busy = @next_job is some(:load | :untangle(_))
 live wanted_area: Area? = if selection.boxed is none { @overview?.whole } else { selection.boxed }
 live next_job = choose_job()
 
@@ -42,8 +43,11 @@ pub fn open(source_name: Str, take source: Source) -> Text? {
   @refusal
 }
 
+pub fn use_rule(chosen: Rule) { @rule = chosen }
+
 fn choose_job() -> Job? {
   if @order is not none { return :load }
+  if (try @overview).rule != @rule { return :untangle(@rule) }
   if camera.scene is some(scene) and @drawn?.scene != scene { return :draw(scene) }
   if @wanted_area is some(area) and @measured?.area != area { return :measure(area) }
   none
@@ -60,16 +64,17 @@ fn work() {
   loop {
     await until @next_job is not none
     match @next_job else continue {
-      :load => await load(edit engine)
+      :load => await load(edit engine, @rule)
+      :untangle(chosen) => adopt(await engine.run((edit it) => it.untangle(chosen)))
       :draw(scene) => @drawn = await engine.run(it => it.draw(scene))
       :measure(area) => @measured = await engine.run(it => it.measure(area))
     }
   }
 }
 
-fn load(edit engine: Kept<Workload>) {
+fn load(edit engine: Kept<Workload>, chosen: Rule) {
   wanted = @order else return
-  match await engine.run((edit it) => it.load(wanted.source, Rule {})) {
+  match await engine.run((edit it) => it.load(wanted.source, chosen)) {
     :refused(why) => @refusal = why
     :loaded(loaded) => {
       camera.start_over(loaded.whole)

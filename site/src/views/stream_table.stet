@@ -1,4 +1,5 @@
 // The streams that were found. Choosing one picks it out on the plot.
+import ./rule_dialog { RuleDialog }
 import fields
 import icons { Icon }
 import extra/data_table { column }
@@ -76,6 +77,8 @@ pub view StreamTable(overview: Overview) {
 }
 
 view Heading(overview: Overview) {
+  var is_editing_rule = false
+
   in_streams = overview.requests - overview.random
 
   <header>
@@ -92,7 +95,9 @@ view Heading(overview: Overview) {
         " The largest {overview.listed.size.with_commas()} are listed."
       }
     </p>
+    <button class="small" on.click={@is_editing_rule = true}>"Change the rule"</button>
   </header>
+  if @is_editing_rule { <RuleDialog on.close={@is_editing_rule = false}/> }
 }
 
 view SpotlightButton(target: Spotlight, children: view(), ...button) {

@@ -1,0 +1,49 @@
+import test_tabs { BrowserTab, css }
+import ../driving { axes, color_for, open_known_trace, plot_text, set_edges, settle }
+
+with test_tabs
+
+fn change_rule(tab: BrowserTab, field: Str, text: Str) {
+  tab.click("Change the rule")
+  tab.type(css(field), text)
+  tab.click("Find streams")
+  settle()
+}
+
+test "asking for one more step than the streams have makes everything random" {
+  tab = open_known_trace()
+  set_edges(tab, "0", "0.04", "0", "200")
+  tab.click("Zoom in on time")
+  tab.click("Stream 2")
+  change_rule(tab, "#min-steps", "9")
+  expect tab.is_visible("22 random") and tab.is_visible("A stream takes 9 steps in a row.")
+  expect color_for(tab, 50.0, 155.0) == (110, 121, 141)
+
+  // The zoom and the box are kept.
+  expect axes(tab).starts_with("24.5 to 75.5 ms")
+  expect tab.texts(css("#census dd")) == ["6", "0%", "100%"]
+}
+
+test "each part of the rule has its effect, and lasts into the next trace" {
+  tab = open_known_trace()
+  change_rule(tab, "#max-stride", "39")
+  expect tab.is_visible("9 in 1 stream")
+  change_rule(tab, "#max-skip", "35")
+  expect tab.count(css("td", text: "sequential")) == 2
+  change_rule(tab, "#reach", "2")
+  expect tab.is_visible("22 random")
+  change_rule(tab, "#min-steps", "2")
+  plot_text(tab, "0 0 8\n1 8 8\n2 16 8")
+  expect tab.is_visible("3 in 1 stream")
+}
+
+test "a rule that's out of range or canceled changes nothing" {
+  tab = open_known_trace()
+  tab.click("Change the rule")
+  tab.type(css("#min-steps"), "1")
+  expect tab.is_disabled("Find streams")
+  tab.type(css("#min-steps"), "50")
+  tab.click("Cancel")
+  settle()
+  expect tab.is_visible("18 in 2 streams")
+}
