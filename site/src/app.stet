@@ -1,3 +1,4 @@
+import ./views/mixture_dialog { MixtureDialog }
 import icons { Icon }
 import site
 import uploads
@@ -49,6 +50,8 @@ fn take_paste(event: TextEvent) {
 }
 
 view Masthead() {
+  var is_mixing = false
+
   <header class="masthead">
     <h1><Icon name={icons.hard_drive}/>"Drive Access Pattern Plot"</h1>
     <p class="muted" role="status">
@@ -61,11 +64,13 @@ view Masthead() {
       }
     </p>
     <div class="row">
+      <button on.click={@is_mixing = true}><Icon name={icons.shuffle}/>"Generate a mixture"</button>
       <button class="primary" on.click={paste_dialog.show()}>
         <Icon name={icons.clipboard_paste}/>"Paste requests"
       </button>
     </div>
   </header>
+  if @is_mixing { <MixtureDialog on.close={@is_mixing = false}/> }
 }
 
 view Workbench() {

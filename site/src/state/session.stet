@@ -11,11 +11,13 @@ import ../sources/mixture { Recipe, RequestCount }
 import ../workload { Overview, Source, Workload }
 import ./camera
 
+pub const mixture_name = "Generated mixture"
+
 type Job = load | untangle(Rule) | draw(Scene) | measure(Area)
 
 data Order { name: Text, source: Source }
 
-var order: Order? = Order { name: "Generated mixture", source: :mixture(first_recipe()) }
+var order: Order? = Order { name: mixture_name, source: :mixture(first_recipe()) }
 var refusal: Text? = none
 
 pub var name = ""
