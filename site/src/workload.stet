@@ -1,5 +1,7 @@
 // A trace and all that's worked out from it. This module is built as Wasm, and its one Workload
 // stays in a worker, so the page only ever receives pictures and summaries.
+import ./plot/probe { Hit }
+import ./plot/viewport { Point }
 import ./rules/roster { Entry }
 import ./sources/pasted { Assumptions, Caveats, Reading }
 import ./plot/picture { Picture, Scene }
@@ -77,3 +79,5 @@ export fn Workload.draw(self, scene: Scene) -> Picture {
 export fn Workload.measure(self, area: Area) -> Report {
   report.measure(@partition, @rewrites, area)
 }
+
+export fn Workload.probe(self, scene: Scene, pointer: Point) -> Hit? { probe.nearest(@partition, scene, pointer) }

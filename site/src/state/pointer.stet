@@ -7,6 +7,7 @@ import ./camera { Axes }
 pub type Tool = box | pan
 
 pub var tool = Tool.box
+pub var hovered: Point? = none
 var pointers = gestures.Pointers()
 
 // Where the drag began, if it's one that makes a box.
@@ -25,6 +26,7 @@ pub fn press(event: PointerEvent, axes: Axes) {
 }
 
 pub fn move(event: PointerEvent, axes: Axes) {
+  @hovered = if axes == :both and @pointers.count() == 0 { point_of(event) } else { none }
   motion = @pointers.move(event) else return
   if @corner is some(corner) {
     selection.sketch(camera.area_between(corner, point_of(event)))
@@ -33,10 +35,18 @@ pub fn move(event: PointerEvent, axes: Axes) {
   }
 }
 
-pub fn lift(event: PointerEvent) {
-  @pointers.lift(event)
+// Returns whether this was a click on the plot itself.
+pub fn lift(event: PointerEvent, axes: Axes) -> Bool {
+  is_click = @pointers.lift(event) and axes == :both
+  if is_click { @hovered = point_of(event) }
   if selection.sketched is some(area) { selection.choose(area) }
   drop_sketch()
+  is_click
+}
+
+// A finger leaves as soon as it's lifted, but what it tapped should still be described.
+pub fn leave(event: PointerEvent) {
+  if not event.touch { @hovered = none }
 }
 
 // Ends any drag, and leaves the box as it was before.

@@ -1,5 +1,8 @@
 // Keeps the worker's answers up to date with what the page wants to show. The worker does one job
 // at a time, and always the one that's wanted now, so a fast gesture never builds up a backlog.
+import ../plot/probe { Hit }
+import ../plot/viewport { Point }
+import ./pointer
 import router
 import tasks
 import worker { Kept }
@@ -13,12 +16,16 @@ import ./camera
 
 pub const mixture_name = "Generated mixture"
 
-type Job = load | untangle(Rule) | draw(Scene) | measure(Area)
+type Job = load | untangle(Rule) | draw(Scene) | measure(Area) | probe(Aim)
+
+data Aim { scene: Scene, point: Point }
+data Probed { aim: Aim, hit: Hit? }
 
 data Order { name: Text, source: Source }
 
 var order: Order? = Order { name: mixture_name, source: :mixture(first_recipe()) }
 var refusal: Text? = none
+var probed: Probed? = none
 
 pub var name = ""
 pub var rule = Rule {}
@@ -29,6 +36,11 @@ pub var has_stopped = false
 
 pub live is_busy = @next_job is some(:load | :untangle(_))
 live wanted_area: Area? = if selection.boxed is none { @overview?.whole } else { selection.boxed }
+live aim: Aim? = if (camera.scene, pointer.hovered) is (some(scene), some(point)) { Aim { scene, point } } else { none }
+
+// The last request that was found stays while the pointer moves, but not if the plot does.
+pub live pointed: Hit? = if @probed is some(last) and @aim?.scene == last.aim.scene { last.hit } else { none }
+
 live next_job = choose_job()
 
 // An address such as /?requests=5000 starts with a mixture of that size.
@@ -47,11 +59,20 @@ pub fn open(source_name: Str, take source: Source) -> Text? {
 
 pub fn use_rule(chosen: Rule) { @rule = chosen }
 
+// The worker may not yet have said what's under the pointer.
+pub action pick_pointed_stream() {
+  restart if running
+
+  await until @next_job is none
+  if @pointed?.owner is some(stream) { camera.toggle_spotlight(:stream(stream)) } else { camera.clear_spotlight() }
+}
+
 fn choose_job() -> Job? {
   if @order is not none { return :load }
   if (try @overview).rule != @rule { return :untangle(@rule) }
   if camera.scene is some(scene) and @drawn?.scene != scene { return :draw(scene) }
   if @wanted_area is some(area) and @measured?.area != area { return :measure(area) }
+  if @aim is some(aim) and @probed?.aim != aim { return :probe(aim) }
   none
 }
 
@@ -70,6 +91,10 @@ fn work() {
       :untangle(chosen) => adopt(await engine.run((edit it) => it.untangle(chosen)))
       :draw(scene) => @drawn = await engine.run(it => it.draw(scene))
       :measure(area) => @measured = await engine.run(it => it.measure(area))
+      :probe(target) => {
+        hit = await engine.run(it => it.probe(target.scene, target.point))
+        @probed = Probed { aim: target, hit }
+      }
     }
   }
 }
@@ -91,6 +116,6 @@ fn load(edit engine: Kept<Workload>, chosen: Rule) {
 
 // Whatever was worked out from the old streams is forgotten, so that it's worked out again.
 fn adopt(newest: Overview) {
-  (@overview, @drawn, @measured) = (newest, none, none)
+  (@overview, @drawn, @measured, @probed) = (newest, none, none, none)
   camera.clear_spotlight()
 }

@@ -1,4 +1,5 @@
 // The plot and its two axes.
+import ./readout { Readout }
 import browser
 import extra/gestures
 import ../state/selection
@@ -22,7 +23,7 @@ pub view Plot() {
       on.keydown={pan_by_arrow(event)}
     >
       <div class="layers" on.mount={watch_size(element)}>
-        if camera.shown is some(shown) { <Canvas shown={shown}/><Outline shown={shown}/> }
+        if camera.shown is some(shown) { <Canvas shown={shown}/><Outline shown={shown}/><Readout/> }
         if session.is_busy {
           <p class="busy" role="status"><span class="spinner"></span>"Untangling…"</p>
         }
@@ -41,7 +42,8 @@ view Surface(axes: Axes, children: view(), ...div) {
     style.touch-action="none"
     on.pointerdown={pointer.press(event, axes)}
     on.pointermove={pointer.move(event, axes)}
-    on.pointerup={pointer.lift(event)}
+    on.pointerup={if pointer.lift(event, axes) { session.pick_pointed_stream() }}
+    on.pointerleave={pointer.leave(event)}
     on.pointercancel={pointer.cancel()}
     on.wheel={pointer.turn_wheel(event, axes)}
     ...

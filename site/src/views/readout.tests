@@ -1,0 +1,32 @@
+import test_tabs { css }
+import ../driving { open_known_trace, point_to, settle }
+
+with test_tabs
+
+test "pointing at a request describes it" {
+  tab = open_known_trace()
+  point_to(tab, 42.0, 662.0)
+  settle()
+  expect tab.texts(css(".readout > *"))
+    == ["Stream 2", "2.50 KiB read at block 660", "Issued at 42 ms", "In flight for 4 ms"]
+  point_to(tab, 42.0, 400.0)
+  settle()
+  expect tab.count(css(".readout")) == 0
+  point_to(tab, 25.0, 115.0)
+  settle()
+  expect tab.texts(css(".readout strong")) == ["Random"]
+  tab.hover(css("h1"))
+  expect tab.count(css(".readout")) == 0
+}
+
+test "a click picks out a stream, and a click on nothing brings the rest back" {
+  tab = open_known_trace()
+  for (address, picked) in [(662.0, "Stream 2"), (400.0, "")] {
+    point_to(tab, 42.0, address)
+    tab.pointer_down()
+    tab.pointer_up()
+    settle()
+    expect tab.texts(css(".streams [aria-pressed=true]")).join("") == picked
+    expect tab.is_visible("Whole trace")
+  }
+}
