@@ -1,9 +1,9 @@
-import ./views/mixture_dialog { MixtureDialog }
 import icons { Icon }
 import site
 import uploads
 import extra/panes { Pane, Panes }
 import widgets/tooltips
+import ./views/mixture_dialog { MixtureDialog }
 import ./views/stream_table { StreamTable }
 import ./views/color_key { ColorKey }
 import ./views/report_panel { ReportPanel }

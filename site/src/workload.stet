@@ -1,5 +1,6 @@
 // A trace and all that's worked out from it. This module is built as Wasm, and its one Workload
 // stays in a worker, so the page only ever receives pictures and summaries.
+import ./sources/labeled
 import ./plot/probe { Hit }
 import ./plot/viewport { Point }
 import ./rules/roster { Entry }
@@ -80,4 +81,8 @@ export fn Workload.measure(self, area: Area) -> Report {
   report.measure(@partition, @rewrites, area)
 }
 
-export fn Workload.probe(self, scene: Scene, pointer: Point) -> Hit? { probe.nearest(@partition, scene, pointer) }
+export fn Workload.probe(self, scene: Scene, pointer: Point) -> Hit? {
+  probe.nearest(@partition, scene, pointer)
+}
+
+export fn Workload.to_csv(self, area: Area) -> Text { labeled.to_csv(@partition, area) }

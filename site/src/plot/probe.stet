@@ -16,7 +16,8 @@ pub data Hit { request: Request, owner: Size?, at: Point }
 pub fn nearest(partition: Partition, scene: Scene, pointer: Point) -> Hit? {
   (requests, times) = (partition.requests[..], scene.viewport.times)
   slack = reach_in_pixels / F64(scene.width)
-  (earliest, latest) = (times.value_at(pointer.across - slack), times.value_at(pointer.across + slack))
+  (earliest, latest) =
+    (times.value_at(pointer.across - slack), times.value_at(pointer.across + slack))
 
   var best: Hit? = none, best_score = reach_in_pixels
   for position in requests.partition_point(request => F64(request.time) < earliest)..requests.size {
@@ -25,7 +26,9 @@ pub fn nearest(partition: Partition, scene: Scene, pointer: Point) -> Hit? {
     at = closest_point(request, scene, pointer)
     distance = pixels_between(at, pointer, scene)
     score = if owner is none { distance } else { distance - stream_advantage }
-    if distance <= reach_in_pixels and score <= best_score { (best, best_score) = (Hit { request, owner, at }, score) }
+    if distance <= reach_in_pixels and score <= best_score {
+      (best, best_score) = (Hit { request, owner, at }, score)
+    }
   }
 
   best
@@ -35,11 +38,15 @@ fn closest_point(request: Request, scene: Scene, pointer: Point) -> Point {
   addresses = scene.viewport.addresses
   Point {
     across: scene.viewport.times.share_at(F64(request.time)),
-    up: pointer.up.clamp(addresses.share_at(F64(request.address)), addresses.share_at(F64(request.blocks().to))),
+    up: pointer.up.clamp(
+      addresses.share_at(F64(request.address)),
+      addresses.share_at(F64(request.blocks().to)),
+    ),
   }
 }
 
 fn pixels_between(one: Point, other: Point, scene: Scene) -> F64 {
-  (across, up) = ((one.across - other.across) * F64(scene.width), (one.up - other.up) * F64(scene.height))
+  (across, up) =
+    ((one.across - other.across) * F64(scene.width), (one.up - other.up) * F64(scene.height))
   (across * across + up * up).sqrt()
 }

@@ -1,11 +1,11 @@
 // Keeps the worker's answers up to date with what the page wants to show. The worker does one job
 // at a time, and always the one that's wanted now, so a fast gesture never builds up a backlog.
-import ../plot/probe { Hit }
-import ../plot/viewport { Point }
-import ./pointer
 import router
 import tasks
 import worker { Kept }
+import ../plot/probe { Hit }
+import ../plot/viewport { Point }
+import ./pointer
 import ./selection
 import ../rules/report { Area, Report }
 import ../plot/picture { Picture, Scene }
@@ -16,7 +16,7 @@ import ./camera
 
 pub const mixture_name = "Generated mixture"
 
-type Job = load | untangle(Rule) | draw(Scene) | measure(Area) | probe(Aim)
+type Job = load | untangle(Rule) | draw(Scene) | measure(Area) | probe(Aim) | download(Area)
 
 data Aim { scene: Scene, point: Point }
 data Probed { aim: Aim, hit: Hit? }
@@ -32,14 +32,24 @@ pub var rule = Rule {}
 pub var overview: Overview? = none
 pub var drawn: Picture? = none
 pub var measured: Report? = none
+pub var to_download: Area? = none
 pub var has_stopped = false
 
 pub live is_busy = @next_job is some(:load | :untangle(_))
 live wanted_area: Area? = if selection.boxed is none { @overview?.whole } else { selection.boxed }
-live aim: Aim? = if (camera.scene, pointer.hovered) is (some(scene), some(point)) { Aim { scene, point } } else { none }
+
+live aim: Aim? = if (camera.scene, pointer.hovered) is (some(scene), some(point)) {
+  Aim { scene, point }
+} else {
+  none
+}
 
 // The last request that was found stays while the pointer moves, but not if the plot does.
-pub live pointed: Hit? = if @probed is some(last) and @aim?.scene == last.aim.scene { last.hit } else { none }
+pub live pointed: Hit? = if @probed is some(last) and @aim?.scene == last.aim.scene {
+  last.hit
+} else {
+  none
+}
 
 live next_job = choose_job()
 
@@ -59,15 +69,22 @@ pub fn open(source_name: Str, take source: Source) -> Text? {
 
 pub fn use_rule(chosen: Rule) { @rule = chosen }
 
+pub fn download() { @to_download = @wanted_area }
+
 // The worker may not yet have said what's under the pointer.
 pub action pick_pointed_stream() {
   restart if running
 
   await until @next_job is none
-  if @pointed?.owner is some(stream) { camera.toggle_spotlight(:stream(stream)) } else { camera.clear_spotlight() }
+  if @pointed?.owner is some(stream) {
+    camera.toggle_spotlight(:stream(stream))
+  } else {
+    camera.clear_spotlight()
+  }
 }
 
 fn choose_job() -> Job? {
+  if @to_download is some(area) { return :download(area) }
   if @order is not none { return :load }
   if (try @overview).rule != @rule { return :untangle(@rule) }
   if camera.scene is some(scene) and @drawn?.scene != scene { return :draw(scene) }
@@ -91,6 +108,11 @@ fn work() {
       :untangle(chosen) => adopt(await engine.run((edit it) => it.untangle(chosen)))
       :draw(scene) => @drawn = await engine.run(it => it.draw(scene))
       :measure(area) => @measured = await engine.run(it => it.measure(area))
+      :download(area) => {
+        csv = await engine.run(it => it.to_csv(area))
+        Files.download(Files.from_bytes("requests.csv", "text/csv", csv))
+        @to_download = none
+      }
       :probe(target) => {
         hit = await engine.run(it => it.probe(target.scene, target.point))
         @probed = Probed { aim: target, hit }

@@ -1,7 +1,7 @@
 // The plot and its two axes.
-import ./readout { Readout }
 import browser
 import extra/gestures
+import ./readout { Readout }
 import ../state/selection
 import ../state/pointer
 import ../plot/ticks
@@ -23,7 +23,9 @@ pub view Plot() {
       on.keydown={pan_by_arrow(event)}
     >
       <div class="layers" on.mount={watch_size(element)}>
-        if camera.shown is some(shown) { <Canvas shown={shown}/><Outline shown={shown}/><Readout/> }
+        if camera.shown is some(shown) {
+          <Canvas shown={shown}/><Outline shown={shown}/><Readout/>
+        }
         if session.is_busy {
           <p class="busy" role="status"><span class="spinner"></span>"Untangling…"</p>
         }

@@ -1,4 +1,5 @@
 // The figures for the boxed area, or for the whole trace while there's no box.
+import icons { Icon }
 import ../state/selection
 import ./box_heading { BoxHeading }
 import ../plot/inks
@@ -24,6 +25,15 @@ pub view ReportPanel() {
       <DistinctBlocks report={report}/>
       <WrittenAgain report={report} caveats={overview.caveats}/>
     </div>
+    <section>
+      <button
+        class="small"
+        disabled={session.is_busy or session.to_download is not none}
+        on.click={session.download()}
+      >
+        <Icon name={icons.download}/>"Download these requests, with their streams"
+      </button>
+    </section>
   </aside>
 }
 

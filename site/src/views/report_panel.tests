@@ -1,5 +1,5 @@
 import test_tabs { css }
-import ../driving { open_known_trace, open_page, plot_text }
+import ../driving { open_known_trace, open_page, plot_text, set_edges, settle }
 
 with test_tabs
 
@@ -42,5 +42,18 @@ test "figures that rest on an assumption say so" {
   expect tab.texts(css(".report .warning")) == [
     "This is an estimate, since the latency of 2 requests in the trace was assumed.",
     "A write was assumed for 1 request in the trace with no R or W.",
+  ]
+}
+
+test "the download has the box's requests, and names their streams" {
+  tab = open_known_trace()
+  set_edges(tab, "0.02", "0.03", "110", "600")
+  tab.click("Download these requests, with their streams")
+  settle()
+  expect tab.downloads()[0].text().lines() == [
+    "time_ns,sector,sectors,op,latency_ns,stream",
+    "20000000,120,10,write,4000000,1",
+    "22000000,580,5,read,4000000,2",
+    "25000000,105,20,write,10000000,random",
   ]
 }

@@ -1,8 +1,8 @@
 // The streams that were found. Choosing one picks it out on the plot.
-import ./rule_dialog { RuleDialog }
 import fields
 import icons { Icon }
 import extra/data_table { column }
+import ./rule_dialog { RuleDialog }
 import ../plot/inks
 import ../plot/picture { Spotlight }
 import ../rules/report { Area }

@@ -1,0 +1,16 @@
+import ../rules/request { Request }
+import ../rules/samples { Small, from_small }
+import ../rules/search
+import ../rules/streams { Rule }
+import ./pasted { Assumptions }
+
+test "what's written reads back the same, whichever units are chosen" (
+  smalls: List<Small>,
+  assumptions: Assumptions,
+) {
+  requests = from_small(smalls)
+  whole = report.area_around(requests) else return
+  csv = to_csv(search.untangle(requests, Rule { min_steps: 2 }), whole)
+  expect pasted.read(csv, assumptions).requests
+    == requests.map(request => Request { ..request, time: request.time - whole.times.from })
+}
