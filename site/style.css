@@ -28,6 +28,8 @@
 .toolbar .zoom span { margin: 0 0.2rem 0 0.6rem }
 
 dialog.roomy { width: min(44rem, 100vw - 2rem); max-width: none }
+dialog.help { width: min(28rem, 100vw) }
+dialog.help p { margin: 0.7rem 0 }
 dialog textarea { height: 12rem; field-sizing: fixed; font-family: ui-monospace, monospace; white-space: pre }
 .fields { display: grid; grid-template-columns: repeat(auto-fit, minmax(11.5rem, 1fr)); align-items: start; gap: 1rem }
 

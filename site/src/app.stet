@@ -3,6 +3,7 @@ import site
 import uploads
 import extra/panes { Pane, Panes }
 import widgets/tooltips
+import ./views/help { Help }
 import ./views/mixture_dialog { MixtureDialog }
 import ./views/stream_table { StreamTable }
 import ./views/color_key { ColorKey }
@@ -21,7 +22,7 @@ const layout = [
 ]
 
 view Page() {
-  <div class="dark" on.paste={take_paste(event)}>
+  <div class="dark" on.paste={take_paste(event)} on.keydown={help.press(event)}>
     if session.has_stopped {
       <p class="alert danger" role="alert">
         "The plot has stopped. The browser may have run out of memory. Reload the page to start again."
@@ -68,6 +69,7 @@ view Masthead() {
       <button class="primary" on.click={paste_dialog.show()}>
         <Icon name={icons.clipboard_paste}/>"Paste requests"
       </button>
+      <Help/>
     </div>
   </header>
   if @is_mixing { <MixtureDialog on.close={@is_mixing = false}/> }

@@ -73,3 +73,8 @@ test "the page fits a phone" {
   expect not tab.overflows_horizontally(css("html"))
   expect tab.bounding_box(css(".field")).height > 250.0
 }
+
+test "no random clicking or typing breaks it" {
+  set_time_limit(2m)
+  open_page().run_random_steps(60)
+}
