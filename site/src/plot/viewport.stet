@@ -35,11 +35,13 @@ pub fn Extent.moved(self, move: Move, bounds: Extent) -> Extent {
   Extent { from, to: from + size }
 }
 
-// The whole numbers that lie, even partly, between two shares of the extent.
+// What lies between two shares of the extent, widened by a pixel or so to round numbers.
 fn Extent.between(self, one: F64, other: F64) -> Span {
-  from = to_whole(@value_at(min(one, other).clamp(0.0, 1.0)).floor())
-  to = to_whole(@value_at(max(one, other).clamp(0.0, 1.0)).ceil())
-  Span { from, to: max(to, from + 1) }
+  var grain = 1
+  while F64(grain) * 10_000.0 <= @size() { grain *= 10 }
+  from = to_whole((@value_at(min(one, other).clamp(0.0, 1.0)) / F64(grain)).floor())
+  to = to_whole((@value_at(max(one, other).clamp(0.0, 1.0)) / F64(grain)).ceil())
+  Span { from: from * grain, to: max(to, from + 1) * grain }
 }
 
 pub fn to_whole(value: F64) -> Int { value.to_int() else panic("a viewport is always finite") }

@@ -27,3 +27,6 @@ test "a box can be drawn from any corner, and stops at the trace's edge" {
   expect zoomed.frame_around(expected) == Frame { left: 25.0, top: 50.0, width: 75.0, height: 25.0 }
   expect zoomed.area_between(one, Point { across: 0.5, up: 1.0 }, whole) is none
 }
+
+expect Extent { from: 0.0, to: 1e6 }.between(0.123456, 0.654321)
+  == Span { from: 123_000, to: 655_000 }
