@@ -41,3 +41,10 @@ dialog textarea { height: 12rem; field-sizing: fixed; font-family: ui-monospace,
   .app > main { display: block }
   .workbench { height: 50rem }
 }
+
+@media (width < 36rem) {
+  .toolbar { column-gap: 0 }
+  .toolbar, .toolbar button { font-size: 0.78rem }
+  .toolbar .segmented button { padding-inline: 0.45rem }
+  .toolbar .segmented svg { display: none }
+}

@@ -70,7 +70,7 @@ test "the page fits a phone" {
   tab = open_page()
   tab.resize(390, 800)
   settle()
-  expect not tab.overflows_horizontally(css("html"))
+  expect not tab.overflows_horizontally(css("html, .toolbar"))
   expect tab.bounding_box(css(".field")).height > 250.0
 }
 

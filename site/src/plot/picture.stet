@@ -40,7 +40,7 @@ pub data Picture { scene: Scene, pixels: List<u8> }
 // also gets a tail that lasts until it completed.
 table Crowding | pixels_each: Int | mark_size: Int | paper_weight: Int | has_tails: Bool {
   sparse       | 1500             | 5              | 4                 | true
-  light        | 150              | 3              | 8                 | true
+  light        | 150              | 3              | 4                 | true
   busy         | 15               | 2              | 24                | false
   dense        | 3                | 1              | 24                | false
   packed       | 0                | 1              | 56                | false

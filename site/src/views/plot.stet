@@ -117,7 +117,7 @@ view AddressAxis(shown: Viewport) {
 
 view TimeAxis(shown: Viewport) {
   <Surface axes={:time} class="axis times">
-    for tick in ticks.time_ticks(shown.times, camera.width / pixels_per_time_tick) {
+    for tick in ticks.time_ticks(shown.times, max(camera.width / pixels_per_time_tick, 4)) {
       <span style.left="{100.0 * tick.share}%">{tick.label}</span>
     }
   </Surface>

@@ -9,7 +9,7 @@
   border-radius: var(--radius);
   background: var(--popover);
   font-size: 0.75rem;
-  white-space: nowrap;
+  width: max-content;
 }
 
 .leftward { right: 14px; left: auto }

@@ -10,6 +10,7 @@ header [aria-pressed=true] { border-color: var(--primary); background: var(--acc
 /* These columns sort by numbers, but show words or a picture. */
 .stream-table :global(:is(td, th):is(:nth-child(-n + 2), :nth-child(7))) { text-align: left }
 .stream-table :global(th:is(:nth-child(-n + 2), :nth-child(7)) button) { flex-direction: row }
+.stream-table :global(:is(td, th):nth-child(3)) { padding-left: 0.5rem }
 
 .pick { display: flex; align-items: center; gap: 0.5rem }
 

@@ -44,7 +44,7 @@ pub view StreamTable(overview: Overview) {
   live columns = [
     column("stream", "Stream", width: 125),
     column("stride", "Pattern", width: 150),
-    column("operation", "Kind", width: 75),
+    column("operation", "Kind", width: 80),
     column("requests", "Requests", width: 110),
     column("bytes_each", "Mean size", width: 110),
     column("bytes_per_second", "Rate", width: 100),
