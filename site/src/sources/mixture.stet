@@ -31,7 +31,7 @@ const burst_count = 3
 
 type Mixer { rng: Rng, blocks: Int, duration: Int, requests: List<Request> = [] }
 
-// The same recipe always gives the same requests, in order of time.
+// The same recipe always gives the same requests, in order of time from 0.
 pub fn generate(recipe: Recipe) -> List<Request> {
   var mixer = Mixer {
     rng: random.new(recipe.seed),
@@ -41,7 +41,8 @@ pub fn generate(recipe: Recipe) -> List<Request> {
 
   streams = recipe.sequential + recipe.strided
   for i, count in share_out(recipe.requests * (100 - recipe.random_percent) / 100, streams) {
-    mixer.add_stream(count, is_strided: i < recipe.strided)
+    // The strided streams are spread evenly among the others, so both kinds come in all sizes.
+    mixer.add_stream(count, is_strided: i * recipe.strided % streams < recipe.strided)
   }
 
   scattered = recipe.requests - mixer.requests.size
@@ -54,6 +55,8 @@ pub fn generate(recipe: Recipe) -> List<Request> {
 
   var requests = take mixer.requests
   requests.sort_by_int(request => request.time)
+  start = requests[0].time
+  for edit request in requests { request.time -= start }
   add_latencies(edit requests)
   requests
 }

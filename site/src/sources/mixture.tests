@@ -18,7 +18,7 @@ test "any recipe gives just as many requests as it asks for, in order" (
     seed,
   })
 
-  expect requests.size == 100 + Int(extra)
+  expect requests.size == 100 + Int(extra) and requests[0].time == 0
   expect requests == requests.sorted_by(request => request.time)
 }
 
