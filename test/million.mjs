@@ -1,0 +1,90 @@
+#!/usr/bin/env node
+// Gives the built page a file of a million requests, in a real worker, and compares its figures with
+// ones that are worked out here a block at a time.
+import assert from "node:assert/strict"
+import { writeFile } from "node:fs/promises"
+import { join } from "node:path"
+import { withPage } from "./support/chromium.mjs"
+
+const count = 1_000_000
+const driveBlocks = 20_000_000
+const microsecondsApart = 10
+
+// Of every four requests, one is sequential, one is strided, and two land anywhere.
+function makeRequests() {
+  let state = 1
+  const below = (limit) => (state = (state * 48271) % 2147483647) % limit
+  return Array.from({ length: count }, (_, i) => {
+    const timing = { time: i * microsecondsApart, latency: 20 + below(200) }
+    if (i % 4 === 0) return { ...timing, address: 16 * (i >> 2), length: 16, op: "W" }
+    if (i % 4 === 1) return { ...timing, address: 72 * (i >> 2), length: 8, op: "R" }
+    return { ...timing, address: below(driveBlocks - 64), length: 17 + below(40), op: "RW"[i % 2] }
+  })
+}
+
+function measure(requests) {
+  const touched = new Uint8Array(driveBlocks)
+  const lastWritten = new Int32Array(driveBlocks).fill(-1)
+  const depths = new Uint8Array(count * microsecondsApart + 1000)
+  const delays = []
+  for (const { time, latency, address, length, op } of requests) {
+    touched.fill(1, address, address + length)
+    for (let moment = time; moment < time + latency; moment++) depths[moment]++
+    for (let block = address; op === "W" && block < address + length; block++) {
+      if (lastWritten[block] >= 0) delays.push(time - lastWritten[block])
+      lastWritten[block] = time
+    }
+  }
+
+  return {
+    distinct: touched.reduce((sum, it) => sum + it, 0).toLocaleString("en-US"),
+    peak: `${depths.reduce((most, it) => Math.max(most, it))}`,
+    median: `${(Int32Array.from(delays).sort()[(delays.length - 1) >> 1] / 1e6).toFixed(2)} s`,
+  }
+}
+
+async function plotFile(page, path) {
+  await page.click(".masthead .primary")
+  await page.waitFor("dialog")
+  await page.chooseFile(path)
+  await page.waitFor("dialog .primary:enabled")
+  await page.click("dialog .primary")
+  await page.waitFor(".masthead p", "million.csv: 1,000,000 requests")
+  await page.waitFor("#census")
+}
+
+// A page test's wheel can't have Shift held, so that's tried here.
+async function checkShiftWheel(page) {
+  const addresses = await page.texts(".addresses span")
+  const times = await page.texts(".times span")
+  const turn = { type: "mouseWheel", x: 500, y: 300, deltaX: -300, deltaY: 0, modifiers: 8 }
+  await page.send("Input.dispatchMouseEvent", turn)
+  await page.waitFor("[aria-label='Show everything']:enabled")
+  assert.deepEqual(await page.texts(".addresses span"), addresses)
+  assert.notDeepEqual(await page.texts(".times span"), times)
+}
+
+const requests = makeRequests()
+const expected = measure(requests)
+const lines = requests.map((it) => `${it.time},${it.address},${it.length},${it.op},${it.latency}`)
+
+await withPage(process.env.SITE, async (page, scratch) => {
+  console.time("the opening mixture")
+  await page.waitFor("#census", "in 10 streams")
+  console.timeEnd("the opening mixture")
+
+  const path = join(scratch, "million.csv")
+  await writeFile(path, lines.join("\n"))
+  console.time("the file")
+  await plotFile(page, path)
+  console.timeEnd("the file")
+
+  assert.equal((await page.texts("#blocks dd"))[0], expected.distinct)
+  assert.equal((await page.texts("#depth dd"))[1], expected.peak)
+  assert.equal((await page.texts("#rewrites dd"))[1], expected.median)
+  await checkShiftWheel(page)
+  assert.deepEqual(await page.texts(".streams header [aria-pressed]"), [
+    "500,000 in 2 streams",
+    "500,000 random",
+  ])
+})
