@@ -1,6 +1,7 @@
 import random
 import ./request { Address, Length }
 import ./samples { Small, at_addresses, from_small }
+import ./streams { Pattern }
 
 const three_steps = Rule { min_steps: 3 }
 
@@ -91,4 +92,13 @@ test "no stream stops while a random request would continue it" (smalls: List<Sm
         and rule.allows_step(partition.requests, stream.pattern, last, next))
     }
   }
+}
+
+test "addresses that match only in their low 32 bits aren't confused" {
+  edge = 1 << 32
+  expect found(at_addresses([edge - 16, edge - 8, 0, edge, edge + 8]))
+    == [(:sequential, [0, 1, 3, 4])]
+  far_apart = at_addresses([0, edge + 1, 2 * edge + 2, 3 * edge + 3])
+  expect found(far_apart) == []
+  expect found(far_apart, rule: Rule { ..three_steps, max_stride: 2 * edge }).size == 1
 }
