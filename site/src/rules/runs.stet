@@ -1,4 +1,5 @@
 // What the searches for sequential and strided streams share.
+import ./streams { Partition }
 import ./request { Request }
 
 // The low 32 bits of each request's address. The search spends most of its time scanning these, and
@@ -6,6 +7,10 @@ import ./request { Request }
 pub type Addresses { low_bits: List<u32> }
 
 const batch = 32
+
+// A longer run is taken to be real. That also limits the work that a rejected run can waste.
+const longest_by_chance = 256
+const steps_looked_ahead = 4
 
 pub fn Addresses.new(requests: [Request]) -> Addresses {
   Addresses { low_bits: requests.map(request => u32.wrap(request.address)) }
@@ -38,4 +43,30 @@ pub fn follow(start: Size, step: fn(Size) -> Size?) -> List<Size> {
   }
 
   members
+}
+
+// Among requests that fall at random on a few blocks, one can always pick out some that rise in
+// order. They give themselves away, because at most steps one of their next few addresses is asked
+// for before its turn. In a real stream that's rare, so one step in eight is enough to tell.
+pub fn is_by_chance(partition: Partition, addresses: Addresses, members: [Size]) -> Bool {
+  if members.size > longest_by_chance { return false }
+  var out_of_turn = 0
+  for step in 2..members.size {
+    coming = members[step..min(step + steps_looked_ahead, members.size)]
+    out_of_turn += Int(coming.any(member => {
+      is_asked_for_between(partition, addresses, member, members[step - 2], members[step - 1])
+    }))
+  }
+
+  8 * out_of_turn >= members.size - 1
+}
+
+fn is_asked_for_between(partition: Partition, addresses: Addresses, member: Size, from: Size, to: Size) -> Bool {
+  wanted = partition.requests[member]
+  found = addresses.find_near(from, to - from, wanted.address, 0, position => {
+    other = partition.requests[position]
+    partition.is_random(position) and other.address == wanted.address and other.operation == wanted.operation
+  })
+
+  found is not none
 }

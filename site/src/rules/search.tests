@@ -102,3 +102,17 @@ test "addresses that match only in their low 32 bits aren't confused" {
   expect found(far_apart) == []
   expect found(far_apart, rule: Rule { ..three_steps, max_stride: 2 * edge }).size == 1
 }
+
+test "writes at random to a few places are nearly all left as random" {
+  var rng = random.new(1)
+  (places, spacing) = (each(20, 50, 200), each(8, 16))
+  partition =
+    untangle(at_addresses(List.filled_by(5000, _ => spacing * rng.below(places))), Rule {})
+  expect partition.owners.count(owner => owner is none) >= 4900
+}
+
+test "a reader that's always a little behind another is still a stream" {
+  lag = each(1, 2, 3)
+  partition = untangle(at_addresses(List.filled_by(60, i => 8 * (i / 2 + lag * (i % 2)))), Rule {})
+  expect partition.streams.size == 2 and partition.owners.count(owner => owner is none) <= 1
+}

@@ -8,6 +8,8 @@ pub fn find_all(edit partition: Partition, addresses: Addresses) {
   for start in 0..partition.requests.size {
     if not partition.is_random(start) { continue }
     members = runs.follow(start, position => best_step(partition, addresses, position))
+    if members.size <= partition.rule.min_steps { continue }
+    if runs.is_by_chance(partition, addresses, members) { continue }
     _ = partition.declare(Stream { pattern: :sequential, members })
   }
 }

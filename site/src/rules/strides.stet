@@ -11,6 +11,7 @@ pub fn find_all(edit partition: Partition, addresses: Addresses) {
     if not partition.is_random(start) { continue }
     upcoming.pass(partition.requests[start].address, start)
     stream = Search { partition, addresses, upcoming }.stream_from(start) else continue
+    if runs.is_by_chance(partition, addresses, stream.members) { continue }
     _ = partition.declare(stream)
   }
 }
