@@ -7,7 +7,7 @@ pub const microsecond = 1000
 pub const millisecond = 1000 * microsecond
 pub const second = 1000 * millisecond
 
-// These limits keep every figure below 2^53, so that a browser's numbers hold it exactly. They
+// These limits keep times and addresses below 2^53, where a browser's numbers are exact. They
 // allow for 52 days, a drive of 128 PiB, and a request of 512 GiB.
 pub type Time = Int where 0 <= it < 1 << 52
 pub type Address = Int where 0 <= it < 1 << 48

@@ -18,7 +18,14 @@ pub fn Addresses.new(requests: [Request]) -> Addresses {
 
 // The first position that's wanted, among those within `reach` after `position` whose address may
 // be from `lowest` to `lowest + spread`. Some are false alarms, so `is_wanted` has to check.
-pub fn Addresses.find_near(self, position: Size, reach: Size, lowest: Int, spread: Int, is_wanted: fn(Size) -> Bool) -> Size? {
+pub fn Addresses.find_near(
+  self,
+  position: Size,
+  reach: Size,
+  lowest: Int,
+  spread: Int,
+  is_wanted: fn(Size) -> Bool,
+) -> Size? {
   (base, most) = (u32.wrap(lowest), u32.of(spread) else u32.max_value())
   end = min(position + 1 + reach, @low_bits.size)
   for first in position + 1..end by batch {
@@ -61,11 +68,19 @@ pub fn is_by_chance(partition: Partition, addresses: Addresses, members: [Size])
   8 * out_of_turn >= members.size - 1
 }
 
-fn is_asked_for_between(partition: Partition, addresses: Addresses, member: Size, from: Size, to: Size) -> Bool {
+fn is_asked_for_between(
+  partition: Partition,
+  addresses: Addresses,
+  member: Size,
+  from: Size,
+  to: Size,
+) -> Bool {
   wanted = partition.requests[member]
   found = addresses.find_near(from, to - from, wanted.address, 0, position => {
     other = partition.requests[position]
-    partition.is_random(position) and other.address == wanted.address and other.operation == wanted.operation
+    partition.is_random(position)
+      and other.address == wanted.address
+      and other.operation == wanted.operation
   })
 
   found is not none

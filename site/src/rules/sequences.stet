@@ -26,6 +26,7 @@ fn best_step(partition: Partition, addresses: Addresses, position: Size) -> Size
   rival = first_step(partition, addresses, position, next => {
     next > soonest and requests[next].address == address
   }) else return soonest
+
   alike = first_step(partition, addresses, position, next => {
     requests[next].address == address and requests[next].length == length
   })
@@ -34,7 +35,12 @@ fn best_step(partition: Partition, addresses: Addresses, position: Size) -> Size
   if first_step(partition, addresses, soonest, _ => true) is none { rival } else { soonest }
 }
 
-fn first_step(partition: Partition, addresses: Addresses, position: Size, is_wanted: fn(Size) -> Bool) -> Size? {
+fn first_step(
+  partition: Partition,
+  addresses: Addresses,
+  position: Size,
+  is_wanted: fn(Size) -> Bool,
+) -> Size? {
   (requests, rule) = (partition.requests[..], partition.rule)
   last = requests[position]
   addresses.find_near(position, rule.reach, last.blocks().to, rule.max_skip, next => {

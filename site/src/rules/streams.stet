@@ -129,3 +129,20 @@ pub proof fn belongs_to_exactly_one(partition: Partition, position: Size) {
     }
   }
 }
+
+// The rule about steps, written out so that a slip in `fits` or `allows_step` couldn't hide.
+pub proof fn keeps_its_pattern(partition: Partition, id: Size, step: Size) {
+  require id < partition.streams.size, 1 <= step < partition.streams[id].members.size
+
+  spec stream = partition.streams[id]
+  spec last = partition.requests[stream.members[step - 1]]
+  spec next = partition.requests[stream.members[step]]
+  claim stream.members.size > partition.rule.min_steps
+  claim 0 < stream.members[step] - stream.members[step - 1] <= partition.rule.reach
+  claim next.address > last.address and next.operation == last.operation
+  claim match stream.pattern {
+    :sequential => 0 <= next.address - (last.address + last.length) <= partition.rule.max_skip
+    :strided(stride) =>
+      next.address == last.address + stride and stride <= partition.rule.max_stride
+  }
+}

@@ -35,7 +35,10 @@ fn Search.stream_from(self, start: Size) -> Stream? {
     finer == coarse or coarse % finer != 0
   })
 
-  Stream { pattern: :strided(stride), members: runs.follow(start, position => @step(position, stride)) }
+  Stream {
+    pattern: :strided(stride),
+    members: runs.follow(start, position => @step(position, stride)),
+  }
 }
 
 // Tries each request within reach as the second of a stream, soonest first, and returns the first
@@ -43,13 +46,19 @@ fn Search.stream_from(self, start: Size) -> Stream? {
 fn Search.first_stride(self, start: Size, is_wanted: fn(Size, Int) -> Bool) -> Int? {
   (requests, rule) = (@partition.requests[..], @partition.rule)
   first = requests[start]
-  chosen = try @addresses.find_near(start, rule.reach, first.address + 1, rule.max_stride, second => {
-    stride = requests[second].address - first.address
-    @partition.is_random(second)
-      and rule.fits(:strided(stride), first, requests[second])
-      and @goes_on(second, stride)
-      and is_wanted(second, stride)
-  })
+  chosen = try @addresses.find_near(
+    start,
+    rule.reach,
+    first.address + 1,
+    rule.max_stride,
+    second => {
+      stride = requests[second].address - first.address
+      @partition.is_random(second)
+        and rule.fits(:strided(stride), first, requests[second])
+        and @goes_on(second, stride)
+        and is_wanted(second, stride)
+    },
+  )
 
   requests[chosen].address - first.address
 }
