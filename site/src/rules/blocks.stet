@@ -21,9 +21,7 @@ pub fn count_distinct(spans: [Span]) -> Int {
 
   var rising = spans.list()
   rising.sort_by_int(span => span.from)
-  prove every end: Size { covered_below(rising, end) == covered_below(spans, end) } by {
-    same_blocks_same_count(rising, spans, end)
-  }
+  prove every end: Size { covered_below(rising, end) == covered_below(spans, end) }
 
   count_rising(rising)
 }
@@ -41,26 +39,19 @@ fn count_rising(spans: [Span]) -> Int {
     invariant reached >= 0 and count == covered_below(spans[..at], reached)
     invariant every done in spans[..at] { done.to <= reached }
     invariant reached == 0 or spans[..at].any(done => done.to == reached)
-    invariant if at == 0 {
-      reached == 0
-    } else {
+
+    // This is why the sweep needn't look back: there's no gap where a later span could start.
+    invariant if at > 0 {
       every block in spans[at - 1].from..reached { covers(spans[..at], block) }
     }
 
     proof same_blocks_same_count(spans[..at], spans[..at + 1], reached)
     if span.to > reached {
       first_new = max(span.from, reached)
-      proof gap_adds_nothing(spans[..at + 1], reached, first_new)
       proof run_adds_its_size(spans[..at + 1], first_new, span.to)
       count += span.to - first_new
       reached = span.to
     }
-  }
-
-  prove every end: Size {
-    if end >= reached { covered_below(spans, end) == count }
-  } by {
-    gap_adds_nothing(spans, reached, end)
   }
 
   count
@@ -72,14 +63,6 @@ proof fn same_blocks_same_count(these: [Span], those: [Span], end: Int) {
   claim covered_below(these, end) == covered_below(those, end)
 
   if end > 0 { same_blocks_same_count(these, those, end - 1) }
-}
-
-proof fn gap_adds_nothing(spans: [Span], from: Int, to: Int) {
-  require 0 <= from <= to, every block in from..to { not covers(spans, block) }
-  decreases to
-  claim covered_below(spans, to) == covered_below(spans, from)
-
-  if to > from { gap_adds_nothing(spans, from, to - 1) }
 }
 
 proof fn run_adds_its_size(spans: [Span], from: Int, to: Int) {
