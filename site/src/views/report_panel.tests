@@ -29,6 +29,9 @@ test "with no box, the whole trace is measured" {
     "under 1 ms 0%", "1–10 ms 12.0%", "10–100 ms 16.0%", "0.1–1 s 0%", "1–10 s 0%",
     "10 s or more 0%", "never 72.0%",
   ]
+  track = tab.bounding_boxes(css("#rewrites li div"))[0].width
+  bars = tab.bounding_boxes(css("#rewrites li:not(.unused) .swatch"))
+  expect bars.map(bar => (100.0 * bar.width / track).round()) == [12.0, 16.0, 72.0]
   expect tab.is_visible("The rewrites fell on 30 distinct blocks.")
   expect tab.count(css(".report .warning")) == 0
 }

@@ -28,7 +28,8 @@ pub view RuleDialog(on.close) {
       <h2>"What counts as a stream"</h2>
       <p class="muted">
         "A stream is all reads or all writes. At each step, it either starts where it left off or moves on "
-        "by one fixed stride. The whole trace is searched, whatever is in view."
+        "by one fixed stride. The whole trace is searched, whatever is in view. A short "
+        "run among many requests for the same few blocks is put down to chance."
       </p>
       <div class="fields">
         <label>

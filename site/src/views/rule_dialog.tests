@@ -47,3 +47,15 @@ test "a rule that's out of range or canceled changes nothing" {
   settle()
   expect tab.is_visible("18 in 2 streams")
 }
+
+test "changes that are made while the worker is busy all take effect" {
+  tab = open_known_trace()
+  tab.click("Change the rule")
+  tab.type(css("#max-stride"), "0")
+  tab.click("Find streams")
+  for key in ["t", "b", "t", "b"] { tab.press(key) }
+  settle()
+
+  // From 37.25 to 62.75 ms there are three sequential writes and four reads.
+  expect tab.texts(css("#census dd")) == ["7", "42.9%", "42.9%"]
+}

@@ -16,6 +16,11 @@ test "each stream is listed, and the counts add up to the trace" {
   expect tab.texts(css("tbody tr:has(.pick)")) == known_rows
   expect tab.texts(css(".streams header [aria-pressed]")) == ["18 in 2 streams", "4 random"]
   expect tab.count(css(".timeline[aria-label='2 ms to 86 ms']")) == 1
+
+  (track, bar) =
+    (tab.bounding_boxes(css(".timeline"))[1], tab.bounding_boxes(css(".timeline .swatch"))[1])
+  expect [bar.x - track.x, bar.width].map(pixels => (100.0 * pixels / track.width).round())
+    == [2.0, 84.0]
 }
 
 test "zooming in until a stream's steps are out of view changes nothing about it" {
