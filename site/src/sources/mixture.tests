@@ -40,7 +40,6 @@ test "pure noise has no streams" {
   expect search.untangle(requests, Rule {}).streams == []
 }
 
-// At this size, some streams cross at the very same block.
 test "each stream of the opening million is found whole" {
   set_time_limit(2m)
   sizes = search.untangle(generate(Recipe {}), Rule {}).streams.map(stream => stream.members.size)

@@ -41,6 +41,10 @@ test "typed edges may cut through requests" {
   expect tab.texts(css("#blocks dd")) == ["18", "11.5 KiB", "1.28"]
   expect tab.texts(css("#depth dd")) == ["0.90", "1", "1.30"]
 
+  // At 23 ms, one request is in flight inside the box, and two are on the drive.
+  expect (tab.attribute(css("polygon.inside"), "points") else "").contains(" 30,1.00 ")
+  expect (tab.attribute(css("polygon.drive"), "points") else "").contains(" 30,0.00 ")
+
   // Five blocks were overwritten after 5 ms. Beyond the box, five more were after 8, and three
   // after 13.
   expect tab.texts(css("#rewrites dd")) == ["56.5%", "8 ms", "5 ms"]

@@ -48,9 +48,19 @@ test "dragging an axis pans it, as far as the trace goes" {
   tab.click("Zoom in on time")
   tab.point_at(css(".times"), 10.0, 10.0)
   tab.pointer_down()
-  tab.point_at(css(".times"), 800.0, -100.0)
+  tab.point_at(css(".times"), 800.0, 20.0)
   tab.pointer_up()
   expect axes(tab) == "-1 to 50 ms, blocks -10 to 1010"
+}
+
+test "dragging the addresses down brings higher ones into view" {
+  tab = open_known_trace()
+  tab.click("Zoom in on address")
+  tab.point_at(css(".addresses"), 50.0, 10.0)
+  tab.pointer_down()
+  tab.point_at(css(".addresses"), 50.0, 400.0)
+  tab.pointer_up()
+  expect axes(tab) == "-1 to 101 ms, blocks 500 to 1010"
 }
 
 test "a new trace is shown whole, even if it's one request" {

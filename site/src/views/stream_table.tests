@@ -1,4 +1,4 @@
-import test_tabs { css }
+import test_tabs { css, in_row }
 import ../driving { axes, color_for, open_known_trace, open_page, plot_text, settle }
 
 with test_tabs
@@ -15,6 +15,9 @@ test "each stream is listed, and the counts add up to the trace" {
   tab = open_known_trace()
   expect tab.texts(css("tbody tr:has(.pick)")) == known_rows
   expect tab.texts(css(".streams header [aria-pressed]")) == ["18 in 2 streams", "4 random"]
+  expect (tab.attribute(in_row("Stream 2", css(".pick .swatch")), "style") else "").contains(
+    "255, 176, 59"
+  )
   expect tab.count(css(".timeline[aria-label='2 ms to 86 ms']")) == 1
 
   (track, bar) =
