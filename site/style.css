@@ -28,9 +28,9 @@
 .toolbar .zoom span { margin: 0 0.2rem 0 0.6rem }
 
 dialog.roomy { width: min(44rem, 100vw - 2rem); max-width: none }
+dialog.roomy form { --code-min-height: 12rem; --code-max-height: 12rem }
 dialog.help { width: min(28rem, 100vw) }
 dialog.help p { margin: 0.7rem 0 }
-dialog textarea { height: 12rem; field-sizing: fixed; font-family: ui-monospace, monospace; white-space: pre }
 .fields { display: grid; grid-template-columns: repeat(auto-fit, minmax(11.5rem, 1fr)); align-items: start; gap: 1rem }
 
 .swatch { display: inline-block; flex: none; width: 0.7rem; height: 0.7rem; border-radius: 2px }

@@ -42,6 +42,15 @@ test "a bad line is named, and both the plot and the text are kept" {
   expect headline(tab) == first_headline
 }
 
+test "many lines scroll in their field, and the keyboard can leave it" {
+  tab = open_page()
+  tab.paste(css("h1"), "0 1000 8\n".repeat(200))
+  expect tab.bounding_box(css("dialog")).height < 600.0
+  tab.press_in("Lines of requests", "escape")
+  tab.press("tab")
+  expect tab.is_focused("Times are in")
+}
+
 test "a long paste is kept out of the field" {
   tab = open_page()
   tab.click("Paste requests")

@@ -1,4 +1,5 @@
 // Taking in a trace, whether it's typed, pasted, chosen or dropped.
+import extra/code_view
 import uploads
 import widgets/dialog
 import ../rules/request { microsecond }
@@ -102,15 +103,9 @@ view Lines() {
       </button>
     </div>
   } else {
-    <textarea
-      aria-label="Lines of requests"
-      autofocus
-      spellcheck="false"
-      wrap="off"
-      placeholder={example}
-      value={edit @typed}
-      on.paste={divert_if_long(event)}
-    ></textarea>
+    // Tab leaves this field only after Escape, so here Escape mustn't close the dialog.
+    <code_view.CodeField aria-label="Lines of requests" autofocus placeholder={example} value={edit @typed} on.paste={divert_if_long(event)}
+      on.keydown.escape={event.prevent_default()}/>
   }
 }
 
