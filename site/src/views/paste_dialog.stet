@@ -1,6 +1,6 @@
 // Taking in a trace, whether it's typed, pasted, chosen or dropped.
-import extra/code_view
 import uploads
+import extra/code_view
 import widgets/dialog
 import ../rules/request { microsecond }
 import ../sources/columns { SizeUnit }
@@ -104,8 +104,14 @@ view Lines() {
     </div>
   } else {
     // Tab leaves this field only after Escape, so here Escape mustn't close the dialog.
-    <code_view.CodeField aria-label="Lines of requests" autofocus placeholder={example} value={edit @typed} on.paste={divert_if_long(event)}
-      on.keydown.escape={event.prevent_default()}/>
+    <code_view.CodeField
+      aria-label="Lines of requests"
+      autofocus
+      placeholder={example}
+      value={edit @typed}
+      on.paste={divert_if_long(event)}
+      on.keydown.escape={event.prevent_default()}
+    />
   }
 }
 
