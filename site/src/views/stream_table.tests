@@ -54,3 +54,15 @@ test "a stream can be zoomed to, and a new trace forgets which was chosen" {
   expect tab.count(css(".streams [aria-pressed=true]")) == 0
   expect tab.is_visible("Nothing here keeps to a pattern for 8 steps in a row.")
 }
+
+test "a scan with a missing request is listed once, at its own stride" {
+  var text = "time_us,address,length\n"
+  for i in 0..200 {
+    if i != 4 { text.add("{10 * i},{64 * i},8\n") }
+  }
+
+  tab = open_page()
+  plot_text(tab, text)
+  expect tab.count(css("td", text: "every 64 blocks")) == 1
+  expect tab.texts(css(".streams header [aria-pressed]")) == ["195 in 1 stream", "4 random"]
+}
