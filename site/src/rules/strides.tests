@@ -1,6 +1,7 @@
+import random { Rng }
 import ./request { Operation, Request, microsecond }
 import ./search { untangle }
-import ./streams { Pattern, Rule }
+import ./streams { Partition, Pattern, Rule, Stream }
 
 // Requests of eight blocks, a stride apart. `pace` and `delay` are in microseconds.
 fn scan(
@@ -70,4 +71,86 @@ test "stretches that are too short can make streams with each other" {
 test "a wider stream with its own requests is found in the same region" {
   wider = scan(60, first: 16, stride: 192, pace: 30, delay: 5)
   expect census(scan(200) + wider) == ([(200, :strided(64)), (60, :strided(192))], 0)
+}
+
+// Scans that lose requests and share a region. No address is asked for twice, so that no streams
+// can swap, and no run can be put down to chance.
+fn lossy_scans(edit rng: Rng) -> List<Request> {
+  var requests = List<Request>()
+  for _ in 0..rng.between(1, 4) {
+    count = rng.between(5, 60)
+    more = scan(
+      count,
+      without: List.filled_by(rng.below(count / 2), _ => rng.below(count)),
+      first: 4 * rng.below(100),
+      stride: [1, 2, 4, 8, 12, 16, 24, 31, 32, 64, 100, 192][rng.below(12)],
+      pace: rng.between(1, 10),
+      delay: rng.below(100),
+      operation: if rng.chance(0.25) { :read } else { :write },
+    )
+
+    requests += more.filter(request => not requests.any(other => other.address == request.address))
+  }
+
+  requests.sorted_by(request => request.time)
+}
+
+fn pattern_at(partition: Partition, position: Size) -> Pattern? {
+  partition.streams[try partition.owners[position]].pattern
+}
+
+// Every stretch at this stride, among the requests that it has a right to. Those are the random
+// ones, and the ones in streams at this stride or at a multiple of it.
+fn stretches(partition: Partition, stride: Int) -> List<List<Size>> {
+  var found = List<List<Size>>(), waiting = Map<(Operation, Int), Size>()
+  for position, request in partition.requests {
+    pattern = pattern_at(partition, position) else Pattern.strided(stride)
+    if not (pattern is :strided(other) and other % stride == 0) { continue }
+    var id = found.size
+    if waiting.get((request.operation, request.address)) is some(earlier)
+        and found[earlier].any(member => position - member <= partition.rule.reach) {
+      id = earlier
+    } else {
+      found.push([])
+    }
+
+    found[id].push(position)
+    waiting[(request.operation, request.address + stride)] = id
+  }
+
+  found
+}
+
+test "a stretch with enough steps is one whole stream, and no multiple has any of it" (seed: u32) {
+  var rng = random.new(seed)
+  rule = Rule {
+    min_steps: rng.between(2, 14),
+    reach: [1, 3, 8, 40, 512, 4096][rng.below(6)],
+    max_skip: [0, 0, 8][rng.below(3)],
+    max_stride: [32, 100, 65_536, (1 << 48) - 1][rng.below(4)],
+  }
+
+  partition = untangle(lossy_scans(edit rng), rule)
+  for stride in 1..=min(rule.max_stride, 400) {
+    for members in stretches(partition, stride) {
+      if members.size > rule.min_steps {
+        expect partition.streams.has(Stream { pattern: :strided(stride), members })
+      }
+    }
+  }
+}
+
+test "a scan that's put down to chance isn't dealt out among wider streams" (seed: u32) {
+  var rng = random.new(seed)
+  var requests = scan(rng.between(30, 250), without: [rng.between(1, 8)])
+
+  // Asking for a fifth of the addresses a little early makes the scan look like a hot region.
+  early = requests.filter(request => request.time >= 15 * microsecond and rng.chance(0.2))
+  requests += early.map(request => Request { ..request, time: request.time - 15 * microsecond })
+  expect census(requests).0.filter(((_, pattern)) => pattern != :strided(64)) == []
+}
+
+test "two scans of the same blocks are both whole, whichever starts first" {
+  ahead = scan(30, first: 64 * each(2, 3, 4), delay: each(0, 10))
+  expect census(scan(30, delay: 5) + ahead) == ([(30, :strided(64)), (30, :strided(64))], 0)
 }
