@@ -30,6 +30,7 @@ tabs, semicolons or spaces separate them. You choose the units, or a header name
 |-|-|
 | Every request belongs to exactly one stream, or to the random remainder. | **Proved,** in `rules/streams.stet`. |
 | A stream is declared only after enough consecutive steps, each of which goes forward and fits its one pattern. | **Proved,** in the same file. The search only proposes streams, and a proved check accepts or refuses each one. That it *finds* the streams that are there is only tested. |
+| A long enough stretch at one stride is never dealt out among streams at multiples of that stride. | Finer strides are searched first. That's **tested,** on drawn scans and rules in `rules/strides.tests`, and has no claim. "Which stride wins" says where it stops. |
 | A box's distinct blocks are counted exactly, however its requests overlap each other or its edges. | **Proved** equal to asking about each block in turn, in `rules/blocks.stet` and `rules/report.stet`. |
 | Zooming never changes what's a stream. | The search is never given the view, and drawing can only read its result. That's **tested,** and has no claim. |
 
@@ -37,6 +38,26 @@ All else is only tested. Queue depth, rewrite delays and the mixing of pixels ar
 plain versions on generated inputs. Reading a paste has examples, and a round trip with the download.
 Page tests read back the figures, bars and pixels for a trace that was worked out by hand, and
 `test/million.mjs` gives the built page a million lines and checks it against a separate count.
+
+## Which stride wins
+
+A stretch that keeps one stride for enough steps is one stream, from its first request to its last.
+It wins over every multiple of its stride, even one that starts earlier or would be longer. A missing
+request ends a stream. Stretches that are too short are left over, and are random unless they make a
+wider stream with other leftovers.
+
+Strides are searched in bands that double: 1, 2 to 3, 4 to 7 and so on. If two want the same request,
+the lower band gets it, and within a band the stream that starts first. So 64 always wins over 128 or
+129, but over 100 only if it starts first.
+
+That stops in three places:
+
+- **Sequential streams go before any stride.** A request that's lost to one, or to a stride that won
+  it, is a gap like any other, and may leave pieces that are too short.
+- **Streams that meet at one block** may split or swap there, since a step takes the soonest request.
+- **A run that's put down to chance wins nothing.** A wider stream may cross it, but one that's picked
+  out of such runs is put down to chance too. That can befall a real scan with gaps, if something else
+  often asks for its blocks just ahead of it.
 
 ## What the brief left open
 

@@ -9,7 +9,7 @@ pub type Addresses { low_bits: List<u32> }
 const batch = 32
 
 // A longer run is taken to be real. That also limits the work that a rejected run can waste.
-const longest_by_chance = 256
+pub const longest_by_chance = 256
 const steps_looked_ahead = 4
 
 pub fn Addresses.new(requests: [Request]) -> Addresses {
@@ -33,18 +33,40 @@ pub fn Addresses.find_near(
     var nearest = u32.max_value()
     for bits in group { nearest = min(nearest, bits -% base) }
     if nearest > most { continue }
-    for i, bits in group {
-      if bits -% base <= most and is_wanted(first + i) { return first + i }
+
+    // Gathering the hits as bits saves a branch for each address.
+    var hits: u32 = 0
+    for i, bits in group { hits |= u32(bits -% base <= most) << i }
+    while hits != 0 {
+      hit = first + hits.trailing_zeros()
+      if is_wanted(hit) { return hit }
+      hits &= hits - 1
     }
   }
 
   none
 }
 
-// Takes steps from `start` for as long as there are any.
-pub fn follow(start: Size, step: fn(Size) -> Size?) -> List<Size> {
+// The last position that's wanted, among those within `reach` before `position` that may be for
+// this address.
+pub fn Addresses.find_before(
+  self,
+  position: Size,
+  reach: Size,
+  address: Int,
+  is_wanted: fn(Size) -> Bool,
+) -> Size? {
+  for earlier in reverse max(position - reach, 0)..position {
+    if @low_bits[earlier] == u32.wrap(address) and is_wanted(earlier) { return earlier }
+  }
+
+  none
+}
+
+// Takes steps from `start` for as long as there are any, or until it has `most` members.
+pub fn follow(start: Size, step: fn(Size) -> Size?, most: Int = Int.max_value()) -> List<Size> {
   var members: List<Size> = [start], position = start
-  while step(position) is some(next) {
+  while members.size < most and step(position) is some(next) {
     members.push(next)
     position = next
   }
@@ -63,9 +85,11 @@ pub fn is_by_chance(partition: Partition, addresses: Addresses, members: [Size])
     out_of_turn += Int(coming.any(member => {
       is_asked_for_between(partition, addresses, member, members[step - 2], members[step - 1])
     }))
+
+    if 8 * out_of_turn >= members.size - 1 { return true }
   }
 
-  8 * out_of_turn >= members.size - 1
+  false
 }
 
 fn is_asked_for_between(

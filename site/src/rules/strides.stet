@@ -1,20 +1,42 @@
 // Finding streams in which each request starts a fixed distance beyond the last one's start.
-import ./runs { Addresses }
+import ./doubts { Doubts }
+import ./runs { Addresses, longest_by_chance }
+import ./span { Span }
 import ./streams { Partition, Stream }
 import ./upcoming { Upcoming }
 
+// Every request of a long stream looks for its round, so that takes no more steps than this.
+const most_steps_previewed = 8
+
+// Every second or third request of a stream makes a stride too, so finer strides have to go first.
+// The rounds take strides of 1, then 2 to 3, 4 to 7 and so on, which puts all of a stride's
+// multiples in later rounds than its own.
 pub fn find_all(edit partition: Partition, addresses: Addresses) {
   claim partition.requests == old partition.requests and partition.rule == old partition.rule
 
-  var upcoming = Upcoming(partition.requests, random_positions(partition))
-  for start in 0..partition.requests.size {
-    if not partition.is_random(start) { continue }
-    upcoming.pass(partition.requests[start].address, start)
-    stream = Search { partition, addresses, upcoming }.stream_from(start) else continue
-    if runs.is_by_chance(partition, addresses, stream.members) { continue }
-    _ = partition.declare(stream)
+  // For each request, the next round in which a stream might start there. Round 0 has no strides,
+  // and only fills this in.
+  var due = List<Int?>.filled(partition.requests.size, 0)
+  var doubts = Doubts(partition.requests.size)
+  for round in 0..=round_of(partition.rule.max_stride) {
+    if not due.has(round) { continue }
+    starts = random_positions(partition)
+    var upcoming = Upcoming(partition.requests, starts)
+    for start in starts {
+      upcoming.pass(partition.requests[start].address, start)
+      if due[start] != round or not partition.is_random(start) { continue }
+      search = Search { partition, addresses, upcoming }
+      match search.stream_from(start, round, edit doubts) {
+        some(stream) => _ = partition.declare(stream)
+        none => due[start] = search.next_round(start, round, doubts)
+      }
+    }
   }
 }
+
+fn round_of(stride: Int) -> Int { stride.bit_width() }
+
+fn strides_in(round: Int) -> Span { Span { from: max((1 << round) / 2, 1), to: 1 << round } }
 
 fn random_positions(partition: Partition) -> List<Size> {
   var positions = List<Size>()
@@ -27,58 +49,116 @@ fn random_positions(partition: Partition) -> List<Size> {
 
 type Search { partition: read Partition, addresses: read Addresses, upcoming: read Upcoming }
 
-// A stray request just before a stream can line up with, say, every fifth request of it. Following
-// that stride would break the real stream into pieces, so it's passed over.
-fn Search.stream_from(self, start: Size) -> Stream? {
-  stride = try @first_stride(start, (second, coarse) => {
-    finer = @first_stride(second, (_, _) => true) else return true
-    finer == coarse or coarse % finer != 0
-  })
+// The stream that `start` leads to in this round. A run that's refused is added to the doubts.
+fn Search.stream_from(self, start: Size, round: Int, edit doubts: Doubts) -> Stream? {
+  seconds = @seconds_after(start, doubts)
+  (_, stride) = try @first_step(start, seconds, strides_in(round), @partition.rule.min_steps)
 
-  Stream {
-    pattern: :strided(stride),
-    members: runs.follow(start, position => @step(position, stride)),
+  // Judging a run by its opening limits the work that's wasted if it's refused.
+  opening = @run_from(start, stride, longest_by_chance + 1)
+  if @is_doubtful(opening, doubts) {
+    doubts.add(opening)
+    return none
   }
+
+  // Its first requests may have been refused on account of a stream that's been taken out since.
+  members = @run_from(start, stride, @partition.requests.size)
+  whole = @run_up_to(start, stride) + members[1..]
+  is_extended = whole.size > members.size and not @is_doubtful(whole, doubts)
+  Stream { pattern: :strided(stride), members: if is_extended { whole } else { members } }
 }
 
-// Tries each request within reach as the second of a stream, soonest first, and returns the first
-// stride that goes on for long enough and is wanted.
-fn Search.first_stride(self, start: Size, is_wanted: fn(Size, Int) -> Bool) -> Int? {
+fn Search.is_doubtful(self, members: [Size], doubts: Doubts) -> Bool {
+  doubts.explain(@partition, members) or runs.is_by_chance(@partition, @addresses, members)
+}
+
+// The first round after this one that has a promising stride from `start`. Most random requests
+// have none, and so are searched only once.
+fn Search.next_round(self, start: Size, round: Int, doubts: Doubts) -> Int? {
+  steps = min(@partition.rule.min_steps, most_steps_previewed)
+  finest = strides_in(round).to
+  var strides = Span { from: finest, to: max(finest, @partition.rule.max_stride + 1) }
+  var seconds = @seconds_after(start, doubts)
+  var soonest: Int? = none
+  while @first_step(start, seconds, strides, steps) is some((second, stride)) {
+    soonest = round_of(stride)
+    seconds.from = second + 1
+    strides.to = strides_in(round_of(stride)).from
+  }
+
+  soonest
+}
+
+// Where a stream's second request may be: within reach, and without skipping a doubted run's.
+fn Search.seconds_after(self, start: Size, doubts: Doubts) -> Span {
+  last = doubts.after(@partition, start) else (start + @partition.rule.reach)
+  Span { from: start + 1, to: last + 1 }
+}
+
+// Tries each of `seconds` as a stream's second request, soonest first. Returns the first whose
+// stride is one of `strides` and lasts for this many steps, along with that stride.
+fn Search.first_step(self, start: Size, seconds: Span, strides: Span, steps: Int) -> (Size, Int)? {
+  if strides.size() == 0 { return none }
   (requests, rule) = (@partition.requests[..], @partition.rule)
   first = requests[start]
   chosen = try @addresses.find_near(
-    start,
-    rule.reach,
-    first.address + 1,
-    rule.max_stride,
+    seconds.from - 1,
+    seconds.size(),
+    first.address + strides.from,
+    strides.size() - 1,
     second => {
       stride = requests[second].address - first.address
       @partition.is_random(second)
+        and strides.has(stride)
         and rule.fits(:strided(stride), first, requests[second])
-        and @goes_on(second, stride)
-        and is_wanted(second, stride)
+        and @goes_on(second, stride, steps - 1)
     },
   )
 
-  requests[chosen].address - first.address
+  (chosen, requests[chosen].address - first.address)
 }
 
-// Whether a stride that has taken one step, to `second`, takes the rest that the rule asks for.
-fn Search.goes_on(self, second: Size, stride: Int) -> Bool {
-  (steps, reach) = (@partition.rule.min_steps - 1, @partition.rule.reach)
+// Whether a stride that has taken one step, to `second`, takes this many more.
+fn Search.goes_on(self, second: Size, stride: Int, steps: Int) -> Bool {
+  (requests, reach) = (@partition.requests[..], @partition.rule.reach)
 
   // In a busy region most strides take a few steps by luck, so it's quicker to try the last first.
-  goal = @partition.requests[second].address + steps * stride
+  goal = requests[second].address + steps * stride
   if @upcoming.find(goal, second + steps * reach, _ => true) is none { return false }
 
   var position = second
-  for _ in 0..steps { position = @step(position, stride) else return false }
+  for _ in 0..steps {
+    position = @upcoming.find(requests[position].address + stride, position + reach, next => {
+      @can_step(position, next, stride)
+    }) else return false
+  }
+
   true
 }
 
-fn Search.step(self, position: Size, stride: Int) -> Size? {
-  (requests, rule) = (@partition.requests[..], @partition.rule)
-  @upcoming.find(requests[position].address + stride, position + rule.reach, next => {
-    rule.allows_step(requests, :strided(stride), position, next) and @partition.is_random(next)
+// This scans for each step, since the index gets slower the further a run is from where it started.
+fn Search.run_from(self, start: Size, stride: Int, most: Int) -> List<Size> {
+  (requests, reach) = (@partition.requests[..], @partition.rule.reach)
+  runs.follow(start, most: most, position => {
+    @addresses.find_near(position, reach, requests[position].address + stride, 0, next => {
+      @can_step(position, next, stride)
+    })
   })
+}
+
+fn Search.run_up_to(self, end: Size, stride: Int) -> List<Size> {
+  (requests, reach) = (@partition.requests[..], @partition.rule.reach)
+  backward = runs.follow(end, position => {
+    @addresses.find_before(position, reach, requests[position].address - stride, last => {
+      @can_step(last, position, stride)
+    })
+  })
+
+  backward.reversed()
+}
+
+fn Search.can_step(self, from: Size, to: Size, stride: Int) -> Bool {
+  @partition.rule.allows_step(@partition.requests, :strided(stride), from, to)
+    and @partition.is_random(from)
+    and @partition.is_random(to)
 }

@@ -154,3 +154,31 @@ test "two scans of the same blocks are both whole, whichever starts first" {
   ahead = scan(30, first: 64 * each(2, 3, 4), delay: each(0, 10))
   expect census(scan(30, delay: 5) + ahead) == ([(30, :strided(64)), (30, :strided(64))], 0)
 }
+
+test "a gap doesn't change the stride under the strictest rule" {
+  expect census(scan(2600, without: [999]), rule: Rule { min_steps: 1000, reach: 4 })
+    == ([(1600, :strided(64))], 999)
+}
+
+// A scan of 30 at this stride, and a later one of 21 at a stride of 64, share their middle request.
+fn crossing(stride: Int) -> List<Request> {
+  scan(30, first: 9000 - 15 * stride, stride: stride)
+    + scan(21, without: [10], first: 9000 - 640, delay: 50)
+}
+
+test "the lower band of strides gets a shared request, and within a band the earlier stream" {
+  expect census(crossing(129))
+    == ([(21, :strided(64)), (15, :strided(129)), (14, :strided(129))], 0)
+  expect census(crossing(127)) == ([(30, :strided(127)), (10, :strided(64)), (10, :strided(64))], 0)
+}
+
+test "chance runs at a finer stride don't break a scan that crosses their hot region" {
+  var rng = random.new(1)
+  hot = List.filled_by(4000, i => Request {
+    time: i * microsecond,
+    address: 6400 + 16 * rng.below(20),
+    length: 8,
+  })
+
+  expect census(hot + scan(200, pace: 20)) == ([(200, :strided(64))], 4000)
+}
