@@ -3,7 +3,7 @@
 // ones that are worked out here a block at a time.
 import assert from "node:assert/strict"
 import { writeFile } from "node:fs/promises"
-import { join } from "node:path"
+import { basename, join } from "node:path"
 import { withPage } from "./support/chromium.mjs"
 
 const count = 1_000_000
@@ -49,7 +49,7 @@ async function plotFile(page, path) {
   await page.chooseFile(path)
   await page.waitFor("dialog .primary:enabled")
   await page.click("dialog .primary")
-  await page.waitFor(".masthead p", "million.csv: 1,000,000 requests")
+  await page.waitFor(".masthead p", `${basename(path)}: 1,000,000 requests`)
   await page.waitFor("#census")
 }
 
@@ -62,6 +62,22 @@ async function checkShiftWheel(page) {
   await page.waitFor("[aria-label='Show everything']:enabled")
   assert.deepEqual(await page.texts(".addresses span"), addresses)
   assert.notDeepEqual(await page.texts(".times span"), times)
+}
+
+// A scan with two gaps in every 102 steps, which leave stretches of 3 and 97 requests in turn. Each
+// long one is a stream, and the short ones make three more.
+async function checkScanWithGaps(page, scratch) {
+  const step = (i) => 102 * Math.floor(i / 100) + (i % 100) + (i % 100 < 3 ? 0 : 1)
+  const lines = Array.from({ length: count }, (_, i) => `${i},${64 * step(i)},8`)
+  const path = join(scratch, "gaps.csv")
+  await writeFile(path, lines.join("\n"))
+  console.time("the scan with gaps")
+  await plotFile(page, path)
+  console.timeEnd("the scan with gaps")
+  assert.deepEqual(await page.texts(".streams header [aria-pressed]"), [
+    "1,000,000 in 10,003 streams",
+    "0 random",
+  ])
 }
 
 const requests = makeRequests()
@@ -87,4 +103,5 @@ await withPage(process.env.SITE, async (page, scratch) => {
     "500,000 in 2 streams",
     "500,000 random",
   ])
+  await checkScanWithGaps(page, scratch)
 })
