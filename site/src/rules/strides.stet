@@ -8,12 +8,21 @@ import ./upcoming { Upcoming }
 // Every request of a long stream looks for its round, so that takes no more steps than this.
 const most_steps_previewed = 8
 
-// Every second or third request of a stream makes a stride too, so finer strides have to go first.
-// The rounds take strides of 1, then 2 to 3, 4 to 7 and so on, which puts all of a stride's
-// multiples in later rounds than its own.
+// Streams are numbered and colored in the order that they're declared. So they're found in a draft,
+// and then declared in the order that they start.
 pub fn find_all(edit partition: Partition, addresses: Addresses) {
   claim partition.requests == old partition.requests and partition.rule == old partition.rule
 
+  var draft = copy partition
+  search_in_rounds(edit draft, addresses)
+  found = draft.streams[partition.streams.size..].sorted_by(stream => stream.members[0])
+  for stream in found { _ = partition.declare(stream) }
+}
+
+// Every second or third request of a stream makes a stride too, so finer strides have to go first.
+// The rounds take strides of 1, then 2 to 3, 4 to 7 and so on, which puts all of a stride's
+// multiples in later rounds than its own.
+fn search_in_rounds(edit partition: Partition, addresses: Addresses) {
   // For each request, the next round in which a stream might start there. Round 0 has no strides,
   // and only fills this in.
   var due = List<Int?>.filled(partition.requests.size, 0)

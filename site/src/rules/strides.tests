@@ -182,3 +182,9 @@ test "chance runs at a finer stride don't break a scan that crosses their hot re
 
   expect census(hot + scan(200, pace: 20)) == ([(200, :strided(64))], 4000)
 }
+
+test "strided streams are numbered in the order that they start" {
+  requests = scan(10, stride: 1000) + scan(10, first: 50_000, delay: 200)
+  expect untangle(requests, Rule {}).streams.map(stream => stream.pattern)
+    == [:strided(1000), :strided(64)]
+}
