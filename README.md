@@ -85,8 +85,9 @@ In site/src, `rules/` has the analysis, `sources/` reads, writes and generates t
 turns them into pixels. None of those has vars or views. `workload.stet` runs them as Wasm in a
 worker, `state/` keeps its answers up to date, and `views/` shows them.
 
-On the machine that this was written on, a million requests load in about 2 seconds, or 6 for the
-worst trace tried. Redrawing them all takes 0.1 seconds, and the last picture is stretched meanwhile.
+On the machine where this was last measured, a million requests load in 2 to 3 seconds. The worst
+traces tried take 10 to 14: those that are all in one small hot region, and a scan with 30% missing.
+Redrawing a million takes 0.1 seconds, and the last picture is stretched meanwhile.
 
 It uses Stet's look, data table, panes, gestures, code field, uploads, icons, dialogs, tooltips and
 shortcuts. It leaves extra/zoomable, which scales a picture equally both ways, since here each axis
