@@ -27,3 +27,7 @@ pub fn Request.blocks(self) -> Span { Span { from: @address, to: @address + @len
 
 // From when the request was issued until it completed.
 pub fn Request.in_flight(self) -> Span { Span { from: @time, to: @time + @latency } }
+
+pub fn Request.repeats(self, other: Request) -> Bool {
+  @address == other.address and @operation == other.operation
+}

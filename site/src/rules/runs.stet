@@ -12,6 +12,11 @@ const batch = 32
 pub const longest_by_chance = 256
 const steps_looked_ahead = 4
 
+// This many readers of the same blocks are never taken for a hot region.
+pub const most_readers = 4
+const members_sampled = 9
+const steps_looked_around = 32
+
 pub fn Addresses.new(requests: [Request]) -> Addresses {
   Addresses { low_bits: requests.map(request => u32.wrap(request.address)) }
 }
@@ -75,10 +80,16 @@ pub fn follow(start: Size, step: fn(Size) -> Size?, most: Int = Int.max_value())
 }
 
 // Among requests that fall at random on a few blocks, one can always pick out some that rise in
-// order. They give themselves away, because at most steps one of their next few addresses is asked
-// for before its turn. In a real stream that's rare, so one step in eight is enough to tell.
+// order. It takes two signs to tell, since a reader that follows another shows the first as well.
 pub fn is_by_chance(partition: Partition, addresses: Addresses, members: [Size]) -> Bool {
-  if members.size > longest_by_chance { return false }
+  members.size <= longest_by_chance
+    and is_often_out_of_turn(partition, addresses, members)
+    and opens_in_hot_region(partition.requests, addresses, members)
+}
+
+// At most steps of a chance run, one of its next few addresses is asked for before its turn. For a
+// lone stream that's rare, so one step in eight is enough.
+fn is_often_out_of_turn(partition: Partition, addresses: Addresses, members: [Size]) -> Bool {
   var out_of_turn = 0
   for step in 2..members.size {
     coming = members[step..min(step + steps_looked_ahead, members.size)]
@@ -101,11 +112,41 @@ fn is_asked_for_between(
 ) -> Bool {
   wanted = partition.requests[member]
   found = addresses.find_near(from, to - from, wanted.address, 0, position => {
-    other = partition.requests[position]
-    partition.is_random(position)
-      and other.address == wanted.address
-      and other.operation == wanted.operation
+    partition.is_random(position) and partition.requests[position].repeats(wanted)
   })
 
   found is not none
+}
+
+// Each reader asks for an address once, but a hot region asks again and again, about as often as a
+// chance run there takes a step. A longer run needs more repeats, so more readers are allowed.
+fn opens_in_hot_region(requests: [Request], addresses: Addresses, members: [Size]) -> Bool {
+  around = steps_looked_around * (members[members.size - 1] - members[0]) / (members.size - 1)
+  readers = (members.size / 2).clamp(most_readers, 2 * most_readers)
+  members[..min(members.size, members_sampled)].any(member => {
+    is_asked_for_more_than(readers, requests, addresses, member, around)
+  })
+}
+
+// Counts the member and its repeats, from `around` positions before it to as many after.
+fn is_asked_for_more_than(
+  times: Int,
+  requests: [Request],
+  addresses: Addresses,
+  member: Size,
+  around: Size,
+) -> Bool {
+  wanted = requests[member]
+  var position: Size = max(member - around, 0)
+  for _ in Int(requests[position].repeats(wanted))..=times {
+    position = addresses.find_near(
+      position,
+      member + around - position,
+      wanted.address,
+      0,
+      next => { requests[next].repeats(wanted) },
+    ) else return false
+  }
+
+  true
 }

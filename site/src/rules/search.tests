@@ -114,5 +114,5 @@ test "writes at random to a few places are nearly all left as random" {
 test "a reader that's always a little behind another is still a stream" {
   lag = each(1, 2, 3)
   partition = untangle(at_addresses(List.filled_by(60, i => 8 * (i / 2 + lag * (i % 2)))), Rule {})
-  expect partition.streams.size == 2 and partition.owners.count(owner => owner is none) <= 1
+  expect partition.streams.size == 2 and not partition.owners.has(none)
 }

@@ -140,14 +140,37 @@ test "a stretch with enough steps is one whole stream, and no multiple has any o
   }
 }
 
-test "a scan that's put down to chance isn't dealt out among wider streams" (seed: u32) {
+// Copies of a fifth of these requests, which come a little early.
+fn early_copies(requests: [Request], edit rng: Rng) -> List<Request> {
+  early = requests.filter(request => request.time >= 15 * microsecond and rng.chance(0.2))
+  early.map(request => Request { ..request, time: request.time - 15 * microsecond })
+}
+
+test "a scan whose blocks are often asked for just ahead of it is still whole" (seed: u32) {
+  var rng = random.new(seed)
+  (count, gap) = (rng.between(30, 250), rng.between(1, 8))
+  requests = scan(count, without: [gap])
+  early = early_copies(requests, edit rng)
+
+  // A copy of the second request after the gap can start the stream ahead of the first.
+  copied = early.map(request => request.address / 64)
+  overtaken = Int(copied.has(gap + 2) and not copied.has(gap + 1))
+  expect census(requests + early).0[0] == (count - gap - 1 - overtaken, :strided(64))
+}
+
+test "a scan isn't dealt out among wider streams, even if it's put down to chance" (seed: u32) {
   var rng = random.new(seed)
   var requests = scan(rng.between(30, 250), without: [rng.between(1, 8)])
 
-  // Asking for a fifth of the addresses a little early makes the scan look like a hot region.
-  early = requests.filter(request => request.time >= 15 * microsecond and rng.chance(0.2))
-  requests += early.map(request => Request { ..request, time: request.time - 15 * microsecond })
-  expect census(requests).0.filter(((_, pattern)) => pattern != :strided(64)) == []
+  // Eight sets of copies make the scan look like a hot region.
+  early = early_copies(requests, edit rng)
+  for _ in 0..each(1, 8) { requests += early }
+  partition = untangle(requests.sorted_by(request => request.time), Rule {})
+
+  // Once in thousands of seeds, the copies keep a wider stride among themselves.
+  wider = partition.streams.filter(stream => stream.pattern != :strided(64))
+  members = wider.flat_map(stream => stream.members.map(member => partition.requests[member]))
+  expect members.filter(member => not early.any(other => other.address == member.address)) == []
 }
 
 test "two scans of the same blocks are both whole, whichever starts first" {
