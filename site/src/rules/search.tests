@@ -46,6 +46,21 @@ test "a stray request for a stream's next block doesn't cut it short" {
     == [(:sequential, [0, 1, 3, 4])]
 }
 
+test "a stray request that leads nowhere doesn't hide a stream" {
+  // The stray is a skip away, or has the stream's length but leaves the next step out of reach.
+  expect found(with_lengths([(0, 8), (8, 8), (17, 99), (16, 8), (24, 8)]), rule: Rule {
+    ..three_steps,
+    max_skip: 1,
+  }) == [(:sequential, [0, 1, 3, 4])]
+
+  expect found(at_addresses([0, 8, 16, 16, 999, 24]), rule: Rule { ..three_steps, reach: 2 })
+    == [(:sequential, [0, 1, 3, 5])]
+
+  // This one goes on for a step of its own.
+  expect found(with_lengths([(0, 8), (8, 1), (9, 50), (8, 4), (12, 8), (20, 8)]))
+    == [(:sequential, [0, 3, 4, 5])]
+}
+
 test "two readers of the same blocks are two streams" {
   expect found(at_addresses([0, 8, 0, 16, 8, 24, 16, 24]))
     == [(:sequential, [0, 1, 3, 5]), (:sequential, [2, 4, 6, 7])]
