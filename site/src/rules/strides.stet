@@ -61,17 +61,17 @@ type Search { partition: read Partition, addresses: read Addresses, upcoming: re
 // The stream that `start` leads to in this round. A run that's refused is added to the doubts.
 fn Search.stream_from(self, start: Size, round: Int, edit doubts: Doubts) -> Stream? {
   seconds = @seconds_after(start, doubts)
-  (_, stride) = try @first_step(start, seconds, strides_in(round), @partition.rule.min_steps)
+  (second, stride) = try @first_step(start, seconds, strides_in(round), @partition.rule.min_steps)
 
   // Judging a run by its opening limits the work that's wasted if it's refused.
-  opening = @run_from(start, stride, longest_by_chance + 1)
+  opening = [start] + @run_from(second, stride, longest_by_chance)
   if @is_doubtful(opening, doubts) {
     doubts.add(opening)
     return none
   }
 
   // Its first requests may have been refused on account of a stream that's been taken out since.
-  members = @run_from(start, stride, @partition.requests.size)
+  members = [start] + @run_from(second, stride, @partition.requests.size)
   whole = @run_up_to(start, stride) + members[1..]
   is_extended = whole.size > members.size and not @is_doubtful(whole, doubts)
   Stream { pattern: :strided(stride), members: if is_extended { whole } else { members } }

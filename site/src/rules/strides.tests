@@ -1,5 +1,7 @@
 import random { Rng }
+import ./remainder
 import ./request { Operation, Request, microsecond }
+import ./samples { at_addresses }
 import ./search { untangle }
 import ./streams { Partition, Pattern, Rule, Stream }
 
@@ -121,15 +123,18 @@ fn stretches(partition: Partition, stride: Int) -> List<List<Size>> {
   found
 }
 
-test "a stretch with enough steps is one whole stream, and no multiple has any of it" (seed: u32) {
-  var rng = random.new(seed)
-  rule = Rule {
+fn draw_rule(edit rng: Rng) -> Rule {
+  Rule {
     min_steps: rng.between(2, 14),
     reach: [1, 3, 8, 40, 512, 4096][rng.below(6)],
     max_skip: [0, 0, 8][rng.below(3)],
     max_stride: [32, 100, 65_536, (1 << 48) - 1][rng.below(4)],
   }
+}
 
+test "a stretch with enough steps is one whole stream, and no multiple has any of it" (seed: u32) {
+  var rng = random.new(seed)
+  rule = draw_rule(edit rng)
   partition = untangle(lossy_scans(edit rng), rule)
   for stride in 1..=min(rule.max_stride, 400) {
     for members in stretches(partition, stride) {
@@ -138,6 +143,40 @@ test "a stretch with enough steps is one whole stream, and no multiple has any o
       }
     }
   }
+}
+
+// Up to four scans that keep meeting at the same addresses, as they cross, follow and overtake.
+fn meeting_scans(edit rng: Rng) -> List<Request> {
+  var requests = List<Request>()
+  for _ in 0..rng.between(2, 4) {
+    count = rng.between(5, 50)
+    requests += scan(
+      count,
+      without: List.filled_by(rng.below(count / 4), _ => rng.below(count)),
+      first: 16 * rng.below(8),
+      stride: [16, 16, 32, 48, 64][rng.below(5)],
+      pace: rng.between(1, 10),
+      delay: rng.below(60),
+      operation: if rng.chance(0.1) { :read } else { :write },
+    )
+  }
+
+  requests.sorted_by(request => request.time)
+}
+
+test "scans that repeat each other's addresses leave no stream in the remainder" (seed: u32) {
+  var rng = random.new(seed)
+  rule = draw_rule(edit rng)
+  partition = untangle(meeting_scans(edit rng), rule)
+  for stride in 16..=min(rule.max_stride, 400) by 16 {
+    expect remainder.longest_strided(partition, stride) < rule.min_steps
+  }
+}
+
+test "a stream's second request needn't be the soonest, if that one leads nowhere" {
+  requests = at_addresses([0, 100, 100, 7, 200])
+  expect untangle(requests, Rule { min_steps: 2, reach: 2 }).streams
+    == [Stream { pattern: :strided(100), members: [0, 2, 4] }]
 }
 
 // Copies of a fifth of these requests, which come a little early.
