@@ -3,12 +3,19 @@
 import ./request { Request }
 import ./runs { Addresses }
 import ./sequences
-import ./streams { Partition, Rule }
+import ./streams { Partition, Rule, Stream }
 import ./strides
 
 // Sequential streams go first, or else every second request of one would pass for a stride.
 pub fn untangle(take requests: List<Request>, rule: Rule) -> Partition {
   claim result.requests == old requests and result.rule == rule
+
+  // No sequential stream is left among the random requests, unless chance could explain it.
+  claim every stream: Stream {
+    if sequences.is_missed(stream, result) {
+      sequences.leads_to_repeats(stream.members[0], old requests, rule)
+    }
+  }
 
   addresses = Addresses(requests)
   var partition = Partition(requests, rule)

@@ -1,13 +1,51 @@
 // Finding streams in which each request starts where the last one ended.
+part proofs/sequences
+
 import ./runs { Addresses }
-import ./streams { Partition, Stream }
+import ./request { Request }
+import ./streams { Partition, Rule, Stream }
+
+// A sequential stream that keeps the rule, but whose requests are all random.
+pub spec fn is_missed(stream: Stream, partition: Partition) -> Bool {
+  stream.pattern == :sequential
+    and streams.is_stream(stream, partition.requests, partition.rule)
+    and every member in stream.members {
+      member < partition.owners.size and partition.owners[member] is none
+    }
+}
+
+// Whether any sequential steps from here reach an address that could be called hot.
+pub spec fn leads_to_repeats(position: Size, requests: [Request], rule: Rule) -> Bool {
+  decreases requests.size - position
+
+  position < requests.size
+    and (runs.is_much_repeated(requests, requests[position])
+      or any next in position + 1..requests.size {
+        rule.allows_step(requests, :sequential, position, next)
+          and leads_to_repeats(next, requests, rule)
+      })
+}
 
 pub fn find_all(edit partition: Partition, addresses: Addresses) {
+  proved require addresses.are_for(partition.requests)
   claim partition.requests == old partition.requests and partition.rule == old partition.rule
+  claim every stream: Stream {
+    if is_missed(stream, partition) {
+      leads_to_repeats(stream.members[0], partition.requests, partition.rule)
+    }
+  }
 
   min_steps = partition.rule.min_steps
-  var prospects = List<Int>.filled(partition.requests.size, min_steps)
+  var prospects = List<Size>.filled(partition.requests.size, min_steps)
   for start in 0..partition.requests.size {
+    invariant partition.requests == old partition.requests and partition.rule == old partition.rule
+    invariant are_upper_bounds(prospects, partition)
+    invariant every stream: Stream {
+      if is_missed(stream, partition) and stream.members[0] < start {
+        leads_to_repeats(stream.members[0], partition.requests, partition.rule)
+      }
+    }
+
     if not partition.is_random(start) or prospects[start] < min_steps { continue }
     var members = extended(partition, addresses, [start])
     if members.size == 1 { continue }
@@ -18,6 +56,7 @@ pub fn find_all(edit partition: Partition, addresses: Addresses) {
       members = extended(partition, addresses, opening)
     }
 
+    proof repeats_are_reached(members, partition)
     if runs.is_by_chance(partition, addresses, members) { continue }
     _ = partition.declare(Stream { pattern: :sequential, members })
   }
@@ -25,7 +64,17 @@ pub fn find_all(edit partition: Partition, addresses: Addresses) {
 
 // Takes steps for as long as there are any.
 fn extended(partition: Partition, addresses: Addresses, take members: List<Size>) -> List<Size> {
+  proved require addresses.are_for(partition.requests) and is_free_run(members, partition)
+  claim is_free_run(result, partition)
+    and result.size >= old members.size
+    and result[0] == (old members)[0]
+  claim is_dead_end(result[result.size - 1], partition)
+
   while best_step(partition, addresses, members[members.size - 1]) is some(next) {
+    invariant is_free_run(members, partition)
+      and members.size >= old members.size
+      and members[0] == (old members)[0]
+
     members.push(next)
   }
 
@@ -38,17 +87,36 @@ fn find_opening(
   partition: Partition,
   addresses: Addresses,
   start: Size,
-  edit prospects: List<Int>,
+  edit prospects: List<Size>,
 ) -> List<Size>? {
+  proved require addresses.are_for(partition.requests) and is_free_run([start], partition)
+  proved require are_upper_bounds(prospects, partition)
+  claim are_upper_bounds(prospects, partition)
+  claim match result {
+    some(opening) => is_free_run(opening, partition)
+      and opening[0] == start
+      and opening.size > partition.rule.min_steps
+    none => prospects[start] < partition.rule.min_steps
+  }
+
   min_steps = partition.rule.min_steps
   var members: List<Size> = [start]
   while members.size <= min_steps {
+    invariant are_upper_bounds(prospects, partition)
+    invariant if members.size == 0 {
+      prospects[start] < min_steps
+    } else {
+      is_free_run(members, partition) and members[0] == start
+    }
+
     last = try members.last()
     best = most_promising_step(partition, addresses, last, prospects)
     if best is some(next) and members.size + prospects[next] >= min_steps {
       members.push(next)
     } else {
-      prospects[last] = if best is some(next) { prospects[next] + 1 } else { 0 }
+      most = if best is some(next) { prospects[next] + 1 } else { 0 }
+      proof lowering_keeps_bounds(prospects, partition, last, most)
+      prospects[last] = most
       _ = members.pop()
     }
   }
@@ -60,10 +128,24 @@ fn most_promising_step(
   partition: Partition,
   addresses: Addresses,
   position: Size,
-  prospects: [Int],
+  prospects: [Size],
 ) -> Size? {
+  proved require addresses.are_for(partition.requests)
+    and position < partition.requests.size
+    and prospects.size == partition.requests.size
+  claim match result {
+    some(chosen) => is_free_step(position, chosen, partition) and every next: Size {
+      if is_free_step(position, next, partition) {
+        prospects[chosen] >= min(prospects[next], partition.rule.min_steps)
+      }
+    }
+    none => is_dead_end(position, partition)
+  }
+
   var best = try first_step(partition, addresses, position, _ => true)
   while prospects[best] < partition.rule.min_steps {
+    invariant is_free_step(position, best, partition)
+
     best = first_step(partition, addresses, position, next => prospects[next] > prospects[best])
       else break
   }
@@ -75,6 +157,12 @@ fn most_promising_step(
 // soonest request that fits gives way to a later one for the same block, if that one keeps the
 // stream's length or if the soonest leads nowhere.
 fn best_step(partition: Partition, addresses: Addresses, position: Size) -> Size? {
+  proved require addresses.are_for(partition.requests)
+  claim match result {
+    some(next) => is_free_step(position, next, partition)
+    none => is_dead_end(position, partition)
+  }
+
   requests = partition.requests[..]
   soonest = try first_step(partition, addresses, position, _ => true)
   (address, length) = (requests[soonest].address, requests[position].length)
@@ -98,6 +186,14 @@ fn first_step(
   position: Size,
   is_wanted: fn(Size) -> Bool,
 ) -> Size? {
+  proved require addresses.are_for(partition.requests)
+  claim match result {
+    some(next) => is_free_step(position, next, partition) and is_wanted(next)
+    none => every next: Size {
+      if is_free_step(position, next, partition) { not is_wanted(next) }
+    }
+  }
+
   (requests, rule) = (partition.requests[..], partition.rule)
   last = requests[position]
   addresses.find_near(position, rule.reach, last.blocks().to, rule.max_skip, next => {

@@ -100,6 +100,10 @@ pub fn Partition.declare(edit self, stream: Stream) -> Bool {
       and every member in stream.members { (old @owners)[member] is none })
   claim if result { @streams == old @streams + [stream] } else { identical(self, old self) }
   claim @requests == old @requests and @rule == old @rule
+  claim every position, owner in @owners {
+    (owner is none)
+      == ((old @owners)[position] is none and not (result and stream.members.has(position)))
+  }
 
   if not check_stream(stream, @requests, @rule) { return false }
   if not stream.members.all(member => @is_random(member)) { return false }
@@ -145,4 +149,17 @@ pub proof fn keeps_its_pattern(partition: Partition, id: Size, step: Size) {
     :strided(stride) =>
       next.address == last.address + stride and stride <= partition.rule.max_stride
   }
+}
+
+// The other way around, so that a `fits` that refused too much couldn't excuse a missed stream.
+pub proof fn allows_every_fair_step(rule: Rule, requests: [Request], from: Size, to: Size) {
+  require from < to < requests.size, to - from <= rule.reach
+  require requests[from].operation == requests[to].operation
+
+  spec moved = requests[to].address - requests[from].address
+  claim if 0 <= moved - requests[from].length <= rule.max_skip {
+    rule.allows_step(requests, :sequential, from, to)
+  }
+
+  claim if 1 <= moved <= rule.max_stride { rule.allows_step(requests, :strided(moved), from, to) }
 }

@@ -12,6 +12,9 @@ const most_steps_previewed = 8
 // and then declared in the order that they start.
 pub fn find_all(edit partition: Partition, addresses: Addresses) {
   claim partition.requests == old partition.requests and partition.rule == old partition.rule
+  claim every position, owner in partition.owners {
+    if owner is none { (old partition.owners)[position] is none }
+  }
 
   var draft = copy partition
   search_in_rounds(edit draft, addresses)
