@@ -8,6 +8,7 @@ import ./sources/pasted { Assumptions, Caveats, Reading }
 import ./plot/picture { Picture, Scene }
 import ./rules/report { Area, Report }
 import ./rules/rewrites { Band, Rewrite }
+import ./rules/request { are_in_order }
 import ./rules/search
 import ./rules/streams { Partition, Rule }
 import ./sources/mixture { Recipe }
@@ -21,6 +22,7 @@ pub unique type Workload {
   rewrites: List<Rewrite> = [],
   soonest_rewrites: List<Band?> = [],
 }
+  claim are_in_order(@partition.requests)
 
 pub type Source = mixture(Recipe) | text(Text, Assumptions)
 

@@ -1,5 +1,5 @@
 // Finding the request that's under the pointer.
-import ../rules/request { Request }
+import ../rules/request { Request, are_in_order }
 import ../rules/streams { Partition }
 import ./picture { Scene }
 import ./viewport { Point }
@@ -14,6 +14,8 @@ const stream_advantage = 4.0
 pub data Hit { request: Request, owner: Size?, at: Point }
 
 pub fn nearest(partition: Partition, scene: Scene, pointer: Point) -> Hit? {
+  proved require are_in_order(partition.requests)
+
   (requests, times) = (partition.requests[..], scene.viewport.times)
   slack = reach_in_pixels / F64(scene.width)
   (earliest, latest) =

@@ -31,3 +31,9 @@ pub fn Request.in_flight(self) -> Span { Span { from: @time, to: @time + @latenc
 pub fn Request.repeats(self, other: Request) -> Bool {
   @address == other.address and @operation == other.operation
 }
+
+pub spec fn are_in_order(requests: [Request]) -> Bool {
+  every later in 0..requests.size {
+    every earlier in 0..later { requests[earlier].time <= requests[later].time }
+  }
+}

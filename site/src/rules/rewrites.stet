@@ -1,7 +1,7 @@
 // How soon each block that's written is written again.
 import sorted { SortedMap }
 import ./blocks
-import ./request { Request, millisecond, second }
+import ./request { Request, are_in_order, millisecond, second }
 import ./span { Span }
 
 // Some blocks of the write at position `writer`, whose very next write came `delay` later.
@@ -10,17 +10,46 @@ pub data Rewrite { writer: Size, blocks: Span, delay: Int }
 // Blocks that were last written by one request.
 data Extent { blocks: Span, writer: Size }
 
-// A write may be overwritten a piece at a time, so it can have several rewrites. The requests have
-// to be in order of time.
+// Whether the request at `writer` is a write that has all of these blocks.
+pub spec fn wrote(requests: [Request], writer: Size, span: Span) -> Bool {
+  writer < requests.size
+    and requests[writer].operation == :write
+    and requests[writer].address
+      <= span.from
+      < span.to
+      <= requests[writer].address + requests[writer].length
+}
+
+// Its blocks were written by its writer, and again just `delay` later, which is never negative.
+pub spec fn is_genuine(rewrite: Rewrite, requests: [Request]) -> Bool {
+  wrote(requests, rewrite.writer, rewrite.blocks)
+    and rewrite.delay >= 0
+    and any later in rewrite.writer + 1..requests.size {
+      wrote(requests, later, rewrite.blocks)
+        and requests[later].time == requests[rewrite.writer].time + rewrite.delay
+    }
+}
+
+// A write may be overwritten a piece at a time, so it can have several rewrites.
 pub fn find_rewrites(requests: [Request]) -> List<Rewrite> {
+  proved require are_in_order(requests)
+  claim every rewrite in result { is_genuine(rewrite, requests) }
+
   var rewrites = List<Rewrite>()
 
   // These never overlap, and each one's key is its end.
   var extents = SortedMap<Int, Extent>()
   for position, request in requests {
+    invariant are_written_before(extents, requests, position)
+    invariant every rewrite in rewrites { is_genuine(rewrite, requests) }
+
     if request.operation != :write { continue }
     written = request.blocks()
     while cut_out(edit extents, written) is some(lost) {
+      invariant are_written_before(extents, requests, position)
+      invariant every rewrite in rewrites { is_genuine(rewrite, requests) }
+
+      prove wrote(requests, position, lost.blocks)
       delay = request.time - requests[lost.writer].time
       rewrites.push(Rewrite { writer: lost.writer, blocks: lost.blocks, delay })
     }
@@ -31,8 +60,33 @@ pub fn find_rewrites(requests: [Request]) -> List<Rewrite> {
   rewrites
 }
 
+spec fn are_written_before(extents: SortedMap<Int, Extent>, requests: [Request], end: Int) -> Bool {
+  extents.is_valid() and every entry in extents.entries() {
+    entry.value.writer < end and wrote(requests, entry.value.writer, entry.value.blocks)
+  }
+}
+
+spec fn is_piece_of(piece: Extent, extents: SortedMap<Int, Extent>) -> Bool {
+  any entry in extents.entries() {
+    piece.writer == entry.value.writer
+      and entry.value.blocks.from <= piece.blocks.from < piece.blocks.to <= entry.value.blocks.to
+  }
+}
+
 // Removes and returns the lowest piece of an extent that lies in `written`.
 fn cut_out(edit extents: SortedMap<Int, Extent>, written: Span) -> Extent? {
+  proved require extents.is_valid()
+  claim extents.is_valid()
+  claim every entry in extents.entries() {
+    (old extents).entries().has(entry) or is_piece_of(entry.value, old extents)
+  }
+
+  claim if result is some(lost) {
+    is_piece_of(lost, old extents)
+      and written.from <= lost.blocks.from
+      and lost.blocks.to <= written.to
+  }
+
   var later = extents.iter().greater_than(written.from)
   extent = copy (try later.next()).value
   shared = try extent.blocks.overlap(written)

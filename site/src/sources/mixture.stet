@@ -1,7 +1,7 @@
 // Makes up a workload, by merging the requests of several programs that share one drive.
 import math { tau }
 import random { Rng }
-import ../rules/request { Operation, Request, microsecond }
+import ../rules/request { Operation, Request, are_in_order, microsecond }
 
 pub type RequestCount = Int where 100 <= it <= 2_000_000, "Choose from 100 to 2,000,000."
 pub type ProgramCount = Int where 0 <= it <= 24, "Choose from 0 to 24."
@@ -33,6 +33,8 @@ type Mixer { rng: Rng, blocks: Int, duration: Int, requests: List<Request> = [] 
 
 // The same recipe always gives the same requests, in order of time from 0.
 pub fn generate(recipe: Recipe) -> List<Request> {
+  claim result.size > 0 and result[0].time == 0 and are_in_order(result)
+
   var mixer = Mixer {
     rng: random.new(recipe.seed),
     blocks: max(recipe.requests * blocks_per_request, least_blocks),
@@ -136,6 +138,8 @@ fn Mixer.schedule(edit self, count: Int, percent_of_run: Int) -> List<Int> {
 
 // A rough solid-state drive, which is slower for long requests, for writes, and when it's busy.
 fn add_latencies(edit requests: [Request]) {
+  claim every position, request in requests { request.time == (old requests)[position].time }
+
   var completions = List<Int>()
   for edit request in requests {
     completions.retain(completion => completion > request.time)

@@ -1,5 +1,7 @@
 // Reading a trace from text, which has one request on each line.
-import ../rules/request { Address, Length, Operation, Request, Time, block_bytes, microsecond }
+import ../rules/request {
+  Address, Length, Operation, Request, Time, are_in_order, block_bytes, microsecond,
+}
 import ../units { TimeUnit }
 import ./columns { Columns, Role, SizeUnit }
 import ./fields
@@ -23,18 +25,37 @@ data Row { line_number: Int, time: Int, request: Request }
 
 type Line { number: Int, fields: List<Str> }
 
+spec fn has_content(line: [u8]) -> Bool {
+  (any char in utf8_chars(line) { not is_blank_char(char) }) and not line.trim().starts_with("#")
+}
+
 // The requests come back in order of time, with the first at 0. One bad line refuses the whole
 // text, since figures from part of a trace would look just like figures from all of it.
 pub fn read(text: Str, assumptions: Assumptions) -> Reading fails Unreadable {
+  claim if succeeds {
+    result.requests.size > 0 and result.requests[0].time == 0 and are_in_order(result.requests)
+  }
+
+  // Each line is kept or counted as left out, unless it's the header.
+  spec lines = text.parts('\n').count(has_content)
+  claim if succeeds {
+    lines - 1 <= result.requests.size + result.caveats.left_out <= lines
+  }
+
   var rows = List<Row>(), caveats = Caveats {}, is_first = true
   var columns = Columns.in_usual_order(assumptions.time_unit, assumptions.size_unit)
   var number = 0
+  spec var headers = 0
   for content in text.split('\n') {
+    invariant rows.size + caveats.left_out + headers + _rest.remaining().count(has_content) == lines
+    invariant 0 <= headers <= 1 - Int(is_first)
+
     number += 1
     if content.is_blank() or content.trim().starts_with("#") { continue }
     line = Line { number, fields: fields.split(content) }
     if replace(edit is_first, false) and line.is_header() {
       columns = line.read_header(assumptions)
+      spec headers += 1
     } else if line.read_row(columns, assumptions.latency, edit caveats) is some(row) {
       rows.push(row)
     } else {
@@ -46,6 +67,10 @@ pub fn read(text: Str, assumptions: Assumptions) -> Reading fails Unreadable {
 }
 
 fn from_time_zero(take rows: List<Row>) -> List<Request> {
+  claim if succeeds {
+    result.size == old rows.size > 0 and result[0].time == 0 and are_in_order(result)
+  }
+
   rows.sort_by_int(row => row.time)
   start = rows.first()?.time else fail Unreadable { message: "There are no reads or writes here." }
   rows.map(row => {
@@ -74,6 +99,8 @@ fn Line.read_header(self, assumptions: Assumptions) -> Columns {
 
 // Gives none for a request that moves no data, such as a flush.
 fn Line.read_row(self, columns: Columns, usual_latency: Time, edit caveats: Caveats) -> Row? {
+  claim caveats.left_out == old caveats.left_out
+
   kind = @field(columns, :operation).lower_ascii()
   if kind is "d" | "ds" | "discard" | "t" | "trim" | "unmap" | "f" | "ff" | "fn" | "flush" | "n" {
     return none
