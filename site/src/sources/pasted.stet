@@ -51,6 +51,12 @@ pub fn read(text: Str, assumptions: Assumptions) -> Reading fails Unreadable {
     invariant 0 <= headers <= 1 - Int(is_first)
 
     number += 1
+
+    // Whatever followed one would pass for extra fields, or a comment, and be lost.
+    if content.trim().has('\r') {
+      fail Unreadable { message: "Line {number} has a carriage return with no line feed after it." }
+    }
+
     if content.is_blank() or content.trim().starts_with("#") { continue }
     line = Line { number, fields: fields.split(content) }
     if replace(edit is_first, false) and line.is_header() {

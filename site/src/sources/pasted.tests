@@ -52,6 +52,9 @@ expect problem_with("0 -8 8") == "Line 1 has “-8”, which can't be its addres
 expect problem_with("0 0 8\nsoon 0 8") == "Line 2 has “soon”, which can't be its time."
 expect problem_with("0 0 8 x") == "Line 1 has “x” where R or W should be."
 
+expect problem_with(each("0 0 8 W 5\r1 8 8 W 5\r", "# A trace\r0 0 8\n1 8 8"))
+  == "Line 1 has a carriage return with no line feed after it."
+
 expect problem_with("time,lba\n1,2")
   == "Line 1 looks like a header, but has no column named “length”."
 
@@ -63,4 +66,90 @@ expect problem_with("0 0 8\n9000000000000 0 8").starts_with("Line 2 is over 52 d
 test "no text makes it panic" (text: Text, time: Int, address: Int, length: Int, latency: Int) {
   _ = problem_with(text)
   _ = problem_with("{time} {address} {length} W {latency}\n{text},{text},{text}")
+}
+
+type Tick = Int where 0 <= it <= 5
+type Separator = comma | tab | semicolon | space
+
+// What a line is meant to be. A request has 0 to 5 blocks, and may lack its last fields.
+type Meant = request(time: Tick, length: Tick, tail: Tail) | flush | trim | blank | comment
+type Tail = bare | with_operation(Operation) | with_latency(Operation, Tick)
+
+// Each line's address is its number, so that no two requests can be confused.
+fn fields_for(meant: Meant, number: Int) -> List<Text> {
+  match meant {
+    :request(time, length, tail) => {
+      first: List<Text> = ["{time}", "{number}", "{length}"]
+      match tail {
+        :bare => first
+        :with_operation(operation) => first + [operation.name]
+        :with_latency(operation, latency) => first + [operation.name, "{latency}"]
+      }
+    }
+    :flush => ["3", "0", "0", "FF"]
+    :trim => ["3", "{number}", "8", "D"]
+    :blank => [" "]
+    :comment => [" # 3", "{number}", "8"]
+  }
+}
+
+fn lines_for(meants: [Meant], separator: Separator) -> List<Text> {
+  between = [",", "\t", ";", " "][Int(separator)]
+  List.filled_by(meants.size, i => fields_for(meants[i], i).join(between))
+}
+
+fn expected_from(meants: [Meant]) -> Reading {
+  var requests = List<Request>(), caveats = Caveats {}
+  for address, meant in meants {
+    if meant is :blank | :comment { continue }
+    if meant is :request(time, length, tail) and length > 0 {
+      (operation, latency) = match tail {
+        :bare => (Operation.write, 77)
+        :with_operation(operation) => (operation, 77)
+        :with_latency(operation, latency) => (operation, 1000 * latency)
+      }
+
+      requests.push(Request { time: 1000 * time, address, length, operation, latency })
+      caveats.no_operation += Int(tail == :bare)
+      caveats.no_latency += Int(latency == 77)
+    } else {
+      caveats.left_out += 1
+    }
+  }
+
+  start = requests.map(request => request.time).min() else 0
+  for edit request in requests { request.time -= start }
+  Reading { requests: requests.sorted_by(request => request.time), caveats }
+}
+
+test "each line is kept as it was meant, or counted as left out" (
+  meants: List<Meant>,
+  separator: Separator,
+) {
+  header = each("", "time lba size op latency\n", "# A trace\n\ntime,lba,size,op,latency\n")
+  text = header + lines_for(meants, separator).join(each("\n", "\r\n")) + each("", "\n")
+  expected = expected_from(meants)
+  if expected.requests.is_empty() {
+    expect problem_with(text) == "There are no reads or writes here."
+  } else {
+    expect read(text, Assumptions { latency: 77 }) == expected
+  }
+}
+
+test "one bad line refuses them all, wherever it is" (meants: List<Meant>, place: u8) {
+  bad = each(
+    "1 2",
+    "1 2 x",
+    "1 -2 8",
+    "1 2 8 x",
+    "1 2 8 W x",
+    "1,,8",
+    "x 2 8",
+    "time lba size",
+    "1 2 8 W 5\r2 3 8 W 5",
+  )
+  var lines = lines_for([Meant.flush] + meants, :space)
+  at = 1 + Int(place) % lines.size
+  lines.insert(at, bad)
+  expect problem_with(lines.join("\n")).starts_with("Line {at + 1} ")
 }
