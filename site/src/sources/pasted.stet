@@ -29,6 +29,11 @@ spec fn has_content(line: [u8]) -> Bool {
   (any char in utf8_chars(line) { not is_blank_char(char) }) and not line.trim().starts_with("#")
 }
 
+spec fn is_titles(line: [u8]?) -> Bool {
+  line?.utf8() is some(content)
+    and every field in fields.split(content) { field.size == 0 or not field[0].is_digit() }
+}
+
 // The requests come back in order of time, with the first at 0. One bad line refuses the whole
 // text, since figures from part of a trace would look just like figures from all of it.
 pub fn read(text: Str, assumptions: Assumptions) -> Reading fails Unreadable {
@@ -36,10 +41,11 @@ pub fn read(text: Str, assumptions: Assumptions) -> Reading fails Unreadable {
     result.requests.size > 0 and result.requests[0].time == 0 and are_in_order(result.requests)
   }
 
-  // Each line is kept or counted as left out, unless it's the header.
+  // Each line is kept or counted as left out, unless it's the first and has only titles.
   spec lines = text.parts('\n').count(has_content)
+  spec first = text.parts('\n').first_where(has_content)
   claim if succeeds {
-    lines - 1 <= result.requests.size + result.caveats.left_out <= lines
+    result.requests.size + result.caveats.left_out == lines - Int(is_titles(first))
   }
 
   var rows = List<Row>(), caveats = Caveats {}, is_first = true
@@ -48,7 +54,11 @@ pub fn read(text: Str, assumptions: Assumptions) -> Reading fails Unreadable {
   spec var headers = 0
   for content in text.split('\n') {
     invariant rows.size + caveats.left_out + headers + _rest.remaining().count(has_content) == lines
-    invariant 0 <= headers <= 1 - Int(is_first)
+    invariant if is_first {
+      headers == 0 and _rest.remaining().first_where(has_content) == first
+    } else {
+      headers == Int(is_titles(first))
+    }
 
     number += 1
 
