@@ -30,12 +30,40 @@ pub fn Area.part_of(self, time: Int, span: Span) -> Span? {
   if @times.has(time) { span.overlap(@addresses) } else { none }
 }
 
+// The same, written out for the claims, so that a slip in `part_of` couldn't hide.
+pub spec fn Area.has(self, request: Request) -> Bool {
+  @times.from <= request.time < @times.to and @blocks_of(request) > 0
+}
+
+pub spec fn Area.blocks_of(self, request: Request) -> Int {
+  min(request.address + request.length, @addresses.to) - max(request.address, @addresses.from)
+}
+
 // How many of the area's requests are in one stream.
 pub data Share { key stream: Size, requests: Int }
 
 pub data Census { reads: Int = 0, writes: Int = 0, random: Int = 0, shares: List<Share> = [] }
 
 pub fn Census.total(self) -> Int { @reads + @writes }
+
+// How many of the requests before `end` are in the area and have this owner.
+pub spec fn count_owned(partition: Partition, area: Area, owner: Size?, end: Int) -> Int {
+  require 0 <= end <= partition.requests.size
+
+  range_list(0, end).count(at => area.has(partition.requests[at]) and partition.owners[at] == owner)
+}
+
+pub spec fn Census.is_right(self, partition: Partition, area: Area) -> Bool {
+  requests = partition.requests
+  @reads == requests.count(request => area.has(request) and request.operation == :read)
+    and @writes == requests.count(request => area.has(request) and request.operation == :write)
+    and @random == count_owned(partition, area, none, requests.size)
+    and (every share in @shares {
+      share.requests == count_owned(partition, area, share.stream, requests.size) > 0
+    })
+    and (every at in 1..@shares.size { @shares[at - 1].stream < @shares[at].stream })
+    and @random + @shares.sum(share => share.requests) == @reads + @writes
+}
 
 pub data Report {
   area: Area,
@@ -54,6 +82,20 @@ pub fn measure(partition: Partition, all_rewrites: [Rewrite], area: Area) -> Rep
       result.distinct_blocks == blocks.covered_below(touched(partition.requests, area), end)
     }
   }
+
+  claim result.area == area and result.census.is_right(partition, area)
+  claim result.blocks_moved == partition.requests.sum(request => if area.has(request) {
+    area.blocks_of(request)
+  } else {
+    0
+  })
+
+  claim result.blocks_written
+    == partition.requests.sum(request => if area.has(request) and request.operation == :write {
+      area.blocks_of(request)
+    } else {
+      0
+    })
 
   requests = partition.requests[..]
   parts = touched(requests, area)
@@ -84,13 +126,29 @@ pub fn touched(requests: [Request], area: Area) -> List<Span> {
   }
 
   claim every part in result { 0 <= part.from and part.to <= area.addresses.to }
+  claim result.sum(part => part.size())
+    == requests.sum(request => if area.has(request) { area.blocks_of(request) } else { 0 })
 
   requests.filter_map(request => area.part_of(request.time, request.blocks()))
 }
 
 fn take_census(partition: Partition, area: Area) -> Census {
+  claim result.is_right(partition, area)
+
   var census = Census {}, counts = List.filled(partition.streams.size, 0)
   for position, request in partition.requests {
+    invariant census.shares.is_empty() and counts.size == partition.streams.size
+    invariant census.reads
+      == partition.requests[..position].count(done => area.has(done) and done.operation == :read)
+    invariant census.writes
+      == partition.requests[..position].count(done => area.has(done) and done.operation == :write)
+    invariant census.random == count_owned(partition, area, none, position)
+    invariant every stream, count in counts {
+      count == count_owned(partition, area, stream, position)
+    }
+
+    invariant census.random + counts.sum() == census.reads + census.writes
+
     if area.part_of(request.time, request.blocks()) is none { continue }
     if request.operation == :read { census.reads += 1 } else { census.writes += 1 }
     if partition.owners[position] is some(stream) {
@@ -101,6 +159,15 @@ fn take_census(partition: Partition, area: Area) -> Census {
   }
 
   for stream, requests in counts {
+    invariant census.shares.sum(share => share.requests) == counts[..stream].sum()
+    invariant every share in census.shares {
+      share.stream < stream and share.requests == counts[share.stream] > 0
+    }
+
+    invariant every at in 1..census.shares.size {
+      census.shares[at - 1].stream < census.shares[at].stream
+    }
+
     if requests > 0 { census.shares.push(Share { stream, requests }) }
   }
 

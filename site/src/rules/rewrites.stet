@@ -131,8 +131,29 @@ pub data Rewriting {
   blocks_by_band: List<Int>,
 }
 
+// How many of the blocks were overwritten within this time.
+pub spec fn blocks_within(rewrites: [Rewrite], delay: Int) -> Int {
+  rewrites.sum(rewrite => if rewrite.delay <= delay {
+    rewrite.blocks.to - rewrite.blocks.from
+  } else {
+    0
+  })
+}
+
+// Half of the blocks were overwritten within this time, and fewer than half any sooner.
+pub spec fn is_median(delay: Int, rewrites: [Rewrite]) -> Bool {
+  total = rewrites.sum(rewrite => rewrite.blocks.to - rewrite.blocks.from)
+  2 * blocks_within(rewrites, delay - 1) < total <= 2 * blocks_within(rewrites, delay)
+}
+
 pub fn summarize(take rewrites: List<Rewrite>) -> Rewriting {
-  proved require every rewrite in rewrites { rewrite.blocks.from >= 0 }
+  proved require every rewrite in rewrites { 0 <= rewrite.blocks.from < rewrite.blocks.to }
+  claim result.blocks == (old rewrites).sum(rewrite => rewrite.blocks.to - rewrite.blocks.from)
+  claim result.soonest == (old rewrites).map(rewrite => rewrite.delay).min()
+  claim match result.median {
+    some(median) => is_median(median, old rewrites)
+    none => (old rewrites).is_empty()
+  }
 
   distinct_blocks = blocks.count_distinct(rewrites.map(rewrite => rewrite.blocks))
   var blocks_by_band = List.filled(Band.all.size, 0)
@@ -152,9 +173,27 @@ pub fn summarize(take rewrites: List<Rewrite>) -> Rewriting {
 
 // The least delay within which half of the blocks were overwritten.
 fn median_delay(soonest_first: [Rewrite]) -> Int? {
+  proved require every rewrite in soonest_first { rewrite.blocks.from < rewrite.blocks.to }
+  proved require every later in 0..soonest_first.size {
+    every earlier in 0..later { soonest_first[earlier].delay <= soonest_first[later].delay }
+  }
+
+  claim match result {
+    some(median) => is_median(median, soonest_first)
+    none => soonest_first.is_empty()
+  }
+
   total = soonest_first.sum(rewrite => rewrite.blocks.size())
   var so_far = 0
-  for rewrite in soonest_first {
+  for at, rewrite in soonest_first {
+    invariant so_far == soonest_first[..at].sum(done => done.blocks.size())
+      and (at == 0 or 2 * so_far < total)
+
+    prove blocks_within(soonest_first[at..], rewrite.delay - 1) == 0
+    prove blocks_within(soonest_first[..at], rewrite.delay - 1) <= so_far
+    prove blocks_within(soonest_first, rewrite.delay - 1) <= so_far
+    prove blocks_within(soonest_first[..at + 1], rewrite.delay) == so_far + rewrite.blocks.size()
+    prove blocks_within(soonest_first, rewrite.delay) >= so_far + rewrite.blocks.size()
     so_far += rewrite.blocks.size()
     if 2 * so_far >= total { return rewrite.delay }
   }
