@@ -5,12 +5,23 @@ import ./span { Span }
 // of some equal slices of the window.
 pub data Depth { mean: F64, peak: Int, profile: List<F64> }
 
+pub spec fn depth_at(flights: [Span], moment: Int) -> Int {
+  flights.count(flight => flight.from <= moment < flight.to)
+}
+
 // The depth during a window, given when each request was in flight. A request that completes just
 // as another is issued doesn't overlap it.
 pub fn measure_depth(flights: [Span], window: Span, max_slices: Int) -> Depth {
   require window.from < window.to, max_slices >= 1
+  claim every moment in window.from..window.to { depth_at(flights, moment) <= result.peak }
+  claim any moment in window.from..window.to { depth_at(flights, moment) == result.peak }
 
   inside = flights.filter_map(flight => flight.overlap(window))
+  prove every moment: Int {
+    depth_at(inside, moment) == if window.has(moment) { depth_at(flights, moment) } else { 0 }
+  }
+
+  prove depth_at(flights, window.from) == depth_at(inside, window.from)
   slices = window.slices(min(max_slices, window.size()))
   busy = busy_times(inside, slices)
   Depth {
@@ -22,17 +33,67 @@ pub fn measure_depth(flights: [Span], window: Span, max_slices: Int) -> Depth {
 
 // The depth only rises when a request is issued, so it's enough to look at those moments.
 fn peak_depth(flights: [Span]) -> Int {
+  claim every moment: Int { depth_at(flights, moment) <= result }
+  claim result == 0 or any moment: Int { depth_at(flights, moment) >= result }
+
   var issues = flights.map(flight => flight.from), completions = flights.map(flight => flight.to)
   issues.sort()
   completions.sort()
+  prove every moment: Int {
+    depth_at(flights, moment) == count_up_to(issues, moment) - count_up_to(completions, moment)
+  } by {
+    issued_less_completed(flights, moment)
+  }
 
   var peak = 0, completed = 0
   for earlier, moment in issues {
-    while completions.get(completed) is some(end) and end <= moment { completed += 1 }
+    invariant 0 <= completed <= completions.size and peak >= 0
+    invariant completed == 0 or earlier > 0 and completions[completed - 1] <= issues[earlier - 1]
+    invariant every done in 0..earlier { done + 1 - count_up_to(completions, issues[done]) <= peak }
+    invariant peak == 0 or any done in 0..earlier { depth_at(flights, issues[done]) >= peak }
+
+    while completions.get(completed) is some(end) and end <= moment {
+      invariant 0 <= completed <= completions.size
+        and (completed == 0 or completions[completed - 1] <= moment)
+
+      completed += 1
+    }
+
+    proof counted_come_first(completions, moment)
+    proof counted_come_first(issues, moment)
+    prove completed == count_up_to(completions, moment)
+    prove depth_at(flights, moment) >= earlier + 1 - completed
     peak = max(peak, earlier + 1 - completed)
   }
 
+  prove every moment: Int { depth_at(flights, moment) <= peak } by {
+    counted_come_first(issues, moment)
+    spec issued = count_up_to(issues, moment)
+    prove if issued > 0 {
+      count_up_to(completions, issues[issued - 1]) <= count_up_to(completions, moment)
+    }
+  }
+
   peak
+}
+
+spec fn count_up_to(times: [Int], moment: Int) -> Int { times.count(time => time <= moment) }
+
+proof fn issued_less_completed(flights: [Span], moment: Int) {
+  claim depth_at(flights, moment)
+    == count_up_to(flights.map(flight => flight.from), moment)
+      - count_up_to(flights.map(flight => flight.to), moment)
+}
+
+proof fn counted_come_first(times: [Int], moment: Int) {
+  require every later in 0..times.size {
+    every earlier in 0..later { times[earlier] <= times[later] }
+  }
+
+  decreases times.size
+  claim every at, time in times { (time <= moment) == (at < count_up_to(times, moment)) }
+
+  if times.size > 0 { counted_come_first(times[..times.size - 1], moment) }
 }
 
 // The time that requests spent in flight during each slice, added together.

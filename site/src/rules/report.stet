@@ -7,6 +7,7 @@ import ./span { Span }
 import ./streams { Partition }
 
 const profile_slices = 100
+const whole_drive = Span { from: 0, to: 1 << 48 }
 
 pub data Area { times: Span, addresses: Span }
   where times.from < times.to and 0 <= addresses.from < addresses.to
@@ -65,6 +66,18 @@ pub spec fn Census.is_right(self, partition: Partition, area: Area) -> Bool {
     and @random + @shares.sum(share => share.requests) == @reads + @writes
 }
 
+// How many requests for the area's addresses are in flight, whenever they were issued.
+spec fn Area.depth_at(self, requests: [Request], moment: Int) -> Int {
+  requests.count(
+    request => @blocks_of(request) > 0 and request.time <= moment < request.time + request.latency
+  )
+}
+
+pub spec fn Area.has_peak(self, requests: [Request], peak: Int) -> Bool {
+  (every moment in @times.from..@times.to { @depth_at(requests, moment) <= peak })
+    and any moment in @times.from..@times.to { @depth_at(requests, moment) == peak }
+}
+
 pub data Report {
   area: Area,
   census: Census,
@@ -97,17 +110,15 @@ pub fn measure(partition: Partition, all_rewrites: [Rewrite], area: Area) -> Rep
       0
     })
 
+  claim area.has_peak(partition.requests, result.depth.peak)
+
   requests = partition.requests[..]
   parts = touched(requests, area)
   Report {
     area,
     census: take_census(partition, area),
-    depth: depth_of(
-      requests,
-      area.times,
-      request => request.blocks().overlap(area.addresses) is not none,
-    ),
-    drive_depth: depth_of(requests, area.times, _ => true),
+    depth: depth_of(requests, area),
+    drive_depth: depth_of(requests, Area { ..area, addresses: whole_drive }),
     blocks_moved: parts.sum(part => part.size()),
     blocks_written: count_written(requests, area),
     distinct_blocks: blocks.count_distinct(parts),
@@ -174,9 +185,18 @@ fn take_census(partition: Partition, area: Area) -> Census {
   census
 }
 
-fn depth_of(requests: [Request], window: Span, counts: fn(Request) -> Bool) -> Depth {
-  flights = requests.filter_map(request => if counts(request) { request.in_flight() } else { none })
-  queue.measure_depth(flights, window, profile_slices)
+fn depth_of(requests: [Request], area: Area) -> Depth {
+  claim area.has_peak(requests, result.peak)
+
+  flights = requests.filter_map(request => {
+    if request.blocks().overlap(area.addresses) is none { none } else { some(request.in_flight()) }
+  })
+
+  prove every moment: Int {
+    queue.depth_at(flights, moment) == area.depth_at(requests, moment)
+  }
+
+  queue.measure_depth(flights, area.times, profile_slices)
 }
 
 fn count_written(requests: [Request], area: Area) -> Int {
