@@ -23,6 +23,11 @@ pub unique type Workload {
   soonest_rewrites: List<Band?> = [],
 }
   claim are_in_order(@partition.requests)
+  // The streams depend on the trace and the rule alone, so no zoom, drawing or box can change them.
+  claim @partition == search.untangle(@partition.requests, @partition.rule)
+  // What's kept about rewrites is never left over from another trace.
+  claim @rewrites == rewrites.find_rewrites(@partition.requests)
+  claim @soonest_rewrites == rewrites.soonest_bands(@rewrites, @partition.requests.size)
 
 pub type Source = mixture(Recipe) | text(Text, Assumptions)
 
@@ -38,10 +43,37 @@ pub data Overview {
   listed: List<Entry>,
 }
 
-export fn Workload.new() -> Workload { Workload { partition: Partition([], Rule {}) } }
+// The page shows `requests - random` as the number that are in streams.
+spec fn Overview.describes(self, partition: Partition) -> Bool {
+  @requests == partition.requests.size
+    and @rule == partition.rule
+    and @streams == partition.streams.size
+    and @requests - @random == partition.streams.sum(stream => stream.members.size)
+    and @listed.size == min(@streams, 10_000)
+    and every entry in @listed { entry.describes_its_stream(partition) }
+}
 
-// A source that's refused leaves the workload as it was.
+export fn Workload.new() -> Workload { Workload { partition: search.untangle([], Rule {}) } }
+
 export fn Workload.load(edit self, source: Source, rule: Rule) -> Outcome {
+  claim match result {
+    :loaded(overview) =>
+      overview.describes(@partition) and overview.rule == rule and overview.caveats == @caveats
+    :refused(_) => identical(self, old self)
+  }
+
+  // The trace is just what the source gave, and only a text that can't be read is refused.
+  claim match source {
+    :mixture(recipe) => result is :loaded(_) and @partition.requests == mixture.generate(recipe)
+    :text(text, assumptions) => if pasted.read(text, assumptions) returns pasted_reading {
+      result is :loaded(_)
+        and @partition.requests == pasted_reading.requests
+        and @caveats == pasted_reading.caveats
+    } else {
+      result is :refused(_)
+    }
+  }
+
   reading = match source {
     :mixture(recipe) => Reading { requests: mixture.generate(recipe), caveats: Caveats {} }
     :text(text, assumptions) => pasted.read(text, assumptions) catch problem {
@@ -58,11 +90,16 @@ export fn Workload.load(edit self, source: Source, rule: Rule) -> Outcome {
 }
 
 export fn Workload.untangle(edit self, rule: Rule) -> Overview {
+  claim @partition.requests == old @partition.requests and @partition.rule == rule
+  claim result.describes(@partition) and result.caveats == old @caveats
+
   @partition = search.untangle(@partition.requests, rule)
   @overview()
 }
 
 fn Workload.overview(self) -> Overview {
+  claim result.describes(@partition) and result.caveats == @caveats
+
   whole = report.area_around(@partition.requests) else panic("no source gives an empty trace")
   Overview {
     requests: @partition.requests.size,
@@ -80,6 +117,11 @@ export fn Workload.draw(self, scene: Scene) -> Picture {
 }
 
 export fn Workload.measure(self, area: Area) -> Report {
+  claim identical(
+    result,
+    report.measure(@partition, rewrites.find_rewrites(@partition.requests), area),
+  )
+
   report.measure(@partition, @rewrites, area)
 }
 
@@ -87,4 +129,8 @@ export fn Workload.probe(self, scene: Scene, pointer: Point) -> Hit? {
   probe.nearest(@partition, scene, pointer)
 }
 
-export fn Workload.to_csv(self, area: Area) -> Text { labeled.to_csv(@partition, area) }
+export fn Workload.to_csv(self, area: Area) -> Text {
+  claim result.bytes == labeled.download_for(@partition, area)
+
+  labeled.to_csv(@partition, area)
+}

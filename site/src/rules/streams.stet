@@ -84,6 +84,9 @@ pub type Partition {
   claim every position, owner in @owners {
     if owner is some(id) { id < @streams.size and @streams[id].members.has(position) }
   }
+  // So the streams and the random remainder add up to the trace.
+  claim @streams.sum(stream => stream.members.size) + @owners.count(owner => owner is none)
+    == @requests.size
 
 // Every request starts out as random.
 pub fn Partition.new(take requests: List<Request>, rule: Rule) -> Partition {
@@ -113,13 +116,22 @@ pub fn Partition.declare(edit self, stream: Stream) -> Bool {
 }
 
 fn assign(edit owners: List<Size?>, members: [Size], id: Size) {
-  proved require every member in members { member < owners.size }
+  proved require every member in members { member < owners.size and owners[member] is none }
+  proved require every step in 1..members.size { members[step - 1] < members[step] }
+  claim owners.count(owner => owner is none)
+    == (old owners).count(owner => owner is none) - members.size
   claim owners.size == old owners.size
   claim every position, owner in owners {
     owner == if members.has(position) { some(id) } else { (old owners)[position] }
   }
 
-  for member in members { owners[member] = id }
+  for at, member in members {
+    invariant owners.count(owner => owner is none)
+      == (old owners).count(owner => owner is none) - at
+    invariant every later in at..members.size { owners[members[later]] is none }
+
+    owners[member] = id
+  }
 }
 
 // The brief's first rule, in its own words, with no mention of `owners`.

@@ -1,0 +1,81 @@
+import random
+import ./plot/viewport { Viewport }
+import ./rules/report { Share }
+import ./rules/span { Span }
+
+// Two streams of three, and a random request.
+const known =
+  "0 0 8 W 1\n1 500 8 R 1\n2 8 8 W 1\n3 9000 4 W 1\n4 600 8 R 1\n5 16 8 W 1\n6 700 8 R 1"
+
+fn load_known() -> Workload {
+  var workload = Workload()
+  _ = workload.load(:text(known, Assumptions {}), Rule { min_steps: 2 })
+  workload
+}
+
+test "the download has the box's requests whole, each with its own stream's number" {
+  area = Area { times: Span { from: 1000, to: 6000 }, addresses: Span { from: 15, to: 9001 } }
+  expect load_known().to_csv(area).lines() == [
+    "time_ns,sector,sectors,op,latency_ns,stream",
+    "1000,500,8,read,1000,2",
+    "2000,8,8,write,1000,1",
+    "3000,9000,4,write,1000,random",
+    "4000,600,8,read,1000,2",
+    "5000,16,8,write,1000,1",
+  ]
+}
+
+type Step = generate(u8) | paste | paste_nonsense | change_rule(Bool) | look(u8)
+type Steps = List<Step> where it.size <= 8
+
+fn look_somewhere(workload: Workload, seed: u8) {
+  var rng = random.new(seed)
+  whole = workload.overview().whole
+  area = Area {
+    times: rng.choice(whole.times.slices(3)) else whole.times,
+    addresses: rng.choice(whole.addresses.slices(3)) else whole.addresses,
+  }
+
+  scene = Scene { viewport: Viewport.around(area), width: 40, height: 30 }
+  _ = workload.draw(scene)
+  _ = workload.probe(scene, Point { across: rng.float(), up: rng.float() })
+  _ = workload.measure(area)
+}
+
+test "whatever came before, the list, the census and the download agree with a fresh load" (
+  steps: Steps,
+) {
+  var workload = load_known()
+  var source = Source.text(known, Assumptions {})
+  var rule = Rule { min_steps: 2 }
+  for step in steps {
+    match step {
+      :generate(seed) => source = :mixture(Recipe { requests: 150, seed })
+      :paste => source = :text(known, Assumptions {})
+      :paste_nonsense =>
+        expect workload.load(:text("0 0 8\n?", Assumptions {}), Rule {}) is :refused(_)
+      :change_rule(is_strict) => {
+        rule = Rule { min_steps: if is_strict { 8 } else { 2 } }
+        _ = workload.untangle(rule)
+      }
+      :look(seed) => look_somewhere(workload, seed)
+    }
+
+    if step is :generate(_) | :paste { _ = workload.load(source, rule) }
+  }
+
+  var fresh = Workload()
+  overview = workload.overview()
+  expect fresh.load(source, rule) == :loaded(overview)
+  report = workload.measure(overview.whole)
+  expect report == fresh.measure(overview.whole)
+
+  lines = workload.to_csv(overview.whole).lines()[1..].list()
+  expect lines.size == overview.requests and report.census.total() == overview.requests
+  expect lines.count(line => line.ends_with(",random")) == overview.random
+  expect report.census.random == overview.random
+  for entry in overview.listed {
+    expect lines.count(line => line.ends_with(",{entry.stream + 1}")) == entry.requests
+    expect report.census.shares.has(Share { stream: entry.stream, requests: entry.requests })
+  }
+}
