@@ -11,10 +11,15 @@ import ./views/report_panel { ReportPanel }
 import ./state/session
 import ./units
 import ./views/paste_dialog { PasteDialog }
+import ./views/rule_dialog { RuleDialog }
 import ./views/plot { Plot }
 import ./views/toolbar { Toolbar }
 
 const config = site.Config { wasm: ["site/src/workload"] }
+
+// Only these dialogs can change the rule or the trace, so no gesture, key or button that zooms can.
+claim never uses session.use_rule except [RuleDialog]
+claim never uses session.open except [PasteDialog, MixtureDialog]
 
 const layout = [
   Pane { label: "Plot", least: 260 },

@@ -21,7 +21,10 @@ spec fn lines_for(partition: Partition, area: Area, end: Int) -> [u8] {
   request = partition.requests[end - 1]
   earlier = lines_for(partition, area, end - 1)
   if not area.has(request) { return earlier }
-  earlier + "{request.time},{request.address},{request.length},{request.operation.name},{request.latency},".bytes + label_for(partition, end - 1) + "\n".bytes
+  earlier
+    + "{request.time},{request.address},{request.length},{request.operation.name},{request.latency},".bytes
+    + label_for(partition, end - 1)
+    + "\n".bytes
 }
 
 pub spec fn download_for(partition: Partition, area: Area) -> [u8] {
@@ -36,7 +39,8 @@ pub fn to_csv(partition: Partition, area: Area) -> Text {
   for position, request in partition.requests {
     invariant csv.bytes == header.bytes + lines_for(partition, area, position)
 
-    prove partition.streams.find_where(stream => stream.members.has(position)) == partition.owners[position]
+    prove partition.streams.find_where(stream => stream.members.has(position))
+      == partition.owners[position]
     if area.part_of(request.time, request.blocks()) is none { continue }
     csv.add(
       "{request.time},{request.address},{request.length},{request.operation.name},{request.latency},"

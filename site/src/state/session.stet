@@ -84,6 +84,10 @@ pub action pick_pointed_stream() {
 }
 
 fn choose_job() -> Job? {
+  // Whatever the view is, the search is run again only for a new trace or a new rule.
+  claim if result is some(:load) { @order is not none }
+  claim if result is some(:untangle(chosen)) { chosen == @rule and @overview?.rule != chosen }
+
   if @to_download is some(area) { return :download(area) }
   if @order is not none { return :load }
   if (try @overview).rule != @rule { return :untangle(@rule) }

@@ -1,5 +1,5 @@
-import test_tabs { css, in_row }
-import ../driving { axes, color_for, open_known_trace, open_page, plot_text, settle }
+import test_tabs { BrowserTab, css, in_row }
+import ../driving { axes, color_for, open_known_trace, open_page, plot_text, set_edges, settle }
 
 with test_tabs
 
@@ -32,6 +32,83 @@ test "zooming in until a stream's steps are out of view changes nothing about it
   for _ in 0..5 { tab.click("Zoom in on time") }
   expect color_for(tab, 50.0, 155.0) == before
   expect tab.texts(css("tbody tr:has(.pick)")) == known_rows and tab.is_visible("18 in 2 streams")
+}
+
+type Way =
+  | address_button
+  | keys
+  | wheel_on_plot
+  | wheel_on_times
+  | wheel_on_addresses
+  | pinch
+  | dragged_axis
+  | to_stream
+  | to_box
+
+fn zoom_by(tab: BrowserTab, way: Way) {
+  match way {
+    :address_button => for _ in 0..3 { tab.click("Zoom in on address") }
+    :keys => for key in ["+", "t", "a"] { tab.press(key) }
+    :wheel_on_plot => tab.scroll_by(css(".field"), 0.0, -600.0)
+    :wheel_on_times => tab.scroll_by(css(".times"), 0.0, -600.0)
+    :wheel_on_addresses => tab.scroll_by(css(".addresses"), 0.0, -600.0)
+    :pinch => {
+      tab.finger_down(css(".field"), 300.0, 150.0)
+      tab.finger_down(css(".field"), 340.0, 150.0, finger: 2)
+      tab.finger_move(css(".field"), 600.0, 150.0, finger: 2)
+      tab.finger_up(finger: 2)
+      tab.finger_up()
+    }
+    :dragged_axis => {
+      tab.press("t")
+      tab.point_at(css(".times"), 10.0, 10.0)
+      tab.pointer_down()
+      tab.point_at(css(".times"), 800.0, 10.0)
+      tab.pointer_up()
+    }
+    :to_stream => tab.click("Zoom to Stream 2")
+    :to_box => {
+      set_edges(tab, "0.02", "0.03", "110", "127")
+      tab.click("Zoom to the box")
+      tab.click("Remove the box")
+    }
+  }
+}
+
+// Every request of the trace, with its stream.
+fn download_all(tab: BrowserTab) -> Text {
+  settle()
+  tab.click("Download these requests, with their streams")
+  settle()
+  downloads = tab.downloads()
+  downloads[downloads.size - 1].text()
+}
+
+test "no way of zooming changes any request's stream" {
+  set_time_limit(2m)
+  tab = open_known_trace()
+  before = download_all(tab)
+  for way in Way.all {
+    zoom_by(tab, way)
+    expect (way, download_all(tab)) == (way, before)
+    expect tab.texts(css("tbody tr:has(.pick)")) == known_rows
+
+    // This is disabled unless the plot really was zoomed.
+    expect tab.is_enabled("Show everything")
+    tab.click("Show everything")
+  }
+
+  expect before.lines().size == 23 and tab.downloads().size == 1 + Way.all.size
+}
+
+test "streams that are found while zoomed in are those of the whole trace" {
+  tab = open_known_trace()
+  zoom_by(tab, :to_box)
+  tab.click("Change the rule")
+  tab.type(css("#reach"), "100")
+  tab.click("Find streams")
+  settle()
+  expect tab.texts(css("tbody tr:has(.pick)")) == known_rows and tab.is_enabled("Show everything")
 }
 
 test "choosing a stream or the remainder fades the rest, until it's chosen again" {
