@@ -80,6 +80,27 @@ async function checkScanWithGaps(page, scratch) {
   ])
 }
 
+// Two readers of the same blocks, two steps apart, each of which misses one place in 100. Between
+// them they have 10,101 gaps, and each gap starts a stream.
+async function checkTwoReaders(page, scratch) {
+  const lines = []
+  for (let turn = 0; lines.length < count; turn++) {
+    for (const [place, gap] of [[turn, 30], [turn - 2, 70]]) {
+      if (place >= 0 && place % 100 !== gap) lines.push(`${lines.length},${8 * place},8`)
+    }
+  }
+
+  const path = join(scratch, "readers.csv")
+  await writeFile(path, lines.slice(0, count).join("\n"))
+  console.time("the two readers")
+  await plotFile(page, path)
+  console.timeEnd("the two readers")
+  assert.deepEqual(await page.texts(".streams header [aria-pressed]"), [
+    "1,000,000 in 10,103 streams",
+    "0 random",
+  ])
+}
+
 const requests = makeRequests()
 const expected = measure(requests)
 const lines = requests.map((it) => `${it.time},${it.address},${it.length},${it.op},${it.latency}`)
@@ -104,4 +125,5 @@ await withPage(process.env.SITE, async (page, scratch) => {
     "500,000 random",
   ])
   await checkScanWithGaps(page, scratch)
+  await checkTwoReaders(page, scratch)
 })

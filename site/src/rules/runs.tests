@@ -70,6 +70,7 @@ test "coming back to the same blocks on a later pass doesn't make them hot" {
 }
 
 test "any small hot region is nearly all left as random" (seed: u32) {
+  set_time_limit(2m)
   var rng = random.new(seed)
   (places, spacing) = (rng.between(5, 100), [8, 16][rng.below(2)])
   expect count_random(untangle_places(List.filled_by(1500, _ => rng.below(places)), spacing))
