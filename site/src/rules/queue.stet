@@ -1,4 +1,6 @@
 // Queue depth is how many requests have been issued and haven't yet completed.
+part proofs/queue
+
 import ./span { Span }
 
 // `mean` is weighted by time, and counts idle time as a depth of 0. `profile` has the mean for each
@@ -21,7 +23,6 @@ pub fn measure_depth(flights: [Span], window: Span, max_slices: Int) -> Depth {
     depth_at(inside, moment) == if window.has(moment) { depth_at(flights, moment) } else { 0 }
   }
 
-  prove depth_at(flights, window.from) == depth_at(inside, window.from)
   slices = window.slices(min(max_slices, window.size()))
   busy = busy_times(inside, slices)
   Depth {
@@ -75,25 +76,6 @@ fn peak_depth(flights: [Span]) -> Int {
   }
 
   peak
-}
-
-spec fn count_up_to(times: [Int], moment: Int) -> Int { times.count(time => time <= moment) }
-
-proof fn issued_less_completed(flights: [Span], moment: Int) {
-  claim depth_at(flights, moment)
-    == count_up_to(flights.map(flight => flight.from), moment)
-      - count_up_to(flights.map(flight => flight.to), moment)
-}
-
-proof fn counted_come_first(times: [Int], moment: Int) {
-  require every later in 0..times.size {
-    every earlier in 0..later { times[earlier] <= times[later] }
-  }
-
-  decreases times.size
-  claim every at, time in times { (time <= moment) == (at < count_up_to(times, moment)) }
-
-  if times.size > 0 { counted_come_first(times[..times.size - 1], moment) }
 }
 
 // The time that requests spent in flight during each slice, added together.

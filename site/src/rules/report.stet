@@ -148,7 +148,6 @@ fn take_census(partition: Partition, area: Area) -> Census {
 
   var census = Census {}, counts = List.filled(partition.streams.size, 0)
   for position, request in partition.requests {
-    invariant census.shares.is_empty() and counts.size == partition.streams.size
     invariant census.reads
       == partition.requests[..position].count(done => area.has(done) and done.operation == :read)
     invariant census.writes

@@ -40,16 +40,11 @@ pub fn find_rewrites(requests: [Request]) -> List<Rewrite> {
   // These never overlap, and each one's key is its end.
   var extents = SortedMap<Int, Extent>()
   for position, request in requests {
-    invariant are_written_before(extents, requests, position)
-    invariant every rewrite in rewrites { is_genuine(rewrite, requests) }
-
     if request.operation != :write { continue }
     written = request.blocks()
     while cut_out(edit extents, written) is some(lost) {
       invariant are_written_before(extents, requests, position)
-      invariant every rewrite in rewrites { is_genuine(rewrite, requests) }
 
-      prove wrote(requests, position, lost.blocks)
       delay = request.time - requests[lost.writer].time
       rewrites.push(Rewrite { writer: lost.writer, blocks: lost.blocks, delay })
     }

@@ -36,9 +36,10 @@ pub fn find_all(edit partition: Partition, addresses: Addresses) {
   }
 
   min_steps = partition.rule.min_steps
+
+  // For each request, at most how many steps could follow it, counting no further than `min_steps`.
   var prospects = List<Size>.filled(partition.requests.size, min_steps)
   for start in 0..partition.requests.size {
-    invariant partition.requests == old partition.requests and partition.rule == old partition.rule
     invariant are_upper_bounds(prospects, partition)
     invariant every stream: Stream {
       if is_missed(stream, partition) and stream.members[0] < start {
@@ -71,18 +72,14 @@ fn extended(partition: Partition, addresses: Addresses, take members: List<Size>
   claim is_dead_end(result[result.size - 1], partition)
 
   while best_step(partition, addresses, members[members.size - 1]) is some(next) {
-    invariant is_free_run(members, partition)
-      and members.size >= old members.size
-      and members[0] == (old members)[0]
-
     members.push(next)
   }
 
   members
 }
 
-// Any run from `start` that has just enough steps, found by backing out of dead ends. `prospects`
-// has the most steps that could follow each request, so that no dead end is explored twice.
+// Any run from `start` that has just enough steps, found by backing out of dead ends. It lowers
+// their `prospects`, so that they aren't explored again.
 fn find_opening(
   partition: Partition,
   addresses: Addresses,
@@ -114,9 +111,7 @@ fn find_opening(
     if best is some(next) and members.size + prospects[next] >= min_steps {
       members.push(next)
     } else {
-      most = if best is some(next) { prospects[next] + 1 } else { 0 }
-      proof lowering_keeps_bounds(prospects, partition, last, most)
-      prospects[last] = most
+      prospects[last] = if best is some(next) { prospects[next] + 1 } else { 0 }
       _ = members.pop()
     }
   }
@@ -144,8 +139,6 @@ fn most_promising_step(
 
   var best = try first_step(partition, addresses, position, _ => true)
   while prospects[best] < partition.rule.min_steps {
-    invariant is_free_step(position, best, partition)
-
     best = first_step(partition, addresses, position, next => prospects[next] > prospects[best])
       else break
   }

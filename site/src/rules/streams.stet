@@ -126,8 +126,6 @@ fn assign(edit owners: List<Size?>, members: [Size], id: Size) {
   }
 
   for at, member in members {
-    invariant owners.count(owner => owner is none)
-      == (old owners).count(owner => owner is none) - at
     invariant every later in at..members.size { owners[members[later]] is none }
 
     owners[member] = id

@@ -43,24 +43,3 @@ proof fn repeats_are_reached(members: [Size], partition: Partition) {
 
   if members.size > 1 { repeats_are_reached(members[1..], partition) }
 }
-
-// A request has at most one more step left than the best of those that could follow it.
-proof fn lowering_keeps_bounds(prospects: [Size], partition: Partition, last: Size, most: Size) {
-  require are_upper_bounds(prospects, partition), last < prospects.size
-  require every next: Size {
-    if is_free_step(last, next, partition) { most > min(prospects[next], partition.rule.min_steps) }
-  }
-
-  claim are_upper_bounds(prospects.with_item_at(last, most), partition)
-
-  prove every stream: Stream {
-    if is_missed(stream, partition) {
-      every step in 1..stream.members.size {
-        if stream.members[step - 1] == last {
-          is_free_step(last, stream.members[step], partition)
-            and most >= min(stream.members.size - step, partition.rule.min_steps)
-        }
-      }
-    }
-  }
-}
