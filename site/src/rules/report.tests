@@ -37,6 +37,14 @@ test "a box that cuts through requests counts only what's inside it" {
     == (15, 10, 20)
 }
 
+test "the drive's depth takes in its first block and its last" {
+  ends: List<Request> =
+    [0, (1 << 48) - 1].map(address => Request { time: 0, address, length: 1, latency: 9 })
+  report =
+    report_on(ends, Area { times: Span { from: 0, to: 9 }, addresses: Span { from: 1, to: 2 } })
+  expect (report.depth.peak, report.drive_depth.peak) == (0, 2)
+}
+
 test "an empty box reports nothing" {
   report = report_on(trace, Area {
     times: Span { from: 0, to: 40 },

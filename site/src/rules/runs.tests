@@ -76,3 +76,33 @@ test "any small hot region is nearly all left as random" (seed: u32) {
   expect count_random(untangle_places(List.filled_by(1500, _ => rng.below(places)), spacing))
     >= 1470
 }
+
+// Judges a scan of this size. Its first address is asked for `times` in all, and each of the
+// `early` places is asked for a step before its turn.
+fn is_refused(size: Int, times: Int, early: [Int]) -> Bool {
+  var places = List.filled(times - 1, 0), members = List<Size>()
+  for place in 0..size {
+    if early.has(place + 1) { places.push(place + 1) }
+    members.push(places.size)
+    places.push(place)
+  }
+
+  requests = at_addresses(places.map(place => Address(8 * place)))
+  is_by_chance(Partition(requests, Rule {}), Addresses(requests), members)
+}
+
+fn all_early(size: Int) -> List<Int> { List.filled_by(size - 2, i => i + 2) }
+
+test "an address is hot if it's asked for five times, or up to nine for a longer run" {
+  (size, times) = each((9, 5), (12, 7), (16, 9), (200, 9))
+  expect is_refused(size, times, all_early(size))
+  expect not is_refused(size, times - 1, all_early(size))
+}
+
+test "a run in a hot region is refused only if one step in eight is out of turn" {
+  expect not is_refused(17, 20, [])
+  expect not is_refused(17, 20, [5])
+  expect is_refused(17, 20, [5, 9])
+}
+
+expect is_refused(256, 20, all_early(256)) and not is_refused(257, 20, all_early(257))

@@ -217,6 +217,14 @@ test "two scans of the same blocks are both whole, whichever starts first" {
   expect census(scan(30, delay: 5) + ahead) == ([(30, :strided(64)), (30, :strided(64))], 0)
 }
 
+test "a follower that was refused at first takes its first requests back" {
+  // These make the follower's first address look hot, until the leader is taken out.
+  repeats = scan(8, stride: 0, pace: 1, delay: 200)
+  ahead = scan(30, first: 64 * 3, delay: 10)
+  expect census(scan(30, delay: 5) + ahead + repeats)
+    == ([(30, :strided(64)), (30, :strided(64))], 8)
+}
+
 test "a gap doesn't change the stride under the strictest rule" {
   expect census(scan(2600, without: [999]), rule: Rule { min_steps: 1000, reach: 4 })
     == ([(1600, :strided(64))], 999)
