@@ -26,18 +26,45 @@ tabs, semicolons or spaces separate them. You choose the units, or a header name
 
 ## The rules
 
-| Rule | How it's kept |
+A proof covers every call that returns, and none says what a view shows. File names are in site/src.
+
+| Rule | How it's kept, and where that stops |
 |-|-|
 | Every request belongs to exactly one stream, or to the random remainder. | **Proved,** in `rules/streams.stet`. |
-| A stream is declared only after enough consecutive steps, each of which goes forward and fits its one pattern. | **Proved,** in the same file. The search only proposes streams, and a proved check accepts or refuses each one. That it *finds* the streams that are there is only tested. |
-| A long enough stretch at one stride is never dealt out among streams at multiples of that stride. | Finer strides are searched first. That's **tested,** on drawn scans and rules in `rules/strides.tests`, and has no claim. "Which stride wins" says where it stops. |
+| A stream is declared only after enough consecutive steps, each of which goes forward and fits its one pattern. | **Proved,** in the same file. The search only proposes streams, and a proved check accepts or refuses each one. |
+| No sequential stream is left among the random requests, unless its steps can lead to an address that's read, or written, more than four times. | **Proved** for any trace and rule, in `rules/search.stet`. It doesn't say which stream gets a request that two want, or that a stream isn't split. Those are only tested. |
+| No strided stream is left there either, and a long enough stretch is never dealt out among multiples of its stride. | Only **tested,** on drawn scans and rules in `rules/strides.tests`. The next two sections say where it stops. |
+| A run is taken for a hot region only if one of its addresses is read, or written, more than four times. | **Proved,** in `rules/runs.stet`. The check's other limits, and that a hot region stays random, are only tested. |
+| Zooming never changes what's a stream. | **Proved** in `workload.stet`: the streams are always the search's answer for the trace and the rule, and for nothing else. The compiler checks that only the three dialogs can change either one, and it's proved that no search is scheduled otherwise, by Stet's experimental model of a page. Passing a job to the worker, and coloring its answer, are only tested. |
 | A box's distinct blocks are counted exactly, however its requests overlap each other or its edges. | **Proved** equal to asking about each block in turn, in `rules/blocks.stet` and `rules/report.stet`. |
-| Zooming never changes what's a stream. | The search is never given the view, and drawing can only read its result. That's **tested,** and has no claim. |
+| A box's counts of reads, writes, random requests and each stream's requests are right, and so are its blocks moved, blocks written and peak queue depth. | **Proved,** in `rules/report.stet`. The average depth, its chart and the whole drive's depth are only tested. |
+| Each rewrite is two real writes of its blocks, with their true delay. The total, soonest and median are those of the rewrites found. | **Proved,** in `rules/rewrites.stet`. That each block's *next* write is the one found, that none is missed, cutting them to the box, and the bands are only tested. |
+| The overview's counts, and the pattern and number of requests in each row of the list, are the streams' own. The download has just the box's requests, each with its own stream's number. | **Proved,** in `workload.stet` and `sources/labeled.stet`. Which streams are listed, and their other columns, are only tested. |
+| Each pasted line that isn't blank, a comment or the header is kept or counted as left out, or else the paste is refused and nothing changes. Every source gives its requests in order of time. | **Proved,** in `sources/` and `workload.stet`. Reading a line's fields, and which lines are left out or refused, are only tested. |
 
-All else is only tested. Queue depth, rewrite delays and the mixing of pixels are compared with slow,
-plain versions on generated inputs. Reading a paste has examples, and a round trip with the download.
-Page tests read back the figures, bars and pixels for a trace that was worked out by hand, and
-`test/million.mjs` gives the built page a million lines and checks it against a separate count.
+All else is only tested. A drawn box's whole report, and the mixing of pixels, are compared with slow,
+plain versions. Drawn pastes are compared with what each line was meant to be, and a download reads
+back the same. Page tests read back the figures, bars and pixels for a trace that was worked out by
+hand, and compare its download after nine ways of zooming. `test/million.mjs` gives the built page
+three files of a million lines, and checks it against separate counts.
+
+## What's put down to chance
+
+Among requests that fall at random on a few blocks, some always rise in order. So a run of up to 256
+requests, sequential or strided, is left as random if it shows both of these signs:
+
+- **It's out of turn.** At one step in eight, one of its next four addresses is asked for early.
+- **It starts in a hot region.** One of its first nine addresses is asked for more than four times,
+  within the time of 32 steps either way. The limit rises to eight for a run of 16 requests or more.
+
+So up to four readers of the same blocks are never put down to chance, however close together they
+are, and nor are up to eight in long runs. The check can still be wrong both ways:
+
+- **Real streams may be left as random,** if more readers than that are a few steps apart, or if they
+  loop over a few dozen places. Twelve readers that are two steps apart, each with 1% missing, leave
+  11% of their requests random if they're sequential, and 17% if they're strided. Two leave 0.4%.
+- **Some chance runs get through.** They had about 0.5% of the requests in the worst long-lived hot
+  region tried, and 4% in one whose addresses were asked for only two or three times each.
 
 ## Which stride wins
 
@@ -55,17 +82,17 @@ That stops in three places:
 - **Sequential streams go before any stride.** A request that's lost to one, or to a stride that won
   it, is a gap like any other, and may leave pieces that are too short.
 - **Streams that meet at one block** may split or swap there, since a step takes the soonest request.
+  If that leaves a stride's next step out of reach, its pieces may be too short.
 - **A run that's put down to chance wins nothing.** A wider stream may cross it, but one that's picked
-  out of such runs is put down to chance too. That can befall a real scan with gaps, if something else
-  often asks for its blocks just ahead of it.
+  out of such runs is put down to chance too.
 
 ## What the brief left open
 
 - **A stream** is all reads or all writes. It takes 8 steps, each within 512 requests of the last. A
   sequential one skips no blocks, and a stride is at most 65,536. "Change the rule" sets all four.
 - **The search is greedy,** and takes sequential streams first, so it can split or swap streams that
-  meet at one block with the same length. It leaves a run of up to 256 requests as random if its
-  addresses are often asked for out of turn, as in a small hot region. A few chance runs get through.
+  meet at one block with the same length. If a sequential run comes out too short, it tries the other
+  requests that fit. With a very large skip, that finds streams in noise too.
 - **A box** has the requests that were issued in it, and counts only the blocks that it covers.
 - **Queue depth** counts the requests in flight for the box's addresses, even if they were issued
   before it. The average includes idle time.
@@ -73,7 +100,7 @@ That stops in three places:
   the box. Shares and the median go by blocks, and not by requests.
 - **A line with no latency** gets one that you choose, and one with no R or W counts as a write. The
   figures say so. Flushes, trims and empty requests are counted and left out. Any other line that
-  can't be read refuses the whole paste.
+  can't be read refuses the whole paste, and so does a carriage return in the middle of a line.
 - **Blocks** are 512 bytes, and a request in bytes takes in each one that it touches. Time is counted
   from the first request, to the nanosecond, for up to 52 days.
 - **The list** has the 10,000 largest streams. All are drawn and counted, but with hundreds of
@@ -83,10 +110,10 @@ That stops in three places:
 
 In site/src, `rules/` has the analysis, `sources/` reads, writes and generates traces, and `plot/`
 turns them into pixels. None of those has vars or views. `workload.stet` runs them as Wasm in a
-worker, `state/` keeps its answers up to date, and `views/` shows them.
+worker, `state/` keeps its answers up to date, and `views/` shows them. Lemmas are in `rules/proofs/`.
 
-On the machine where this was last measured, a million requests load in 2 to 3 seconds. The worst
-traces tried take 10 to 14: those that are all in one small hot region, and a scan with 30% missing.
+On the machine where this was last measured, a million requests load in 1 to 3 seconds. The worst
+traces tried take 9 to 18: those that are all in one small hot region, and a scan with 30% missing.
 Redrawing a million takes 0.1 seconds, and the last picture is stretched meanwhile.
 
 It uses Stet's look, data table, panes, gestures, code field, uploads, icons, dialogs, tooltips and
