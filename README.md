@@ -57,8 +57,8 @@ requests, sequential or strided, is left as random if it shows both of these sig
 - **It starts in a hot region.** One of its first nine addresses is asked for more than four times,
   within the time of 32 steps either way. The limit rises to eight for a run of 16 requests or more.
 
-So up to four readers of the same blocks are never put down to chance, however close together they
-are, and nor are up to eight in long runs. The check can still be wrong both ways:
+So up to four readers that have some blocks to themselves are never put down to chance, however close
+together they are, and nor are up to eight in long runs. The check can still be wrong both ways:
 
 - **Real streams may be left as random,** if more readers than that are a few steps apart, or if they
   loop over a few dozen places. Twelve readers that are two steps apart, each with 1% missing, leave
