@@ -63,6 +63,23 @@ expect problem_with("0 9223372036854775807 8") == "Line 1 has an address beyond 
 expect problem_with("0 0 9223372036854775807") == "Line 1 has a length of over 512 GiB."
 expect problem_with("0 0 8\n9000000000000 0 8").starts_with("Line 2 is over 52 days after")
 
+test "a unit in brackets belongs to the title before it, even where spaces separate them" {
+  expect requests_in("Time (ms) LBA Size Latency [ns]\n7 16 8 1500")
+    == [Request { ..one_read, operation: :write }]
+}
+
+test "a separator in quotes doesn't move the columns after it" {
+  expect requests_in("op,latency,time,tags,pid,lba,size\nR,1.5,7,\"web,db\",77,16,8") == [one_read]
+}
+
+test "a line is refused if it can't be told which title each field is under" {
+  expect problem_with("time program pid lba size\n0 Web Content 77 16 8")
+    == "Line 2 has 6 fields, but the header has 5."
+  expect problem_with("Issue Time LBA Size Latency\n0 16 8 250")
+    == "Line 2 has 4 fields, but the header has 5."
+  expect problem_with("time,lba,size\n0,1,024,8") == "Line 2 has 4 fields, but the header has 3."
+}
+
 test "no text makes it panic" (text: Text, time: Int, address: Int, length: Int, latency: Int) {
   _ = problem_with(text)
   _ = problem_with("{time} {address} {length} W {latency}\n{text},{text},{text}")
