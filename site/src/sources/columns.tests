@@ -1,0 +1,63 @@
+// Whatever a table looks like, its requests are read as they were meant, or else it's refused.
+import random { Rng }
+import ../rules/request { Request }
+import ./pasted { Assumptions }
+
+// One column of a table that has one row.
+data Entry { title: Text, value: Text }
+
+const meant = Request { time: 0, address: 16, length: 8, operation: :write, latency: 3_000_000 }
+
+fn pick(edit rng: Rng, choices: [Str]) -> Text { choices[rng.below(choices.size)] }
+
+// The request, and up to two columns that the page doesn't know, in any order. All those hold
+// numbers, so that one could pass for another.
+fn draw_table(edit rng: Rng) -> List<Entry> {
+  var table: List<Entry> = [
+    Entry { title: pick(edit rng, ["time", "Time (ms)", "ts [s]"]), value: "7" },
+    Entry { title: pick(edit rng, ["lba", "Offset (sectors)"]), value: "16" },
+    Entry { title: pick(edit rng, ["sectors", "Size [sectors]"]), value: "8" },
+    Entry { title: pick(edit rng, ["latency_ms", "Latency (ms)"]), value: "3" },
+  ]
+
+  for _ in 0..rng.below(3) { table.push(Entry { title: "pid", value: "77" }) }
+  rng.shuffle(edit table)
+  table
+}
+
+fn with_entry(take table: List<Entry>, entry: Entry, edit rng: Rng) -> List<Entry> {
+  table.insert(rng.below(table.size + 1), entry)
+  table
+}
+
+fn read_back(table: [Entry], separator: Str) -> List<Request>? {
+  titles = table.map(entry => entry.title).join(separator)
+  values = table.map(entry => entry.value).join(separator)
+  reading = pasted.read("{titles}\n{values}", Assumptions {}) catch _ { return none }
+  reading.requests
+}
+
+test "any table whose fields can be told apart is read as it was meant" (seed: u32) {
+  var rng = random.new(seed)
+  table = draw_table(edit rng)
+  separator = each(",", ", ", ";", "\t", " ")
+  expect read_back(table, separator) == [meant]
+  if separator == " " { return }
+
+  note = pick(edit rng, ["", "5 6", "5\" disk", "\"5{separator}6\"", "\"\"\"5\"\"{separator}6\""])
+  expect read_back(with_entry(table, Entry { title: "my note", value: note }, edit rng), separator)
+    == [meant]
+}
+
+test "a title or a value that falls apart never changes what's read" (seed: u32) {
+  var rng = random.new(seed)
+  separator = each(",", ";", "\t", " ")
+  flawed = each(
+    Entry { title: "note", value: "5{separator}6" },
+    Entry { title: "note", value: "" },
+    Entry { title: "my note", value: "5" },
+  )
+
+  table = with_entry(draw_table(edit rng), flawed, edit rng)
+  expect (read_back(table, separator) else [meant]) == [meant]
+}
