@@ -101,6 +101,9 @@ That stops in three places:
 - **A line with no latency** gets one that you choose, and one with no R or W counts as a write. The
   figures say so. Flushes, trims and empty requests are counted and left out. Any other line that
   can't be read refuses the whole paste, and so does a carriage return in the middle of a line.
+- **Under a header,** a line needs a field for each title, or the paste is refused. It may stop early,
+  unless spaces separate the columns and some are unknown. It may run on if the only unknown columns
+  are the last. Quotes keep a comma, tab or semicolon in its field, but not a space.
 - **Blocks** are 512 bytes, and a request in bytes takes in each one that it touches. Time is counted
   from the first request, to the nanosecond, for up to 52 days.
 - **The list** has the 10,000 largest streams. All are drawn and counted, but with hundreds of

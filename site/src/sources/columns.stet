@@ -1,5 +1,6 @@
 // Which field of a pasted line is which, and what unit it's in.
 import ../units { TimeUnit }
+import ./fields
 
 pub table SizeUnit | size: Int | label: Str {
   blocks           | 512       | "512-byte blocks"
@@ -12,9 +13,26 @@ pub type Role = time | address | length | operation | latency | completion
 // Each column has both kinds of unit, and uses the one that suits its role.
 pub data Column { position: Size, time_unit: TimeUnit, size_unit: SizeUnit }
 
-pub type Columns { by_role: List<Column?> }
+pub type Columns { by_role: List<Column?>, pub readonly header: Header? = none }
+
+pub data Header { titles: Size, is_spaced: Bool }
 
 pub fn Columns.get(self, role: Role) -> Column? { @by_role[Int(role)] }
+
+// Whether it's sure that each field is under its own title. A title or a value that has a separator
+// in it moves the fields after it, and so does an empty value between spaces.
+pub fn Columns.line_up_with(self, row: [Str], is_spaced: Bool) -> Bool {
+  header = @header else return true
+  known = @by_role.count(column => column is not none)
+  if row.size < header.titles {
+    return known == header.titles or not (is_spaced or header.is_spaced)
+  }
+
+  if row[header.titles..].all(field => field.is_empty()) { return true }
+
+  // A last column of remarks may run on, if there's no unknown one before those that are read.
+  known < header.titles and @by_role.all(column => (column?.position else 0) < known)
+}
 
 // With no header, the columns come in the order of their roles, and there's no completion.
 pub fn Columns.in_usual_order(time_unit: TimeUnit, size_unit: SizeUnit) -> Columns {
@@ -31,7 +49,8 @@ pub fn Columns.in_usual_order(time_unit: TimeUnit, size_unit: SizeUnit) -> Colum
 
 // A title may end with a unit, as "time_ms" and "Offset (bytes)" do, which replaces the given one.
 // Titles that aren't known are passed over, and so is a second one for the same role.
-pub fn Columns.from_header(titles: [Str], time_unit: TimeUnit, size_unit: SizeUnit) -> Columns {
+pub fn Columns.from_header(line: Str, time_unit: TimeUnit, size_unit: SizeUnit) -> Columns {
+  titles = titles_in(line)
   var by_role = List<Column?>.filled(Role.all.size, none)
   for position, title in reverse titles {
     spaced = to_words(title)
@@ -47,7 +66,27 @@ pub fn Columns.from_header(titles: [Str], time_unit: TimeUnit, size_unit: SizeUn
     }
   }
 
-  Columns { by_role }
+  Columns { by_role, header: Header { titles: titles.size, is_spaced: fields.are_spaced(line) } }
+}
+
+// Where spaces separate the titles, a unit in brackets is still part of the one before it.
+fn titles_in(line: Str) -> List<Text> {
+  var titles = List<Text>()
+  for field in fields.split(line) {
+    if titles.size > 0 and fields.are_spaced(line) and is_unit_in_brackets(field) {
+      titles[titles.size - 1].add(field)
+    } else {
+      titles.push(field)
+    }
+  }
+
+  titles
+}
+
+fn is_unit_in_brackets(field: Str) -> Bool {
+  name = to_words(field)
+  (field.starts_with("(") or field.starts_with("["))
+    and (time_unit_named(name.trim()) is not none or size_unit_named(name.trim()) is not none)
 }
 
 fn to_words(title: Str) -> Text {

@@ -4,13 +4,28 @@ import ../units { TimeUnit }
 // Fields are separated by tabs, semicolons, commas or spaces, whichever of those comes first in
 // this list. Only spaces can't leave a field empty.
 pub fn split(line: Str) -> List<Str> {
-  for separator in [u8('\t'), ';', ','] {
-    if line.bytes.has(separator) {
-      return line.split(separator).list().map(field => unquoted(field.trim()))
+  split_outside_quotes(line, separator_in(line) else return line.words().list())
+}
+
+pub fn are_spaced(line: Str) -> Bool { separator_in(line) is none }
+
+fn separator_in(line: Str) -> u8? {
+  [u8('\t'), ';', ','].first_where(separator => line.bytes.has(separator))
+}
+
+// A quote counts only in a field that starts with one, since elsewhere it may stand for inches.
+fn split_outside_quotes(line: Str, separator: u8) -> List<Str> {
+  var fields = List<Str>(), start = 0, is_quoted = false
+  for at, byte in line.bytes {
+    if byte == '"' and line[start..].trim().starts_with("\"") { is_quoted = not is_quoted }
+    if byte == separator and not is_quoted {
+      fields.push(unquoted(line[start..at].trim()))
+      start = at + 1
     }
   }
 
-  line.words().list()
+  fields.push(unquoted(line[start..].trim()))
+  fields
 }
 
 fn unquoted(field: Str) -> Str { field.strip_prefix("\"")?.strip_suffix("\"") else field }

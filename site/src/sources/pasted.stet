@@ -23,7 +23,7 @@ pub data Unreadable { message: Text }
 // A request whose time is still as it was written, which may be far beyond a `Time`.
 data Row { line_number: Int, time: Int, request: Request }
 
-type Line { number: Int, fields: List<Str> }
+type Line { number: Int, content: Str, fields: List<Str> }
 
 spec fn has_content(line: [u8]) -> Bool {
   (any char in utf8_chars(line) { not is_blank_char(char) }) and not line.trim().starts_with("#")
@@ -68,7 +68,7 @@ pub fn read(text: Str, assumptions: Assumptions) -> Reading fails Unreadable {
     }
 
     if content.is_blank() or content.trim().starts_with("#") { continue }
-    line = Line { number, fields: fields.split(content) }
+    line = Line { number, content, fields: fields.split(content) }
     if replace(edit is_first, false) and line.is_header() {
       columns = line.read_header(assumptions)
       spec headers += 1
@@ -103,7 +103,7 @@ fn Line.is_header(self) -> Bool {
 }
 
 fn Line.read_header(self, assumptions: Assumptions) -> Columns {
-  columns = Columns.from_header(@fields, assumptions.time_unit, assumptions.size_unit)
+  columns = Columns.from_header(@content, assumptions.time_unit, assumptions.size_unit)
   for role in [Role.time, :address, :length] {
     if columns.get(role) is none {
       fail @problem("looks like a header, but has no column named “{role.name}”")
@@ -120,6 +120,13 @@ fn Line.read_row(self, columns: Columns, usual_latency: Time, edit caveats: Cave
   kind = @field(columns, :operation).lower_ascii()
   if kind is "d" | "ds" | "discard" | "t" | "trim" | "unmap" | "f" | "ff" | "fn" | "flush" | "n" {
     return none
+  }
+
+  if columns.header is some(header)
+      and not columns.line_up_with(@fields, fields.are_spaced(@content)) {
+    fail @problem(
+      "has {@fields.size.with_noun("field", "fields")}, but the header has {header.titles}"
+    )
   }
 
   time = @time(columns, :time)

@@ -80,6 +80,17 @@ test "a line is refused if it can't be told which title each field is under" {
   expect problem_with("time,lba,size\n0,1,024,8") == "Line 2 has 4 fields, but the header has 3."
 }
 
+test "a line may stop early or run on, where that can't have moved a column" {
+  text = each(
+    "time lba size op latency\n0 16 8",
+    "host,time,lba,size,latency\nweb,0,16,8",
+    "time,lba,size\n0,16,8,",
+    "time lba size [program]\n0 16 8 [Web Content]",
+  )
+
+  expect requests_in(text).map(request => (request.address, request.length)) == [(16, 8)]
+}
+
 test "no text makes it panic" (text: Text, time: Int, address: Int, length: Int, latency: Int) {
   _ = problem_with(text)
   _ = problem_with("{time} {address} {length} W {latency}\n{text},{text},{text}")
