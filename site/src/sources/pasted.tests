@@ -52,6 +52,9 @@ expect problem_with("0 -8 8") == "Line 1 has “-8”, which can't be its addres
 expect problem_with("0 0 8\nsoon 0 8") == "Line 2 has “soon”, which can't be its time."
 expect problem_with("0 0 8 x") == "Line 1 has “x” where R or W should be."
 
+expect problem_with("0 0 524288 reset") == "Line 1 has “reset” where R or W should be."
+expect problem_with("0 0 8 wait") == "Line 1 has “wait” where R or W should be."
+
 expect problem_with(each("0 0 8 W 5\r1 8 8 W 5\r", "# A trace\r0 0 8\n1 8 8"))
   == "Line 1 has a carriage return with no line feed after it."
 
