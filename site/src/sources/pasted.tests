@@ -1,3 +1,5 @@
+import random
+
 fn requests_in(text: Str, assumptions: Assumptions = Assumptions {}) -> List<Request> {
   read(text, assumptions).requests
 }
@@ -183,4 +185,24 @@ test "one bad line refuses them all, wherever it is" (meants: List<Meant>, place
   at = 1 + Int(place) % lines.size
   lines.insert(at, bad)
   expect problem_with(lines.join("\n")).starts_with("Line {at + 1} ")
+}
+
+fn operation_named(word: Str) -> Operation? {
+  requests = requests_in("0 16 8 {word}") catch _ { return none }
+  requests[0].operation
+}
+
+test "the usual ways to write a read or a write are understood" {
+  expect operation_named(each("R", "rd", "Read", "READ(10)", "read_16", "R16", "RA", "RSM"))
+    == :read
+  expect operation_named(each("w", "Wr", "WRITE", "write_zeroes", "WS", "WFSM", "FWFS")) == :write
+}
+
+test "no other word is a read or a write, whatever it starts with" (seed: u32) {
+  var rng = random.new(seed), word: Text = each("r", "w", "fw", "re", "wa")
+
+  // No flag of blktrace's is one of these letters, and nor is the next one of "read" or "write".
+  word.push("cghijklnopqtvwxyz"[rng.below(17)])
+  for _ in 0..rng.below(5) { word.push(u8('a' + rng.below(26))) }
+  expect operation_named(word) is none
 }
