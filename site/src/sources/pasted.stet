@@ -145,12 +145,20 @@ fn Line.read_row(self, columns: Columns, usual_latency: Time, edit caveats: Cave
   Row { line_number: @number, time, request }
 }
 
-// Only the first letter matters, so blktrace's "WS" and "RA" are understood too.
 fn Line.operation(self, kind: Str) -> Operation? {
   if kind.is_empty() { return none }
-  if kind.starts_with("r") { return :read }
-  if kind.starts_with("w") or kind.starts_with("fw") { return :write }
+  if kind.starts_with("read") or kind == "rd" or is_flagged(kind, "r") { return :read }
+  if kind.starts_with("write") or kind == "wr" or is_flagged(kind, "w") or is_flagged(kind, "fw") {
+    return :write
+  }
+
   fail @problem("has “{kind.first_bytes(40)}” where R or W should be")
+}
+
+// blktrace puts flags after the letter, as in "WS" and "RA", and SCSI a number, as in "R16".
+fn is_flagged(kind: Str, letters: Str) -> Bool {
+  flags = kind.strip_prefix(letters) else return false
+  flags.bytes.all(flag => flag.is_digit() or "abfmsu".bytes.has(flag))
 }
 
 // A request in bytes takes in every block that it touches.
