@@ -70,3 +70,4 @@ expect read_time("1e-05", :seconds) == 10_000
 expect read_time(each("", ".", "-1", "-1e3", "1.2.3", "1e99", "99999999999"), :seconds) is none
 expect read_whole("0x1F") == 31 and read_whole("31") == 31
 expect read_whole(each("", "0x", "-1", "1.5")) is none
+expect read_time("1.800000000000001e15", :microseconds) == 1_800_000_000_000_001_000
