@@ -50,9 +50,22 @@ pub fn read_time(field: Str, unit: TimeUnit) -> Int? {
   time
 }
 
+// This rounds to the nearest nanosecond, since a float that's printed in full may end in 9999.
 fn read_scientific(field: Str, unit: TimeUnit) -> Int? {
-  time = try ((try field.to_float()) * F64(unit.size)).round().to_int()
-  if time >= 0 { time } else { none }
+  unsigned = (field.strip_prefix("+") else field).lower_ascii()
+  (number, exponent) = unsigned.cut('e')
+  (whole, fraction) = number.cut('.')
+  digits = whole + (fraction else "")
+  if digits.is_empty() or not digits.bytes.all(digit => digit.is_digit()) { return none }
+
+  // This many of the digits come before the point, once the time is in nanoseconds.
+  places = whole.size + unit.digits + try i16.of(try (try exponent).to_int())
+  var time = 0
+  for place in 0..places {
+    time = try (try time.checked_mul(10)).checked_add(Int((digits.bytes.get(place) else '0') - '0'))
+  }
+
+  time.checked_add(Int((digits.bytes.get(places) else '0') >= '5'))
 }
 
 pub fn read_whole(field: Str) -> Int? {
