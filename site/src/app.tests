@@ -61,6 +61,17 @@ test "a long paste is kept out of the field" {
   expect headline(tab) == "Pasted requests: 8,000 requests in 50 µs"
 }
 
+test "a header that's typed still applies to a long paste below it" {
+  tab = open_page()
+  tab.click("Paste requests")
+  tab.type("Lines of requests", "time_ms,size,lba,op,latency_ms\n")
+  tab.paste("Lines of requests", "0,8,1000,W,50\n".repeat(8000))
+  tab.click("Plot them")
+  settle()
+  expect headline(tab).ends_with(": 8,000 requests in 50 ms")
+  expect tab.texts(css("#edges span")) == ["blocks 1,000 to 1,007"]
+}
+
 test "a file can be dropped on the page, if it's text" {
   tab = open_page()
   tab.add_file("trace.bin", "application/octet-stream", [0xff, 0xfe, 0xff])
