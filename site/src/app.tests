@@ -72,6 +72,21 @@ test "a header that's typed still applies to a long paste below it" {
   expect tab.texts(css("#edges span")) == ["blocks 1,000 to 1,007"]
 }
 
+// Each of these reads has its own length, so the distinct blocks say which of them were kept.
+const earlier_lines = "# Café\r\n0 0 1 R 50\r\n0 100 2 R 50\r\n"
+
+test "a paste of any length replaces just what's selected in the field" {
+  (keys, blocks) = each(("end", "11"), ("ctrl+home", "11"), ("shift+up", "9"), ("ctrl+a", "8"))
+  tab = open_page()
+  tab.paste(css("h1"), earlier_lines)
+  tab.press_in("Lines of requests", "ctrl+end")
+  tab.press(keys)
+  tab.paste("Lines of requests", "0 1000 8 W 50\n".repeat(each(2, 8000)))
+  tab.click("Plot them")
+  settle()
+  expect tab.texts(css("#blocks dd"))[0] == blocks
+}
+
 test "a file can be dropped on the page, if it's text" {
   tab = open_page()
   tab.add_file("trace.bin", "application/octet-stream", [0xff, 0xfe, 0xff])
