@@ -87,11 +87,24 @@ pub view PasteDialog() {
   </dialog.Dialog>
 }
 
+// What the field would hold after a paste. The pasted text gets lines of its own, since nobody
+// could see or mend two that ran together.
+fn with_pasted(field: Str, text: Str, selection: (Int, Int)) -> Text {
+  parts = [field[..selection.0], text, field[selection.1..]].filter(part => not part.is_empty())
+  parts.map(part => part.strip_suffix("\n") else part).join("\n")
+}
+
+expect with_pasted("0 0 8 W 5", "1 8 8\n", (9, 9)) == "0 0 8 W 5\n1 8 8"
+
 view Lines() {
-  fn divert_if_long(event: TextEvent) {
+  fn divert_if_long(event: TextEvent, field: Str) {
     if event.text.size <= most_bytes_in_field { return }
     event.prevent_default()
-    show_with_text(event.text)
+    selection = event.selection else (field.size, field.size)
+    has_more = selection.1 - selection.0 < field.size
+    name = if has_more { "Pasted requests and the field's lines" } else { "Pasted requests" }
+    @attachment = Attachment { name, text: with_pasted(field, event.text, selection) }
+    @problem = none
   }
 
   if @attachment is some(attachment) {
@@ -109,7 +122,7 @@ view Lines() {
       autofocus
       placeholder={example}
       value={edit @typed}
-      on.paste={divert_if_long(event)}
+      on.paste={divert_if_long(event, value)}
       on.keydown.escape={event.prevent_default()}
     />
   }
