@@ -30,3 +30,13 @@ test "a click picks out a stream, and a click on nothing brings the rest back" {
     expect tab.is_visible("Whole trace")
   }
 }
+
+test "a click picks out the stream that was clicked, even if the pointer moves straight on" {
+  tab = open_known_trace()
+  point_to(tab, 42.0, 662.0)
+  tab.pointer_down()
+  tab.pointer_up()
+  point_to(tab, 40.0, 145.0)
+  settle()
+  expect tab.texts(css(".streams [aria-pressed=true]")) == ["Stream 2"]
+}
