@@ -40,3 +40,23 @@ test "a click picks out the stream that was clicked, even if the pointer moves s
   settle()
   expect tab.texts(css(".streams [aria-pressed=true]")) == ["Stream 2"]
 }
+
+type Next = leave_plot | point_at_nothing | zoom | box_view | change_colors
+
+test "whatever is done next, a click is judged by where it was and what was shown" {
+  tab = open_known_trace()
+  tab.press("b")
+  point_to(tab, 12.0, 542.0)
+  tab.pointer_down()
+  tab.pointer_up()
+  match each(Next.leave_plot, :point_at_nothing, :zoom, :box_view, :change_colors) {
+    :leave_plot => tab.hover(css("h1"))
+    :point_at_nothing => point_to(tab, 42.0, 400.0)
+    :zoom => tab.press("+")
+    :box_view => tab.press("b")
+    :change_colors => tab.press("c")
+  }
+
+  settle()
+  expect tab.texts(css(".streams [aria-pressed=true]")) == ["Stream 2"]
+}
