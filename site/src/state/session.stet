@@ -16,7 +16,7 @@ import ./camera
 
 pub const mixture_name = "Generated mixture"
 
-type Job = load | untangle(Rule) | draw(Scene) | measure(Area) | probe(Aim) | download(Area)
+type Job = load | untangle(Rule) | pick(Aim) | draw(Scene) | measure(Area) | probe(Aim) | download(Area)
 
 data Aim { scene: Scene, point: Point }
 data Probed { aim: Aim, hit: Hit? }
@@ -26,6 +26,7 @@ data Order { name: Text, source: Source }
 var order: Order? = Order { name: mixture_name, source: :mixture(first_recipe()) }
 var refusal: Text? = none
 var probed: Probed? = none
+var clicked: Aim? = none
 
 pub var name = ""
 pub var rule = Rule {}
@@ -71,17 +72,8 @@ pub fn use_rule(chosen: Rule) { @rule = chosen }
 
 pub fn download() { @to_download = @wanted_area }
 
-// The worker may not yet have said what's under the pointer.
-pub action pick_pointed_stream() {
-  restart if running
-
-  await until @next_job is none
-  if @pointed?.owner is some(stream) {
-    camera.toggle_spotlight(:stream(stream))
-  } else {
-    camera.clear_spotlight()
-  }
-}
+// The pointer and the plot may both have moved on by the time that the worker is free.
+pub fn pick_pointed_stream() { @clicked = @aim }
 
 fn choose_job() -> Job? {
   // Whatever the view is, the search is run again only for a new trace or a new rule.
@@ -91,6 +83,7 @@ fn choose_job() -> Job? {
   if @to_download is some(area) { return :download(area) }
   if @order is not none { return :load }
   if (try @overview).rule != @rule { return :untangle(@rule) }
+  if @clicked is some(target) { return :pick(target) }
   if camera.scene is some(scene) and @drawn?.scene != scene { return :draw(scene) }
   if @wanted_area is some(area) and @measured?.area != area { return :measure(area) }
   if @aim is some(aim) and @probed?.aim != aim { return :probe(aim) }
@@ -110,6 +103,7 @@ fn work() {
     match @next_job else continue {
       :load => await load(edit engine, @rule)
       :untangle(chosen) => adopt(await engine.run((edit it) => it.untangle(chosen)))
+      :pick(target) => await pick(edit engine, target)
       :draw(scene) => @drawn = await engine.run(it => it.draw(scene))
       :measure(area) => @measured = await engine.run(it => it.measure(area))
       :download(area) => {
@@ -140,8 +134,18 @@ fn load(edit engine: Kept<Workload>, chosen: Rule) {
   @order = none
 }
 
+fn pick(edit engine: Kept<Workload>, target: Aim) {
+  @clicked = none
+  hit = await engine.run(it => it.probe(target.scene, target.point))
+  if hit?.owner is some(stream) {
+    camera.toggle_spotlight(:stream(stream))
+  } else {
+    camera.clear_spotlight()
+  }
+}
+
 // Whatever was worked out from the old streams is forgotten, so that it's worked out again.
 fn adopt(newest: Overview) {
-  (@overview, @drawn, @measured, @probed) = (newest, none, none, none)
+  (@overview, @drawn, @measured, @probed, @clicked) = (newest, none, none, none, none)
   camera.clear_spotlight()
 }
