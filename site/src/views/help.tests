@@ -27,3 +27,15 @@ test "Escape in the middle of a drag keeps the box that was there" {
   tab.pointer_up()
   expect tab.texts(css("#edges")) == ["20 ms to 30 ms, blocks 110 to 127"]
 }
+
+test "Escape in the middle of a pan keeps the box too" {
+  tab = open_known_trace()
+  set_edges(tab, "0.02", "0.03", "110", "127")
+  tab.click("Pan")
+  point_to(tab, 50.0, 300.0)
+  tab.pointer_down()
+  point_to(tab, 70.0, 600.0)
+  tab.press("escape")
+  tab.pointer_up()
+  expect tab.texts(css("#edges")) == ["20 ms to 30 ms, blocks 110 to 127"]
+}
