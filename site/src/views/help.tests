@@ -1,4 +1,4 @@
-import test_tabs { css }
+import test_tabs { BrowserTab, css }
 import ../driving { axes, open_known_trace, point_to, set_edges }
 
 with test_tabs
@@ -38,4 +38,46 @@ test "Escape in the middle of a pan keeps the box too" {
   tab.press("escape")
   tab.pointer_up()
   expect tab.texts(css("#edges")) == ["20 ms to 30 ms, blocks 110 to 127"]
+}
+
+type Attempt = press_only | drag_times | drag_addresses | box_the_margin | drag_in_the_margin
+
+fn drag_and_escape(tab: BrowserTab, target: Str, distance: F64) {
+  tab.point_at(css(target), 20.0, 10.0)
+  tab.pointer_down()
+  tab.point_at(css(target), 20.0 + distance, 10.0 + distance / 4.0)
+  tab.press("escape")
+  tab.pointer_up()
+}
+
+// Leaves in view only some of the empty room before the trace's first request.
+fn show_the_margin(tab: BrowserTab) {
+  for _ in 0..8 {
+    tab.press("t")
+    for _ in 0..6 { tab.press_in(css(".field"), "left") }
+  }
+}
+
+test "nothing that makes no new box loses the old one, until it's asked to" {
+  tab = open_known_trace()
+  set_edges(tab, "0.02", "0.03", "110", "127")
+  match each(
+    Attempt.press_only, :drag_times, :drag_addresses, :box_the_margin, :drag_in_the_margin,
+  ) {
+    :press_only => drag_and_escape(tab, ".field", 0.0)
+    :drag_times => drag_and_escape(tab, ".times", 40.0)
+    :drag_addresses => drag_and_escape(tab, ".addresses", 40.0)
+    :box_the_margin => {
+      show_the_margin(tab)
+      tab.press("b")
+    }
+    :drag_in_the_margin => {
+      show_the_margin(tab)
+      drag_and_escape(tab, ".field", 40.0)
+    }
+  }
+
+  expect tab.texts(css("#edges")) == ["20 ms to 30 ms, blocks 110 to 127"]
+  tab.press("escape")
+  expect tab.is_visible("Whole trace")
 }
