@@ -10,6 +10,8 @@ pub var tool = Tool.box
 pub var hovered: Point? = none
 var pointers = gestures.Pointers()
 
+pub live is_down = @pointers.count() > 0
+
 // Where the drag began, if it's one that makes a box.
 var corner: Point? = none
 

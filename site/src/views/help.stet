@@ -39,18 +39,21 @@ pub fn press(event: KeyEvent) {
     :address_in => camera.zoom(:address, 2.0)
     :address_out => camera.zoom(:address, 0.5)
     :show_all => camera.show_all()
-    :box_view => selection.choose(
-      camera.area_between(Point { across: 0.0, up: 0.0 }, Point { across: 1.0, up: 1.0 })
-    )
+    :box_view => box_view()
     :next_coloring => camera.color_by(Coloring.all[(Int(camera.coloring) + 1) % Coloring.all.size])
     :clear => clear()
     :help => @is_open = true
   }
 }
 
+fn box_view() {
+  in_view = camera.area_between(Point { across: 0.0, up: 0.0 }, Point { across: 1.0, up: 1.0 })
+  if in_view is some(area) { selection.choose(area) }
+}
+
 // In the middle of a drag, Escape gives up only that drag.
 fn clear() {
-  if selection.sketched is none {
+  if not pointer.is_down {
     selection.choose(none)
     camera.clear_spotlight()
   }

@@ -52,29 +52,29 @@ fn drag_and_escape(tab: BrowserTab, target: Str, distance: F64) {
 
 // Leaves in view only some of the empty room before the trace's first request.
 fn show_the_margin(tab: BrowserTab) {
-  for _ in 0..8 {
-    tab.press("t")
-    for _ in 0..6 { tab.press_in(css(".field"), "left") }
+  set_edges(tab, "0", "0.0001", "0", "999")
+  tab.click("Zoom to the box")
+  for _ in 0..2 {
+    tab.point_at(css(".times"), 10.0, 10.0)
+    tab.pointer_down()
+    tab.point_at(css(".times"), 700.0, 10.0)
+    tab.pointer_up()
   }
 }
 
 test "nothing that makes no new box loses the old one, until it's asked to" {
+  set_time_limit(2m)
+  attempt =
+    each(Attempt.press_only, :drag_times, :drag_addresses, :box_the_margin, :drag_in_the_margin)
   tab = open_known_trace()
+  if attempt is :box_the_margin | :drag_in_the_margin { show_the_margin(tab) }
   set_edges(tab, "0.02", "0.03", "110", "127")
-  match each(
-    Attempt.press_only, :drag_times, :drag_addresses, :box_the_margin, :drag_in_the_margin,
-  ) {
+  match attempt {
     :press_only => drag_and_escape(tab, ".field", 0.0)
     :drag_times => drag_and_escape(tab, ".times", 40.0)
     :drag_addresses => drag_and_escape(tab, ".addresses", 40.0)
-    :box_the_margin => {
-      show_the_margin(tab)
-      tab.press("b")
-    }
-    :drag_in_the_margin => {
-      show_the_margin(tab)
-      drag_and_escape(tab, ".field", 40.0)
-    }
+    :box_the_margin => tab.press("b")
+    :drag_in_the_margin => drag_and_escape(tab, ".field", 40.0)
   }
 
   expect tab.texts(css("#edges")) == ["20 ms to 30 ms, blocks 110 to 127"]
