@@ -70,3 +70,16 @@ test "a new trace is shown whole, even if it's one request" {
   expect tab.is_disabled("Show everything")
   expect color_for(tab, 46.8, 500.0) != paper
 }
+
+// Whether each address label is all on the screen, and clear of the axis's title.
+fn are_addresses_legible(tab: BrowserTab) -> Bool {
+  title = tab.bounding_box(css(".addresses small"))
+  labels = tab.bounding_boxes(css(".addresses span"))
+  labels.size >= 2 and labels.all(label => label.x >= title.x + title.width)
+}
+
+test "the addresses of a 20 TB drive can be read from close up" {
+  tab = open_known_trace()
+  plot_text(tab, "0 39000000000 8\n1 39000000100 8")
+  expect are_addresses_legible(tab)
+}
