@@ -1,5 +1,5 @@
 import test_tabs { BrowserTab, css }
-import ../driving { axes, open_known_trace, color_for, plot_text }
+import ../driving { axes, open_known_trace, color_for, plot_text, set_edges, settle }
 
 with test_tabs
 
@@ -82,4 +82,18 @@ test "the addresses of a 20 TB drive can be read from close up" {
   tab = open_known_trace()
   plot_text(tab, "0 39000000000 8\n1 39000000100 8")
   expect are_addresses_legible(tab)
+}
+
+test "any address can be read, from far or near, on a phone too" {
+  set_time_limit(2m)
+  address = each(999_999_950, 999_999_999_950, (1 << 48) - 200)
+  tab = open_known_trace()
+  plot_text(tab, "0 0 8\n1 {address} 8\n2 {address + 100} 8")
+  expect are_addresses_legible(tab)
+  set_edges(tab, "0", "1", "{address}", "{address + 100}")
+  tab.click("Zoom to the box")
+  expect are_addresses_legible(tab)
+  tab.resize(390, 800)
+  settle()
+  expect are_addresses_legible(tab) and tab.bounding_box(css(".field")).width > 300.0
 }
