@@ -7,7 +7,7 @@ import ../rules/report { Area }
 pub type Axes = both | time | address
 
 var whole: Area? = none
-live bounds = @whole.map(area => Viewport.around(area))
+pub live bounds = @whole.map(area => Viewport.around(area))
 
 pub var shown: Viewport? = none
 pub var coloring = Coloring.streams

@@ -1,6 +1,7 @@
 .plot {
   display: grid;
-  grid-template: "addresses field" minmax(0, 1fr) ". times" 1.9rem / 6rem minmax(0, 1fr);
+  grid-template: "addresses field" minmax(0, 1fr) ". times" 1.9rem / var(--gutter) minmax(0, 1fr);
+  --gutter: max(6rem, 2.25rem + 0.4rem * var(--label-length));
   flex: 1;
   min-height: 0;
   padding-right: 1rem;

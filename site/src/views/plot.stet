@@ -13,7 +13,10 @@ const pixels_per_time_tick = 110
 const pixels_per_address_tick = 48
 
 pub view Plot() {
-  <div class="plot">
+  // The axis has room for its longest label at any zoom, so that zooming doesn't move the plot.
+  highest = viewport.to_whole((camera.bounds?.addresses.to else 0.0).floor())
+
+  <div class="plot" style.--label-length={highest.with_commas().size}>
     <Surface
       axes={:both}
       class="field tool-{pointer.tool.name}"
