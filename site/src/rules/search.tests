@@ -61,6 +61,14 @@ test "a stray request that leads nowhere doesn't hide a stream" {
     == [(:sequential, [0, 3, 4, 5])]
 }
 
+test "a stray request that's a skip away doesn't cut a stream in two" {
+  stray = each((35, 99), (35, 8))
+  requests =
+    with_lengths([(0, 8), (8, 8), (16, 8), (24, 8), stray, (32, 8), (40, 8), (48, 8), (56, 8)])
+  expect found(requests, rule: Rule { ..three_steps, max_skip: 4 })
+    == [(:sequential, [0, 1, 2, 3, 5, 6, 7, 8])]
+}
+
 test "two readers of the same blocks are two streams" {
   expect found(at_addresses([0, 8, 0, 16, 8, 24, 16, 24]))
     == [(:sequential, [0, 1, 3, 5]), (:sequential, [2, 4, 6, 7])]
