@@ -47,3 +47,49 @@ test "no sequential stream is left in the remainder, whatever the rule" (seed: u
 
   expect remainder.longest_sequential(untangle(crowded_scans(edit rng), rule)) < rule.min_steps
 }
+
+const scan_length = 8
+
+// A scan with no gaps, from block 1,000. It takes a step every ten nanoseconds from `start`.
+fn steady_scan(count: Int, start: Int) -> List<Request> {
+  List.filled_by(count, i => Request {
+    time: start + 10 * i,
+    address: 1000 + scan_length * i,
+    length: scan_length,
+  })
+}
+
+// Whether one stream has all of the scan's requests, which are known by their length.
+fn is_scan_whole(requests: [Request], rule: Rule) -> Bool {
+  partition = untangle(requests.sorted_by(request => request.time), rule)
+  var owners = List<Size?>()
+  for position, request in partition.requests {
+    if request.length == scan_length { owners.push(partition.owners[position]) }
+  }
+
+  owners.all(owner => owner is not none and owner == owners[0])
+}
+
+// The reach is more than all the other requests, so that the scan keeps the rule.
+fn draw_rule(edit rng: Rng) -> Rule {
+  Rule {
+    min_steps: rng.between(2, 14),
+    reach: [512, 4096][rng.below(2)],
+    max_skip: [0, 1, 8, 64, 1000, (1 << 48) - 1][rng.below(6)],
+  }
+}
+
+test "a steady scan is whole among later requests of other lengths, whatever the skip" (seed: u32) {
+  var rng = random.new(seed)
+  count = rng.between(15, 60)
+  var requests = steady_scan(count, 0)
+  for other in crowded_scans(edit rng) {
+    request = Request { ..other, time: other.time + 1, address: other.address + 1000 }
+
+    // With the scan's own, no address is asked for more than four times.
+    repeats = requests.count(earlier => remainder.is_repeat(earlier, request))
+    if request.length != scan_length and repeats < 4 { requests.push(request) }
+  }
+
+  expect is_scan_whole(requests, draw_rule(edit rng))
+}
