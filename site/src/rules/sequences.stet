@@ -146,9 +146,9 @@ fn most_promising_step(
   best
 }
 
-// Where streams cross, a stranger may ask for just the block that this stream wants next. So the
-// soonest request that fits gives way to a later one for the same block, if that one keeps the
-// stream's length or if the soonest leads nowhere.
+// Where streams cross, a stranger may ask for just the block that this stream wants next, or for
+// one that's a skip beyond it. So the soonest request that fits gives way to a later one for its
+// own block or with no skip, if that one keeps the stream's length or if the soonest leads nowhere.
 fn best_step(partition: Partition, addresses: Addresses, position: Size) -> Size? {
   proved require addresses.are_for(partition.requests)
   claim match result {
@@ -158,19 +158,29 @@ fn best_step(partition: Partition, addresses: Addresses, position: Size) -> Size
 
   requests = partition.requests[..]
   soonest = try first_step(partition, addresses, position, _ => true)
-  (address, length) = (requests[soonest].address, requests[position].length)
-  if requests[soonest].length == length { return soonest }
+  (last, address) = (requests[position], requests[soonest].address)
+  if requests[soonest].length == last.length
+      and (address == last.blocks().to or leads_on(partition, addresses, soonest)) {
+    return soonest
+  }
 
+  places = [address, last.blocks().to]
   rival = first_step(partition, addresses, position, next => {
-    next > soonest and requests[next].address == address
+    next > soonest and places.has(requests[next].address)
   }) else return soonest
 
   alike = first_step(partition, addresses, position, next => {
-    requests[next].address == address and requests[next].length == length
+    next >= rival and places.has(requests[next].address) and requests[next].length == last.length
   })
 
   if alike is not none { return alike }
-  if first_step(partition, addresses, soonest, _ => true) is none { rival } else { soonest }
+  if leads_on(partition, addresses, soonest) { soonest } else { rival }
+}
+
+fn leads_on(partition: Partition, addresses: Addresses, position: Size) -> Bool {
+  proved require addresses.are_for(partition.requests)
+
+  first_step(partition, addresses, position, _ => true) is not none
 }
 
 fn first_step(
