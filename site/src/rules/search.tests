@@ -69,6 +69,11 @@ test "a stray request that's a skip away doesn't cut a stream in two" {
     == [(:sequential, [0, 1, 2, 3, 5, 6, 7, 8])]
 }
 
+test "an earlier stray request that ends in the middle of a stream doesn't take the rest of it" {
+  requests = with_lengths([(23, 1), (0, 8), (8, 8), (16, 8), (24, 8), (32, 8), (40, 8), (48, 8)])
+  expect found(requests) == [(:sequential, [1, 2, 3, 4, 5, 6, 7])]
+}
+
 test "two readers of the same blocks are two streams" {
   expect found(at_addresses([0, 8, 0, 16, 8, 24, 16, 24]))
     == [(:sequential, [0, 1, 3, 5]), (:sequential, [2, 4, 6, 7])]
