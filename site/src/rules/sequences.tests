@@ -93,3 +93,26 @@ test "a steady scan is whole among later requests of other lengths, whatever the
 
   expect is_scan_whole(requests, draw_rule(edit rng))
 }
+
+test "a steady scan is whole, whichever lone requests come before it" (seed: u32) {
+  var rng = random.new(seed)
+  (rule, count) = (draw_rule(edit rng), rng.between(15, 60))
+
+  // None of these continues another, so they make no run of their own.
+  var strays = List<Request>()
+  for time in 0..rng.between(1, 20) {
+    stray = Request {
+      time,
+      address: rng.between(950, 1000 + scan_length * count),
+      length: [1, 4, 16, 40][rng.below(4)],
+    }
+
+    if not strays.any(
+      other => other.address == stray.address or rule.fits(:sequential, other, stray)
+    ) {
+      strays.push(stray)
+    }
+  }
+
+  expect is_scan_whole(strays + steady_scan(count, 20), rule)
+}
