@@ -74,6 +74,11 @@ test "an earlier stray request that ends in the middle of a stream doesn't take 
   expect found(requests) == [(:sequential, [1, 2, 3, 4, 5, 6, 7])]
 }
 
+test "a stream whose lengths grow doesn't give up its opening to a shorter one" {
+  requests = with_lengths([(100, 4), (104, 8), (96, 16), (112, 16), (128, 16), (144, 16)])
+  expect found(requests) == [(:sequential, [0, 1, 3, 4, 5])]
+}
+
 test "two readers of the same blocks are two streams" {
   expect found(at_addresses([0, 8, 0, 16, 8, 24, 16, 24]))
     == [(:sequential, [0, 1, 3, 5]), (:sequential, [2, 4, 6, 7])]

@@ -35,10 +35,8 @@ pub fn find_all(edit partition: Partition, addresses: Addresses) {
     }
   }
 
-  min_steps = partition.rule.min_steps
-
   // For each request, at most how many steps could follow it, counting no further than `min_steps`.
-  var prospects = List<Size>.filled(partition.requests.size, min_steps)
+  var prospects = List<Size>.filled(partition.requests.size, partition.rule.min_steps)
   for start in 0..partition.requests.size {
     invariant are_upper_bounds(prospects, partition)
     invariant every stream: Stream {
@@ -47,20 +45,92 @@ pub fn find_all(edit partition: Partition, addresses: Addresses) {
       }
     }
 
-    if not partition.is_random(start) or prospects[start] < min_steps { continue }
-    var members = extended(partition, addresses, [start])
-    if members.size == 1 { continue }
+    while run_from(partition, addresses, start, edit prospects) is some(members) {
+      invariant are_upper_bounds(prospects, partition)
+      invariant every stream: Stream {
+        if is_missed(stream, partition) and stream.members[0] < start {
+          leads_to_repeats(stream.members[0], partition.requests, partition.rule)
+        }
+      }
 
-    // A stray request may have led it into a dead end.
-    if members.size <= min_steps {
-      opening = find_opening(partition, addresses, start, edit prospects) else continue
-      members = extended(partition, addresses, opening)
+      // If another stream has the better right to these requests, `start` is tried again without
+      // them.
+      chosen = stream_joined(partition, addresses, members) else members
+      is_declared = partition.declare(Stream { pattern: :sequential, members: chosen })
+
+      // So each turn leaves fewer random requests, and the loop ends.
+      prove is_declared
     }
-
-    proof repeats_are_reached(members, partition)
-    if runs.is_by_chance(partition, addresses, members) { continue }
-    _ = partition.declare(Stream { pattern: :sequential, members })
   }
+}
+
+// A run from `start` that's long enough, and isn't put down to chance.
+fn run_from(
+  partition: Partition,
+  addresses: Addresses,
+  start: Size,
+  edit prospects: List<Size>,
+) -> List<Size>? {
+  proved require addresses.are_for(partition.requests) and start < partition.requests.size
+  proved require are_upper_bounds(prospects, partition)
+  claim are_upper_bounds(prospects, partition)
+  claim match result {
+    some(members) => is_free_run(members, partition) and members.size > partition.rule.min_steps
+    none => every stream: Stream {
+      if is_missed(stream, partition) and stream.members[0] == start {
+        leads_to_repeats(start, partition.requests, partition.rule)
+      }
+    }
+  }
+
+  min_steps = partition.rule.min_steps
+  if not partition.is_random(start) or prospects[start] < min_steps { return none }
+  var members = extended(partition, addresses, [start])
+  if members.size == 1 { return none }
+
+  // A stray request may have led it into a dead end.
+  if members.size <= min_steps {
+    opening = try find_opening(partition, addresses, start, edit prospects)
+    members = extended(partition, addresses, opening)
+  }
+
+  proof repeats_are_reached(members, partition)
+  if runs.is_by_chance(partition, addresses, members) { none } else { members }
+}
+
+// A run that opens with stray requests may join a later stream partway. That shows where the length
+// changes, and at least as many requests of the new length lead up to the same place.
+fn stream_joined(partition: Partition, addresses: Addresses, members: [Size]) -> List<Size>? {
+  proved require addresses.are_for(partition.requests) and members.size > partition.rule.min_steps
+  claim if result is some(joined) {
+    is_free_run(joined, partition) and joined.size > partition.rule.min_steps
+  }
+
+  requests = partition.requests[..]
+  for joint in 1..=partition.rule.min_steps {
+    if requests[members[joint]].length == requests[members[joint - 1]].length { continue }
+    backward = runs.follow(members[joint], position => step_back(partition, addresses, position))
+    first = backward[backward.size - 1]
+    if backward.size <= joint or not partition.is_random(first) { continue }
+    joined = extended(partition, addresses, [first])
+    if joined.size > partition.rule.min_steps
+        and not runs.is_by_chance(partition, addresses, joined) {
+      return joined
+    }
+  }
+
+  none
+}
+
+// A random request that has this one's length, and ends just where it starts.
+fn step_back(partition: Partition, addresses: Addresses, position: Size) -> Size? {
+  (requests, rule) = (partition.requests[..], partition.rule)
+  next = requests[position]
+  addresses.find_before(position, rule.reach, next.address - next.length, last => {
+    partition.is_random(last)
+      and requests[last].length == next.length
+      and rule.fits(:sequential, requests[last], next)
+  })
 }
 
 // Takes steps for as long as there are any.

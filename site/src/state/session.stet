@@ -16,7 +16,14 @@ import ./camera
 
 pub const mixture_name = "Generated mixture"
 
-type Job = load | untangle(Rule) | pick(Aim) | draw(Scene) | measure(Area) | probe(Aim) | download(Area)
+type Job =
+  | load
+  | untangle(Rule)
+  | pick(Aim)
+  | draw(Scene)
+  | measure(Area)
+  | probe(Aim)
+  | download(Area)
 
 data Aim { scene: Scene, point: Point }
 data Probed { aim: Aim, hit: Hit? }
