@@ -42,6 +42,15 @@ test "a bad line is named, and both the plot and the text are kept" {
   expect headline(tab) == first_headline
 }
 
+test "a unit that's corrected during a load isn't taken for plotted" {
+  tab = open_page()
+  tab.paste(css("h1"), "0 0 8\n5 8 8")
+  tab.click("Plot them")
+  tab.type("Times are in", "seconds")
+  settle()
+  expect headline(tab) == "Pasted requests: 2 requests in 205 µs" and tab.count(css("dialog")) == 1
+}
+
 test "many lines scroll in their field, and the keyboard can leave it" {
   tab = open_page()
   tab.paste(css("h1"), "0 1000 8\n".repeat(200))
