@@ -51,6 +51,33 @@ test "a unit that's corrected during a load isn't taken for plotted" {
   expect headline(tab) == "Pasted requests: 2 requests in 205 µs" and tab.count(css("dialog")) == 1
 }
 
+type Change = lines | size_unit | latency | file
+
+test "whatever is changed during a load waits in the dialog, and can then be plotted" {
+  (change, expected) = each(
+    (Change.lines, "0 s to 200 µs, blocks 5 to 12"),
+    (:size_unit, "0 s to 200 µs, blocks 0 to 63"),
+    (:latency, "0 s to 7 µs, blocks 0 to 7"),
+    (:file, "0 s to 200 µs, blocks 9 to 16"),
+  )
+
+  tab = open_page()
+  tab.add_file("next.csv", "text/csv", "0,9,8".bytes)
+  tab.paste(css("h1"), "0 0 8")
+  tab.click("Plot them")
+  match change {
+    :lines => tab.type("Lines of requests", "0 5 8")
+    :size_unit => tab.type("Addresses and lengths are in", "pages")
+    :latency => tab.type("Latency if none is given, in µs", "7")
+    :file => tab.drop_files("Lines of requests", ["next.csv"])
+  }
+
+  settle()
+  tab.click("Plot them")
+  settle()
+  expect tab.texts(css("#edges")) == [expected] and tab.count(css("dialog")) == 0
+}
+
 test "many lines scroll in their field, and the keyboard can leave it" {
   tab = open_page()
   tab.paste(css("h1"), "0 1000 8\n".repeat(200))
