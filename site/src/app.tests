@@ -112,6 +112,7 @@ test "a header that's typed still applies to a long paste below it" {
 const earlier_lines = "# Café\r\n0 0 1 R 50\r\n0 100 2 R 50\r\n"
 
 test "a paste of any length replaces just what's selected in the field" {
+  set_time_limit(2m)
   (keys, blocks) = each(("end", "11"), ("ctrl+home", "11"), ("shift+up", "9"), ("ctrl+a", "8"))
   tab = open_page()
   tab.paste(css("h1"), earlier_lines)

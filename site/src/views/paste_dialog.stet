@@ -47,15 +47,23 @@ pub action show_with_file(file: File) {
   if @attachment is none { @problem = "{name} couldn't be read as text." }
 }
 
+// What the dialog asks to have plotted.
+fn entered() -> (Attachment, Assumptions)? {
+  latency = (try @usual_latency) * microsecond
+  given = @attachment else Attachment { name: "Pasted requests", text: @typed }
+  (given, Assumptions { time_unit: @time_unit, size_unit: @size_unit, latency })
+}
+
 action submit() {
   skip if running
 
-  latency = (@usual_latency else return) * microsecond
-  assumptions = Assumptions { time_unit: @time_unit, size_unit: @size_unit, latency }
-  given = @attachment else Attachment { name: "Pasted requests", text: @typed }
+  (given, assumptions) = entered() else return
   @problem = none
   @problem = await session.open(given.name, :text(given.text, assumptions))
-  @is_open = @problem is not none
+
+  // Anything that was changed meanwhile has yet to be plotted.
+  is_changed = show_with_file.running or entered() != (given, assumptions)
+  @is_open = @problem is not none or (@is_open and is_changed)
 }
 
 pub view PasteDialog() {
