@@ -143,3 +143,17 @@ test "a scan with a missing request is listed once, at its own stride" {
   expect tab.count(css("td", text: "every 64 blocks")) == 1
   expect tab.texts(css(".streams header [aria-pressed]")) == ["195 in 1 stream", "4 random"]
 }
+
+test "an empty list says only that no stream was found, since runs may be put down to chance" {
+  tab = open_page()
+
+  // Every step of this scan fits, but its even addresses are asked for early, and again and again.
+  var lines = ""
+  for place in 0..20 {
+    lines.add("0 {64 * place} 8\n")
+    if place % 2 == 0 { lines.add("0 {64 * (place + 2)} 8\n".repeat(9)) }
+  }
+
+  plot_text(tab, lines)
+  expect tab.is_visible("No stream of 8 steps or more was found.")
+}
