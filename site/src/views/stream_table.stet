@@ -67,7 +67,7 @@ pub view StreamTable(overview: Overview) {
       label="List of streams"
       class="stream-table"
       cards={false}
-      empty="Nothing here keeps to a pattern for {overview.rule.min_steps} steps in a row."
+      empty="No stream of {overview.rule.min_steps} steps or more was found."
     >
       view cell(row, field) {
         <Cell row={row} field={field} whole={overview.whole.times}/>

@@ -129,7 +129,7 @@ test "a stream can be zoomed to, and a new trace forgets which was chosen" {
   expect tab.count(css(".streams [aria-pressed=true]")) == 1
   plot_text(tab, "0 0 8")
   expect tab.count(css(".streams [aria-pressed=true]")) == 0
-  expect tab.is_visible("Nothing here keeps to a pattern for 8 steps in a row.")
+  expect tab.is_visible("No stream of 8 steps or more was found.")
 }
 
 test "a scan with a missing request is listed once, at its own stride" {
