@@ -46,6 +46,7 @@ pub data Overview {
 // The page shows `requests - random` as the number that are in streams.
 spec fn Overview.describes(self, partition: Partition) -> Bool {
   @requests == partition.requests.size
+    and (every request in partition.requests { @whole.has_all_of(request) })
     and @rule == partition.rule
     and @streams == partition.streams.size
     and @requests - @random == partition.streams.sum(stream => stream.members.size)

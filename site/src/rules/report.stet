@@ -14,9 +14,21 @@ pub data Area { times: Span, addresses: Span }
 
 // The smallest area that has every request, from its issue to its completion.
 pub fn area_around(requests: [Request]) -> Area? {
+  claim match result {
+    some(area) => every request in requests { area.has_all_of(request) }
+    none => requests.is_empty()
+  }
+
   first = try requests.first()
   var earliest = Int(first.time), latest = 0, lowest = Int(first.address), highest = 0
-  for request in requests {
+  for at, request in requests {
+    invariant every done in requests[..at] {
+      earliest <= done.time < latest
+        and done.time + done.latency <= latest
+        and lowest <= done.address
+        and done.address + done.length <= highest
+    }
+
     earliest = min(earliest, request.time)
     latest = max(latest, request.time + max(request.latency, 1))
     lowest = min(lowest, request.address)
@@ -38,6 +50,13 @@ pub spec fn Area.has(self, request: Request) -> Bool {
 
 pub spec fn Area.blocks_of(self, request: Request) -> Int {
   min(request.address + request.length, @addresses.to) - max(request.address, @addresses.from)
+}
+
+// None of the request's blocks is outside the area, and nor is any of its time in flight.
+pub spec fn Area.has_all_of(self, request: Request) -> Bool {
+  @has(request)
+    and @blocks_of(request) == request.length
+    and request.time + request.latency <= @times.to
 }
 
 // How many of the area's requests are in one stream.
