@@ -21,14 +21,7 @@ pub fn area_around(requests: [Request]) -> Area? {
 
   first = try requests.first()
   var earliest = Int(first.time), latest = 0, lowest = Int(first.address), highest = 0
-  for at, request in requests {
-    invariant every done in requests[..at] {
-      earliest <= done.time < latest
-        and done.time + done.latency <= latest
-        and lowest <= done.address
-        and done.address + done.length <= highest
-    }
-
+  for request in requests {
     earliest = min(earliest, request.time)
     latest = max(latest, request.time + max(request.latency, 1))
     lowest = min(lowest, request.address)

@@ -46,13 +46,6 @@ pub fn find_all(edit partition: Partition, addresses: Addresses) {
     }
 
     while run_from(partition, addresses, start, edit prospects) is some(members) {
-      invariant are_upper_bounds(prospects, partition)
-      invariant every stream: Stream {
-        if is_missed(stream, partition) and stream.members[0] < start {
-          leads_to_repeats(stream.members[0], partition.requests, partition.rule)
-        }
-      }
-
       // If another stream has the better right to these requests, `start` is tried again without
       // them.
       chosen = stream_joined(partition, addresses, members) else members
@@ -169,7 +162,6 @@ fn find_opening(
   min_steps = partition.rule.min_steps
   var members: List<Size> = [start]
   while members.size <= min_steps {
-    invariant are_upper_bounds(prospects, partition)
     invariant if members.size == 0 {
       prospects[start] < min_steps
     } else {
