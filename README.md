@@ -32,21 +32,22 @@ A proof covers every call that returns, and none says what a view shows. File na
 |-|-|
 | Every request belongs to exactly one stream, or to the random remainder. | **Proved,** in `rules/streams.stet`. |
 | A stream is declared only after enough consecutive steps, each of which goes forward and fits its one pattern. | **Proved,** in the same file. The search only proposes streams, and a proved check accepts or refuses each one. |
-| No sequential stream is left among the random requests, unless its steps can lead to an address that's read, or written, more than four times. | **Proved** for any trace and rule, in `rules/search.stet`. It doesn't say which stream gets a request that two want, or that a stream isn't split. Those are only tested. |
+| No sequential stream is left among the random requests, unless its steps can lead to an address that's read, or written, more than four times. | **Proved** for any trace and rule, in `rules/search.stet`. The count is over the whole trace, so it says nothing of a file that's read five times. Nor does it say which stream gets a request that two want, or that a stream isn't split. Those are only tested. |
 | No strided stream is left there either, and a long enough stretch is never dealt out among multiples of its stride. | Only **tested,** on drawn scans and rules in `rules/strides.tests`. The next two sections say where it stops. |
-| A run is taken for a hot region only if one of its addresses is read, or written, more than four times. | **Proved,** in `rules/runs.stet`. The check's other limits, and that a hot region stays random, are only tested. |
-| Zooming never changes what's a stream. | **Proved** in `workload.stet`: the streams are always the search's answer for the trace and the rule, and for nothing else. The compiler checks that only the three dialogs can change either one, and it's proved that no search is scheduled otherwise, by Stet's experimental model of a page. Passing a job to the worker, and coloring its answer, are only tested. |
+| A run is taken for a hot region only if one of its addresses is read, or written, more than four times. | **Proved,** in `rules/runs.stet`. A wider stride that's picked out of such a run is left as random too, even if none of its own addresses is repeated. That, the check's other limits, and that a hot region stays random, are only tested. |
+| Zooming never changes what's a stream. | **Proved** in `workload.stet`: the streams are always the search's answer for the trace and the rule, and for nothing else. The compiler checks that only the three dialogs call the functions that change those, though not that `state/session.stet` has no other way to. It's proved that no search is scheduled otherwise, by Stet's experimental model of a page. Passing a job to the worker, and coloring its answer, are only tested. |
 | A box's distinct blocks are counted exactly, however its requests overlap each other or its edges. | **Proved** equal to asking about each block in turn, in `rules/blocks.stet` and `rules/report.stet`. |
 | A box's counts of reads, writes, random requests and each stream's requests are right, and so are its blocks moved, blocks written and peak queue depth. | **Proved,** in `rules/report.stet`. The average depth, its chart and the whole drive's depth are only tested. |
 | Each rewrite is two real writes of its blocks, with their true delay. The total, soonest and median are those of the rewrites found. | **Proved,** in `rules/rewrites.stet`. That each block's *next* write is the one found, that none is missed, cutting them to the box, and the bands are only tested. |
-| The overview's counts, and the pattern and number of requests in each row of the list, are the streams' own. The download has just the box's requests, each with its own stream's number. | **Proved,** in `workload.stet` and `sources/labeled.stet`. Which streams are listed, and their other columns, are only tested. |
-| Each pasted line that isn't blank, a comment or the header is kept or counted as left out, or else the paste is refused and nothing changes. Every source gives its requests in order of time. | **Proved,** in `sources/` and `workload.stet`. Reading a line's fields, and which lines are left out or refused, are only tested. |
+| The overview's counts, and the pattern and number of requests in each row of the list, are the streams' own. "Whole trace" has all of every request. The download has just the box's requests, each with its own stream's number. | **Proved,** in `workload.stet` and `sources/labeled.stet`. Which streams are listed, and their other columns, are only tested. |
+| Each pasted line that isn't blank, a comment or the header is kept or counted as left out, or else the paste is refused and nothing changes. Every source gives its requests in order of time. | **Proved,** in `sources/` and `workload.stet`. Reading a line's fields, which lines are left out or refused, and the text that the dialog passes on, are only tested. |
 
 All else is only tested. A drawn box's whole report, and the mixing of pixels, are compared with slow,
-plain versions. Drawn pastes are compared with what each line was meant to be, and a download reads
-back the same. Page tests read back the figures, bars and pixels for a trace that was worked out by
-hand, and compare its download after nine ways of zooming. `test/million.mjs` gives the built page
-three files of a million lines, and checks it against separate counts.
+plain versions. Drawn pastes and tables are compared with what each line was meant to be, and a
+download reads back the same. A drawn scan has to stay whole among requests of other lengths. Page
+tests read back the figures, bars and pixels for a trace that was worked out by hand, and compare its
+download after nine ways of zooming. `test/million.mjs` gives the built page three files of a million
+lines, and checks it against separate counts.
 
 ## What's put down to chance
 
@@ -91,8 +92,9 @@ That stops in three places:
 - **A stream** is all reads or all writes. It takes 8 steps, each within 512 requests of the last. A
   sequential one skips no blocks, and a stride is at most 65,536. "Change the rule" sets all four.
 - **The search is greedy,** and takes sequential streams first, so it can split or swap streams that
-  meet at one block with the same length. If a sequential run comes out too short, it tries the other
-  requests that fit. With a very large skip, that finds streams in noise too.
+  meet at one block with the same length. A stray request can split a stream whose lengths vary, and
+  a stream that ends can run on into one that started later. If a sequential run comes out too short,
+  it tries the other requests that fit. With a very large skip, that finds streams in noise too.
 - **A box** has the requests that were issued in it, and counts only the blocks that it covers.
 - **Queue depth** counts the requests in flight for the box's addresses, even if they were issued
   before it. The average includes idle time.
@@ -100,10 +102,13 @@ That stops in three places:
   the box. Shares and the median go by blocks, and not by requests.
 - **A line with no latency** gets one that you choose, and one with no R or W counts as a write. The
   figures say so. Flushes, trims and empty requests are counted and left out. Any other line that
-  can't be read refuses the whole paste, and so does a carriage return in the middle of a line.
+  can't be read refuses the whole paste, and so does a carriage return in the middle of a line, or an
+  operation such as "reset". A line that starts with `#` is a comment, even if it names the columns.
 - **Under a header,** a line needs a field for each title, or the paste is refused. It may stop early,
   unless spaces separate the columns and some are unknown. It may run on if the only unknown columns
   are the last. Quotes keep a comma, tab or semicolon in its field, but not a space.
+- **A trace is one drive's.** A column that names the drive is passed over, like any unknown one.
+- **A download** has the latencies and operations that were assumed, and doesn't mark them.
 - **Blocks** are 512 bytes, and a request in bytes takes in each one that it touches. Time is counted
   from the first request, to the nanosecond, for up to 52 days.
 - **The list** has the 10,000 largest streams. All are drawn and counted, but with hundreds of
@@ -116,8 +121,10 @@ turns them into pixels. None of those has vars or views. `workload.stet` runs th
 worker, `state/` keeps its answers up to date, and `views/` shows them. Lemmas are in `rules/proofs/`.
 
 On the machine where this was last measured, a million requests load in 1 to 3 seconds. The worst
-traces tried take 9 to 18: those that are all in one small hot region, and a scan with 30% missing.
-Redrawing a million takes 0.1 seconds, and the last picture is stretched meanwhile.
+traces tried take 9 to 21: those that are all in one small hot region or loop over a few addresses,
+and a scan with 30% missing. With a reach of 4,096, such a loop takes 11 seconds for just 50,000
+requests, and only a reload stops a search. Redrawing a million takes 0.1 seconds, and the last
+picture is stretched meanwhile.
 
 It uses Stet's look, data table, panes, gestures, code field, uploads, icons, dialogs, tooltips and
 shortcuts. It leaves extra/zoomable, which scales a picture equally both ways, since here each axis
