@@ -30,11 +30,21 @@ fn with_entry(take table: List<Entry>, entry: Entry, edit rng: Rng) -> List<Entr
   table
 }
 
-fn read_back(table: [Entry], separator: Str) -> List<Request>? {
-  titles = table.map(entry => entry.title).join(separator)
-  values = table.map(entry => entry.value).join(separator)
-  reading = pasted.read("{titles}\n{values}", Assumptions {}) catch _ { return none }
+fn titles_of(table: [Entry], separator: Str) -> Text {
+  table.map(entry => entry.title).join(separator)
+}
+
+fn values_of(table: [Entry], separator: Str) -> Text {
+  table.map(entry => entry.value).join(separator)
+}
+
+fn requests_in(text: Str) -> List<Request>? {
+  reading = pasted.read(text, Assumptions {}) catch _ { return none }
   reading.requests
+}
+
+fn read_back(table: [Entry], separator: Str) -> List<Request>? {
+  requests_in("{titles_of(table, separator)}\n{values_of(table, separator)}")
 }
 
 test "any table whose fields can be told apart is read as it was meant" (seed: u32) {
@@ -60,4 +70,59 @@ test "a title or a value that falls apart never changes what's read" (seed: u32)
 
   table = with_entry(draw_table(edit rng), flawed, edit rng)
   expect (read_back(table, separator) else [meant]) == [meant]
+}
+
+// None of these would be accepted as a header.
+const remarks: List<Text> = [
+  "",
+  "#",
+  "# made on host 7",
+  "# time is from boot",
+  "#time,lba",
+  "# time size lba 512",
+  "# 0,8,16",
+  "# each line has a time, an address and a length",
+]
+
+// Up to three lines of comments. With `has_headers`, about half are other tables' headers.
+fn draw_comments(edit rng: Rng, has_headers: Bool) -> Text {
+  var comments = ""
+  for _ in 0..rng.below(4) {
+    if has_headers and rng.below(2) == 0 {
+      comments.add("# {titles_of(draw_table(edit rng), pick(edit rng, [",", " "]))}\n")
+    } else {
+      comments.add("{remarks[rng.below(remarks.size)]}\n")
+    }
+  }
+
+  comments
+}
+
+test "a table is read by its own header, in a comment or not, whatever comments are around" (
+  seed: u32,
+) {
+  var rng = random.new(seed)
+  table = draw_table(edit rng)
+  separator = each(",", ";", "\t", " ")
+  marks = each("", "#", "# ", " ###  ", "# # ")
+  text = draw_comments(edit rng, true)
+    + "{marks}{titles_of(table, separator)}\n"
+    + draw_comments(edit rng, marks.is_empty())
+    + "{values_of(table, separator)}\n"
+    + draw_comments(edit rng, true)
+    + values_of(table, separator)
+  expect requests_in(text.replace("\n", pick(edit rng, ["\n", "\r\n"]))) == [meant, meant]
+}
+
+test "a header in a comment accepts and refuses just what an ordinary one does" (seed: u32) {
+  var rng = random.new(seed)
+  separator = each(",", ";", "\t", " ")
+  odd = Entry {
+    title: pick(edit rng, ["", "note", "my note", "size"]),
+    value: pick(edit rng, ["", "5", "5{separator}6"]),
+  }
+
+  table = with_entry(draw_table(edit rng), odd, edit rng)
+  text = "{titles_of(table, separator)}\n{values_of(table, separator)}"
+  expect requests_in("#{text}") == requests_in(text)
 }
