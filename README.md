@@ -49,6 +49,17 @@ tests read back the figures, bars and pixels for a trace that was worked out by 
 download after nine ways of zooming. `test/million.mjs` gives the built page three files of a million
 lines, and checks it against separate counts.
 
+## Headers, drives and downloads
+
+**A header may be a comment,** which is a line that starts with `#`. If a trace has no ordinary header,
+the last comment above its first line of data that would be accepted as one, without its leading `#`s,
+is the header, under all the usual rules. Every other comment is ignored. That stops in three places:
+
+- A comment that lacks a known title for the time, the address or the length is ignored without a
+  word, and so are its units. So is one with a field that starts with a digit.
+- Prose that has all three, such as `# time then address then length`, is taken for a header.
+- Only the `#`s are removed. A comma or a tab straight after them ends a first column with no title.
+
 ## What's put down to chance
 
 Among requests that fall at random on a few blocks, some always rise in order. So a run of up to 256
@@ -103,7 +114,7 @@ That stops in three places:
 - **A line with no latency** gets one that you choose, and one with no R or W counts as a write. The
   figures say so. Flushes, trims and empty requests are counted and left out. Any other line that
   can't be read refuses the whole paste, and so does a carriage return in the middle of a line, or an
-  operation such as "reset". A line that starts with `#` is a comment, even if it names the columns.
+  operation such as "reset".
 - **Under a header,** a line needs a field for each title, or the paste is refused. It may stop early,
   unless spaces separate the columns and some are unknown. It may run on if the only unknown columns
   are the last. Quotes keep a comma, tab or semicolon in its field, but not a space.

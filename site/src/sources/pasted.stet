@@ -49,7 +49,8 @@ pub fn read(text: Str, assumptions: Assumptions) -> Reading fails Unreadable {
   }
 
   var rows = List<Row>(), caveats = Caveats {}, is_first = true
-  var columns = Columns.in_usual_order(assumptions.time_unit, assumptions.size_unit)
+  var columns = header_in_comments(text, assumptions)
+    else Columns.in_usual_order(assumptions.time_unit, assumptions.size_unit)
   var number = 0
   spec var headers = 0
   for content in text.split('\n') {
@@ -80,6 +81,33 @@ pub fn read(text: Str, assumptions: Assumptions) -> Reading fails Unreadable {
   }
 
   Reading { requests: from_time_zero(rows), caveats }
+}
+
+// The last comment at the top of the text that would be accepted as a header without its #s.
+fn header_in_comments(text: Str, assumptions: Assumptions) -> Columns? {
+  var comments = List<Str>()
+  for content in text.split('\n') {
+    if content.is_blank() { continue }
+    if not content.trim().starts_with("#") { break }
+    comments.push(content)
+  }
+
+  for comment in reverse comments {
+    content = uncommented(comment)
+    line = Line { number: 0, content, fields: fields.split(content) }
+    if line.is_header() {
+      return line.read_header(assumptions) catch _ { continue }
+    }
+  }
+
+  none
+}
+
+// A tab after the last # stays, since it may end a column that has no title.
+fn uncommented(comment: Str) -> Str {
+  var content = comment
+  while content.trim_start().strip_prefix("#") is some(rest) { content = rest }
+  content
 }
 
 fn from_time_zero(take rows: List<Row>) -> List<Request> {
