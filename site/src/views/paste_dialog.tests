@@ -1,6 +1,6 @@
-// What the page makes of a trace's header.
-import test_tabs { BrowserTab, css }
-import ../driving { open_page, plot_text }
+// What the page makes of a trace's header, and of the drives that it names.
+import test_tabs { BrowserTab, css, role }
+import ../driving { headline, open_known_trace, open_page, plot_text }
 
 with test_tabs
 
@@ -37,4 +37,36 @@ test "a comment is ignored above an ordinary header, below a request, or if it's
     plot_text(tab, text)
     expect figures(tab) == ["2", "8", "50.0%", "5 µs", "5 µs"] and tab.count(css("dialog")) == 0
   }
+}
+
+fn two_writes_under(title: Str) -> Text {
+  "time_ms,{title},op,lba,blocks,latency_ms\n0,sda,W,100,8,2\n1,sdb,W,100,8,2"
+}
+
+test "a trace of two drives is refused, and the earlier plot stays" {
+  tab = open_known_trace()
+  before = (headline(tab), tab.texts(css(".report dd")))
+  texts = ["disk", "DiskNumber", "device_id", "Volume ID", "LUN"].map(two_writes_under)
+  for text in texts + ["# " + texts[0]] {
+    plot_text(tab, text)
+    expect tab.texts(role(:alert)) == [
+      "Line 3 is for drive “sdb”, but an earlier one is for “sda”. The page takes one drive at a time.",
+    ]
+    tab.click("Close")
+    expect (headline(tab), tab.texts(css(".report dd"))) == before
+  }
+}
+
+test "two processes on one drive are measured together" {
+  tab = open_page()
+  plot_text(tab, two_writes_under("process"))
+  expect figures(tab) == ["2", "8", "50.0%", "1 ms", "1 ms"]
+}
+
+test "neither an empty field nor a line that's left out names a second drive" {
+  tab = open_page()
+  header = "time_ms,disk,op,lba,blocks,latency_ms\n"
+  plot_text(tab, header + "0,sda,W,100,8,2\n1,sdb,F,0,0,2\n3,,W,100,8,2\n6,sda,R,108,8,2")
+  expect headline(tab) == "Pasted requests: 3 requests in 8 ms, leaving out 1 that moved no data"
+  expect figures(tab) == ["3", "16", "50.0%", "3 ms", "3 ms"]
 }
