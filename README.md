@@ -60,6 +60,19 @@ is the header, under all the usual rules. Every other comment is ignored. That s
 - Prose that has all three, such as `# time then address then length`, is taken for a header.
 - Only the `#`s are removed. A comma or a tab straight after them ends a first column with no title.
 
+**A trace is one drive's.** A column names the drive if its title is device, dev, disk, drive, volume,
+lun or nsid, alone or followed by id, name or number, with case and punctuation as in other titles. If
+two requests have different text in any such column, the paste is refused, with the first line that
+differs and both values. Empty fields don't count, and nor do lines that are left out. That stops here:
+
+- Drives are still merged if there's no header, or their column has another title, such as `host`.
+- Names are compared as text, so `sda` and `SDA` are two drives, and so are `0` and `00`.
+- If a line runs on, its extra fields are taken for an unknown column's, or else for the last one's.
+  With an unknown column on each side of the drive's, such a line is refused even in a trace of one
+  drive, since it can't be told which field names it.
+- A separator that isn't in quotes can still hide a drive: `8,0` is read as `8` if a later column
+  could have run on, and a line that also lacks its last values doesn't seem to run on at all.
+
 ## What's put down to chance
 
 Among requests that fall at random on a few blocks, some always rise in order. So a run of up to 256
@@ -118,7 +131,6 @@ That stops in three places:
 - **Under a header,** a line needs a field for each title, or the paste is refused. It may stop early,
   unless spaces separate the columns and some are unknown. It may run on if the only unknown columns
   are the last. Quotes keep a comma, tab or semicolon in its field, but not a space.
-- **A trace is one drive's.** A column that names the drive is passed over, like any unknown one.
 - **A download** has the latencies and operations that were assumed, and doesn't mark them.
 - **Blocks** are 512 bytes, and a request in bytes takes in each one that it touches. Time is counted
   from the first request, to the nanosecond, for up to 52 days.

@@ -13,7 +13,13 @@ pub type Role = time | address | length | operation | latency | completion
 // Each column has both kinds of unit, and uses the one that suits its role.
 pub data Column { position: Size, time_unit: TimeUnit, size_unit: SizeUnit }
 
-pub type Columns { by_role: List<Column?>, pub readonly header: Header? = none }
+pub type Columns {
+  by_role: List<Column?>,
+  pub readonly header: Header? = none,
+  // The positions, in order, of the columns that name a drive, and of the others that have no role.
+  pub readonly drives: List<Size> = [],
+  remarks: List<Size> = [],
+}
 
 pub data Header { titles: Size, is_spaced: Bool }
 
@@ -32,6 +38,20 @@ pub fn Columns.line_up_with(self, row: [Str], is_spaced: Bool) -> Bool {
 
   // A last column of remarks may run on, if there's no unknown one before those that are read.
   known < header.titles and @by_role.all(column => (column?.position else 0) < known)
+}
+
+// What a row has in the column at `position`, which names a drive. If the row runs on, the extra
+// fields are a remark's, or else the last column's. With a remark on each side there's no telling.
+pub fn Columns.drive_in(self, row: [Str], position: Size) -> Text? {
+  last_title = (try @header).titles - 1
+  extra = (row.find_last_where(field => not field.is_empty()) else 0) - last_title
+  if extra <= 0 { return row.get(position) else "" }
+  if (@remarks.first() else position) < position {
+    if (@remarks.last() else position) > position { return none }
+    return row[position + extra]
+  }
+
+  if position == last_title { row[position..=position + extra].join(" ") } else { row[position] }
 }
 
 // With no header, the columns come in the order of their roles, and there's no completion.
@@ -66,7 +86,14 @@ pub fn Columns.from_header(line: Str, time_unit: TimeUnit, size_unit: SizeUnit) 
     }
   }
 
-  Columns { by_role, header: Header { titles: titles.size, is_spaced: fields.are_spaced(line) } }
+  var drives = List<Size>(), remarks = List<Size>()
+  for position, title in titles {
+    if by_role.any(column => column?.position == position) { continue }
+    if names_drive(title) { drives.push(position) } else { remarks.push(position) }
+  }
+
+  header = Header { titles: titles.size, is_spaced: fields.are_spaced(line) }
+  Columns { by_role, header, drives, remarks }
 }
 
 // Where spaces separate the titles, a unit in brackets is still part of the one before it.
@@ -106,6 +133,14 @@ fn role_named(name: Str) -> Role? {
     "completion" | "completed" | "completiontime" | "endtime" => :completion
     else => none
   }
+}
+
+// No unit is taken off the title first, since "disk_ms" is a measurement.
+fn names_drive(title: Str) -> Bool {
+  name = to_words(title).words().list().join("")
+  ["device", "dev", "disk", "drive", "volume", "lun", "nsid"].any(
+    noun => name.strip_prefix(noun) is some("" | "id" | "name" | "number")
+  )
 }
 
 fn time_unit_named(name: Str) -> TimeUnit? {

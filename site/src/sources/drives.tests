@@ -107,3 +107,6 @@ test "a name that runs on from the last column is compared whole" {
   expect outcome_of(with_remarks(["disk"], [first, first], edit rng), separator) is :accepted(_)
   expect outcome_of(with_remarks(["disk"], [first, second], edit rng), separator) is :refused(_)
 }
+
+expect outcome_of([["time lba size pid disk note"], ["0 16 8 77 sda Web Content"]], " ")
+  == :refused("Line 2 has more fields than the header, so it can't be told which is its drive.")

@@ -51,7 +51,7 @@ pub fn read(text: Str, assumptions: Assumptions) -> Reading fails Unreadable {
   var rows = List<Row>(), caveats = Caveats {}, is_first = true
   var columns = header_in_comments(text, assumptions)
     else Columns.in_usual_order(assumptions.time_unit, assumptions.size_unit)
-  var number = 0
+  var number = 0, drives = Map<Size, Text>()
   spec var headers = 0
   for content in text.split('\n') {
     invariant rows.size + caveats.left_out + headers + _rest.remaining().count(has_content) == lines
@@ -74,6 +74,7 @@ pub fn read(text: Str, assumptions: Assumptions) -> Reading fails Unreadable {
       columns = line.read_header(assumptions)
       spec headers += 1
     } else if line.read_row(columns, assumptions.latency, edit caveats) is some(row) {
+      line.check_drives(columns, edit drives)
       rows.push(row)
     } else {
       caveats.left_out += 1
@@ -171,6 +172,21 @@ fn Line.read_row(self, columns: Columns, usual_latency: Time, edit caveats: Cave
   }
 
   Row { line_number: @number, time, request }
+}
+
+// `drives` has the name that earlier requests gave, by the position of its column.
+fn Line.check_drives(self, columns: Columns, edit drives: Map<Size, Text>) {
+  for position in columns.drives {
+    name = columns.drive_in(@fields, position)
+      else fail @problem("has more fields than the header, so it can't be told which is its drive")
+    if name.is_empty() { continue }
+    earlier = drives.get_or_insert(position, name)
+    if name != earlier {
+      fail @problem(
+        "is for drive “{name}”, but an earlier one is for “{earlier}”. The page takes one drive at a time"
+      )
+    }
+  }
 }
 
 fn Line.operation(self, kind: Str) -> Operation? {
