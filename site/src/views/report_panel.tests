@@ -1,4 +1,4 @@
-import test_tabs { css }
+import test_tabs { BrowserTab, css }
 import ../driving { open_known_trace, open_page, plot_text, set_edges, settle }
 
 with test_tabs
@@ -59,4 +59,53 @@ test "the download has the box's requests, and names their streams" {
     "22000000,580,5,read,4000000,2",
     "25000000,105,20,write,10000000,random",
   ]
+}
+
+const download_header = "time_ns,sector,sectors,op,latency_ns,stream\n"
+
+fn download(tab: BrowserTab) -> Text {
+  tab.click("Download these requests, with their streams")
+  settle()
+  tab.downloads().last()?.text() else panic("nothing was downloaded")
+}
+
+test "a download leaves out what was assumed, so it's pasted back with the same warnings" {
+  tab = open_page()
+  plot_text(tab, "0,0,8,R,40\n50,0,8\n60,8,8,R\n70,16,8,,0")
+  (figures, csv) = (tab.texts(css(".report dd, .report .warning")), download(tab))
+  expect csv
+    == download_header
+      + "0,0,8,read,40000,random\n50000,0,8,,,random\n60000,8,8,read,,random\n70000,16,8,,0,random\n"
+
+  plot_text(tab, csv)
+  expect tab.texts(css(".report dd, .report .warning")) == figures
+  expect tab.texts(css("#depth dd")) == ["1.69", "2"]
+  expect tab.texts(css(".report .warning")) == [
+    "This is an estimate, since the latency of 2 requests in the trace was assumed.",
+    "A write was assumed for 2 requests in the trace with no R or W.",
+  ]
+
+  tab.click("Paste requests")
+  tab.type("Latency if none is given, in µs", "5")
+  tab.click("Plot them")
+  settle()
+  expect tab.texts(css("#depth dd"))[1] == "1"
+}
+
+test "what was assumed stays with its request, when they're sorted or boxed" {
+  tab = open_page()
+  plot_text(tab, "30,16,8\n10,0,8,W,200\n20,8,8,W")
+  expect download(tab)
+    == download_header + "0,0,8,write,200000,random\n10000,8,8,write,,random\n20000,16,8,,,random\n"
+  set_edges(tab, "0", "1", "8", "15")
+  expect download(tab) == download_header + "10000,8,8,write,,random\n"
+}
+
+test "an assumed write is in a stream of writes, but isn't downloaded as one" {
+  tab = open_page()
+  plot_text(tab, List.filled_by(9, i => "{10 * i},{8 * i},8{[",W", ""][i % 2]}").join("\n"))
+  expect tab.texts(css("#census dd")) == ["9", "100%", "100%"] and tab.is_visible("in 1 stream")
+  expect download(tab)
+    == download_header
+      + List.filled_by(9, i => "{10_000 * i},{8 * i},8,{["write", ""][i % 2]},,1\n").join("")
 }
