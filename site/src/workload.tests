@@ -1,6 +1,7 @@
 import random
 import ./plot/viewport { Viewport }
 import ./rules/report { Share }
+import ./rules/request { Operation }
 import ./rules/span { Span }
 
 // Two streams of three, and a random request.
@@ -23,6 +24,66 @@ test "the download has the box's requests whole, each with its own stream's numb
     "4000,600,8,read,1000,2",
     "5000,16,8,write,1000,1",
   ]
+}
+
+type Tick = Int where 0 <= it <= 5
+
+// A pasted line. Its latency may be 0 or the assumed one, and may be given as a completion time.
+data Given { time: Tick, address: Tick, operation: Operation?, latency: Tick?, is_completion: Bool }
+
+fn Given.operation_field(self) -> Text { @operation?.name else "" }
+
+fn Given.latency_field(self, plus: Int = 0) -> Text { "{(@latency else return "") + plus}" }
+
+// The trace starts with a flush, which is left out.
+fn trace_of(givens: [Given]) -> Text {
+  var text = "time_ns,lba,size,op,latency_ns,completed_ns\n0,0,0,F,,\n"
+  for given in givens {
+    timing = if given.is_completion {
+      ",{given.latency_field(plus: given.time)}"
+    } else {
+      "{given.latency_field()},"
+    }
+
+    text.add("{given.time},{8 * given.address},8,{given.operation_field()},{timing}\n")
+  }
+
+  text
+}
+
+test "a download has just what the trace gave, and is pasted back with its figures and warnings" (
+  givens: List<Given>,
+  assumed: Tick,
+) {
+  start = givens.map(given => given.time).min() else return
+  (assumptions, rule) = (Assumptions { latency: assumed }, Rule { min_steps: 2 })
+  var original = Workload(), again = Workload()
+  :loaded(overview) =
+    original.load(:text(trace_of(givens), assumptions), rule) else panic("every line can be read")
+
+  csv = original.to_csv(overview.whole)
+  expect csv.lines()[1..].map(line => Text(line.cut_last(',').0))
+    == givens
+      .sorted_by(given => given.time)
+      .map(
+        given => "{given.time - start},{8 * given.address},8,{given.operation_field()},{given.latency_field()}"
+      )
+
+  caveats = Caveats {
+    no_latency: givens.count(given => given.latency is none),
+    no_operation: givens.count(given => given.operation is none),
+  }
+
+  expect overview.caveats == Caveats { ..caveats, left_out: 1 }
+  expect again.load(:text(csv, assumptions), rule) == :loaded(Overview { ..overview, caveats })
+  expect again.measure(overview.whole) == original.measure(overview.whole)
+  expect again.to_csv(overview.whole) == csv
+}
+
+test "a mixture's download has every operation and latency" (seed: u8) {
+  var workload = Workload()
+  _ = workload.load(:mixture(Recipe { requests: 150, seed }), Rule {})
+  expect not workload.to_csv(workload.overview().whole).contains(",,")
 }
 
 type Step = generate(u8) | paste | paste_nonsense | change_rule(Bool) | look(u8)
