@@ -73,6 +73,16 @@ differs and both values. Empty fields don't count, and nor do lines that are lef
 - A separator that isn't in quotes can still hide a drive: `8,0` is read as `8` if a later column
   could have run on, and a line that also lacks its last values doesn't seem to run on at all.
 
+**A download has an empty field for each latency or operation that was assumed.** It keeps all those
+that the trace gave, including a latency of 0, one from a completion time, and one that equals the
+assumed value. A generated mixture has no assumed ones. So the whole trace's download, pasted back with
+the same assumed latency, gives the same figures and the same warnings. That stops in three places:
+
+- It doesn't say which latency was assumed, so whoever opens it with another gets other depths.
+- It doesn't have the lines that were left out, their count, or the drive's name.
+- An assumed write still counts as a write in streams and figures, so a stream's number may rest on
+  one. The card under the pointer doesn't say what was assumed, either.
+
 ## What's put down to chance
 
 Among requests that fall at random on a few blocks, some always rise in order. So a run of up to 256
@@ -131,7 +141,6 @@ That stops in three places:
 - **Under a header,** a line needs a field for each title, or the paste is refused. It may stop early,
   unless spaces separate the columns and some are unknown. It may run on if the only unknown columns
   are the last. Quotes keep a comma, tab or semicolon in its field, but not a space.
-- **A download** has the latencies and operations that were assumed, and doesn't mark them.
 - **Blocks** are 512 bytes, and a request in bytes takes in each one that it touches. Time is counted
   from the first request, to the nanosecond, for up to 52 days.
 - **The list** has the 10,000 largest streams. All are drawn and counted, but with hundreds of

@@ -21,6 +21,9 @@ pub data Request {
   length: Length,
   operation: Operation = :write,
   latency: Time = 0,
+  // What a trace didn't give still counts in streams and figures, but isn't downloaded.
+  is_operation_assumed: Bool = false,
+  is_latency_assumed: Bool = false,
 }
 
 pub fn Request.blocks(self) -> Span { Span { from: @address, to: @address + @length } }

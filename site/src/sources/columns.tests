@@ -6,7 +6,14 @@ import ./pasted { Assumptions }
 // One column of a table that has one row.
 data Entry { title: Text, value: Text }
 
-const meant = Request { time: 0, address: 16, length: 8, operation: :write, latency: 3_000_000 }
+const meant = Request {
+  time: 0,
+  address: 16,
+  length: 8,
+  operation: :write,
+  latency: 3_000_000,
+  is_operation_assumed: true,
+}
 
 fn pick(edit rng: Rng, choices: [Str]) -> Text { choices[rng.below(choices.size)] }
 

@@ -12,7 +12,8 @@ spec fn label_for(partition: Partition, position: Size) -> [u8] {
   }
 }
 
-// A line for each request before `end` that's in the area.
+// A line for each request before `end` that's in the area, with an empty field for what was
+// assumed.
 spec fn lines_for(partition: Partition, area: Area, end: Int) -> [u8] {
   require end <= partition.requests.size
   decreases end
@@ -22,7 +23,9 @@ spec fn lines_for(partition: Partition, area: Area, end: Int) -> [u8] {
   earlier = lines_for(partition, area, end - 1)
   if not area.has(request) { return earlier }
   earlier
-    + "{request.time},{request.address},{request.length},{request.operation.name},{request.latency},".bytes
+    + "{request.time},{request.address},{request.length},".bytes
+    + (if request.is_operation_assumed { ",".bytes } else { "{request.operation.name},".bytes })
+    + (if request.is_latency_assumed { ",".bytes } else { "{request.latency},".bytes })
     + label_for(partition, end - 1)
     + "\n".bytes
 }
@@ -42,9 +45,9 @@ pub fn to_csv(partition: Partition, area: Area) -> Text {
     prove partition.streams.find_where(stream => stream.members.has(position))
       == partition.owners[position]
     if area.part_of(request.time, request.blocks()) is none { continue }
-    csv.add(
-      "{request.time},{request.address},{request.length},{request.operation.name},{request.latency},"
-    )
+    csv.add("{request.time},{request.address},{request.length},")
+    if request.is_operation_assumed { csv.add(",") } else { csv.add("{request.operation.name},") }
+    if request.is_latency_assumed { csv.add(",") } else { csv.add("{request.latency},") }
     if partition.owners[position] is some(stream) {
       csv.add("{stream + 1}\n")
     } else {

@@ -48,13 +48,13 @@ pub fn read(text: Str, assumptions: Assumptions) -> Reading fails Unreadable {
     result.requests.size + result.caveats.left_out == lines - Int(is_titles(first))
   }
 
-  var rows = List<Row>(), caveats = Caveats {}, is_first = true
+  var rows = List<Row>(), left_out = 0, is_first = true
   var columns = header_in_comments(text, assumptions)
     else Columns.in_usual_order(assumptions.time_unit, assumptions.size_unit)
   var number = 0, drives = Map<Size, Text>()
   spec var headers = 0
   for content in text.split('\n') {
-    invariant rows.size + caveats.left_out + headers + _rest.remaining().count(has_content) == lines
+    invariant rows.size + left_out + headers + _rest.remaining().count(has_content) == lines
     invariant if is_first {
       headers == 0 and _rest.remaining().first_where(has_content) == first
     } else {
@@ -73,15 +73,22 @@ pub fn read(text: Str, assumptions: Assumptions) -> Reading fails Unreadable {
     if replace(edit is_first, false) and line.is_header() {
       columns = line.read_header(assumptions)
       spec headers += 1
-    } else if line.read_row(columns, assumptions.latency, edit caveats) is some(row) {
+    } else if line.read_row(columns, assumptions.latency) is some(row) {
       line.check_drives(columns, edit drives)
       rows.push(row)
     } else {
-      caveats.left_out += 1
+      left_out += 1
     }
   }
 
-  Reading { requests: from_time_zero(rows), caveats }
+  requests = from_time_zero(rows)
+  caveats = Caveats {
+    no_latency: requests.count(request => request.is_latency_assumed),
+    no_operation: requests.count(request => request.is_operation_assumed),
+    left_out,
+  }
+
+  Reading { requests, caveats }
 }
 
 // The last comment at the top of the text that would be accepted as a header without its #s.
@@ -143,9 +150,7 @@ fn Line.read_header(self, assumptions: Assumptions) -> Columns {
 }
 
 // Gives none for a request that moves no data, such as a flush.
-fn Line.read_row(self, columns: Columns, usual_latency: Time, edit caveats: Caveats) -> Row? {
-  claim caveats.left_out == old caveats.left_out
-
+fn Line.read_row(self, columns: Columns, usual_latency: Time) -> Row? {
   kind = @field(columns, :operation).lower_ascii()
   if kind is "d" | "ds" | "discard" | "t" | "trim" | "unmap" | "f" | "ff" | "fn" | "flush" | "n" {
     return none
@@ -161,14 +166,14 @@ fn Line.read_row(self, columns: Columns, usual_latency: Time, edit caveats: Cave
   time = @time(columns, :time)
   (address, length) = try @blocks(columns)
   (operation, latency) = (@operation(kind), @latency(columns, time))
-  caveats.no_operation += Int(operation is none)
-  caveats.no_latency += Int(latency is none)
   request = Request {
     time: 0,
     address,
     length,
     operation: operation else :write,
     latency: latency else usual_latency,
+    is_operation_assumed: operation is none,
+    is_latency_assumed: latency is none,
   }
 
   Row { line_number: @number, time, request }

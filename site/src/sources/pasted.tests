@@ -70,7 +70,7 @@ expect problem_with("0 0 8\n9000000000000 0 8").starts_with("Line 2 is over 52 d
 
 test "a unit in brackets belongs to the title before it, even where spaces separate them" {
   expect requests_in("Time (ms) LBA Size Latency [ns]\n7 16 8 1500")
-    == [Request { ..one_read, operation: :write }]
+    == [Request { ..one_read, operation: :write, is_operation_assumed: true }]
 }
 
 test "a separator in quotes doesn't move the columns after it" {
@@ -142,7 +142,16 @@ fn expected_from(meants: [Meant]) -> Reading {
         :with_latency(operation, latency) => (operation, 1000 * latency)
       }
 
-      requests.push(Request { time: 1000 * time, address, length, operation, latency })
+      requests.push(Request {
+        time: 1000 * time,
+        address,
+        length,
+        operation,
+        latency,
+        is_operation_assumed: tail == :bare,
+        is_latency_assumed: latency == 77,
+      })
+
       caveats.no_operation += Int(tail == :bare)
       caveats.no_latency += Int(latency == 77)
     } else {
