@@ -34,6 +34,46 @@ spec fn is_titles(line: [u8]?) -> Bool {
     and every field in fields.split(content) { field.size == 0 or not field[0].is_digit() }
 }
 
+// An ordinary header wins over one in a comment.
+spec fn columns_for(text: Str, assumptions: Assumptions) -> Columns {
+  first = text.parts('\n').first_where(has_content)
+  if is_titles(first) and first?.utf8() is some(titles) {
+    return Columns.from_header(titles, assumptions.time_unit, assumptions.size_unit)
+  }
+
+  header_in_comments(text, assumptions)
+    else Columns.in_usual_order(assumptions.time_unit, assumptions.size_unit)
+}
+
+// The line at `index`, if it's a request and not a comment, the header or one that's left out.
+spec fn request_line(text: Str, assumptions: Assumptions, index: Size) -> Line? {
+  lines = text.parts('\n')
+  content = try (try lines.get(index)).utf8()
+  if not has_content(content) { return none }
+  if is_titles(content) and not lines[..index].any(has_content) { return none }
+  line = Line { number: index + 1, content, fields: fields.split(content) }
+  if line.read_row(columns_for(text, assumptions), assumptions.latency) returns some(_) {
+    line
+  } else {
+    none
+  }
+}
+
+spec fn Line.shares_drive_with(self, other: Line, columns: Columns) -> Bool {
+  every position in columns.drives {
+    columns.drive_in(@fields, position) is some(own)
+      and columns.drive_in(other.fields, position) is some(others)
+      and (own == others or own == "" or others == "")
+  }
+}
+
+spec fn Line.agrees_with(self, drives: Map<Size, Text>, columns: Columns) -> Bool {
+  every position in columns.drives {
+    columns.drive_in(@fields, position) is some(name)
+      and (name == "" or drives.get(position) == name)
+  }
+}
+
 // The requests come back in order of time, with the first at 0. One bad line refuses the whole
 // text, since figures from part of a trace would look just like figures from all of it.
 pub fn read(text: Str, assumptions: Assumptions) -> Reading fails Unreadable {
@@ -48,6 +88,19 @@ pub fn read(text: Str, assumptions: Assumptions) -> Reading fails Unreadable {
     result.requests.size + result.caveats.left_out == lines - Int(is_titles(first))
   }
 
+  // No two requests are for different drives.
+  spec line_count = text.parts('\n').size
+  claim if succeeds {
+    every one in 0..line_count {
+      every other in 0..line_count {
+        if request_line(text, assumptions, one) is some(a)
+            and request_line(text, assumptions, other) is some(b) {
+          a.shares_drive_with(b, columns_for(text, assumptions))
+        }
+      }
+    }
+  }
+
   var rows = List<Row>(), left_out = 0, is_first = true
   var columns = header_in_comments(text, assumptions)
     else Columns.in_usual_order(assumptions.time_unit, assumptions.size_unit)
@@ -59,6 +112,20 @@ pub fn read(text: Str, assumptions: Assumptions) -> Reading fails Unreadable {
       headers == 0 and _rest.remaining().first_where(has_content) == first
     } else {
       headers == Int(is_titles(first))
+    }
+
+    invariant 0 <= number <= line_count and _rest.remaining() == text.parts('\n')[number..]
+    invariant is_first == not text.parts('\n')[..number].any(has_content)
+    invariant if is_first and is_titles(first) {
+      rows.size == 0
+    } else {
+      identical(columns, columns_for(text, assumptions))
+    }
+
+    invariant every index in 0..number {
+      if request_line(text, assumptions, index) is some(done) {
+        done.agrees_with(drives, columns_for(text, assumptions))
+      }
     }
 
     number += 1
@@ -181,6 +248,9 @@ fn Line.read_row(self, columns: Columns, usual_latency: Time) -> Row? {
 
 // `drives` has the name that earlier requests gave, by the position of its column.
 fn Line.check_drives(self, columns: Columns, edit drives: Map<Size, Text>) {
+  claim if succeeds { @agrees_with(drives, columns) }
+  claim every position, name in old drives { drives.get(position) == name }
+
   for position in columns.drives {
     name = columns.drive_in(@fields, position)
       else fail @problem("has more fields than the header, so it can't be told which is its drive")
