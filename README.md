@@ -42,6 +42,7 @@ A proof covers every call that returns, and none says what a view shows. File na
 | The overview's counts, and the pattern and number of requests in each row of the list, are the streams' own. "Whole trace" has all of every request. The download has just the box's requests, each with its own stream's number. | **Proved,** in `workload.stet` and `sources/labeled.stet`. Which streams are listed, and their other columns, are only tested. |
 | Each pasted line that isn't blank, a comment or the header is kept or counted as left out, or else the paste is refused and nothing changes. Every source gives its requests in order of time. | **Proved,** in `sources/` and `workload.stet`. Reading a line's fields, which lines are left out or refused, and the text that the dialog passes on, are only tested. |
 | No two requests in a trace that's plotted have different names in a drive's column. | **Proved,** in `sources/pasted.stet`. Finding the header, which titles name a drive, which field is under one, and that one drive is accepted, are only tested. |
+| A download never states a latency or an operation that the trace didn't give, and has each one that it did. | **Proved** in two halves. In `sources/pasted.stet`, each request matches a line with its blocks, and is marked as assumed just where that line is silent. In `sources/labeled.stet`, just the marked fields are left empty. Reading the fields, that it's the right one of two lines with the same blocks, the counts in the warnings, and pasting a download back, are only tested. |
 
 All else is only tested. A drawn box's whole report, and the mixing of pixels, are compared with slow,
 plain versions. Drawn pastes and tables are compared with what each line was meant to be, and a

@@ -74,6 +74,22 @@ spec fn Line.agrees_with(self, drives: Map<Size, Text>, columns: Columns) -> Boo
   }
 }
 
+// The request is marked as assumed just where the line is silent, and otherwise has what it says.
+spec fn Line.is_source_of(self, request: Request, columns: Columns) -> Bool {
+  kind = @field(columns, :operation)
+  has_latency = @field(columns, :latency) != "" or @field(columns, :completion) != ""
+  @blocks(columns) returns some((address, length))
+    and (address, length) == (request.address, request.length)
+    and request.is_operation_assumed == (kind == "")
+    and request.is_latency_assumed == not has_latency
+    and (kind == ""
+      or @operation(kind.lower_ascii()) returns some(operation) and operation == request.operation)
+    and (not has_latency
+      or @time(columns, :time) returns issued
+        and @latency(columns, issued) returns some(latency)
+        and latency == request.latency)
+}
+
 // The requests come back in order of time, with the first at 0. One bad line refuses the whole
 // text, since figures from part of a trace would look just like figures from all of it.
 pub fn read(text: Str, assumptions: Assumptions) -> Reading fails Unreadable {
@@ -97,6 +113,16 @@ pub fn read(text: Str, assumptions: Assumptions) -> Reading fails Unreadable {
             and request_line(text, assumptions, other) is some(b) {
           a.shares_drive_with(b, columns_for(text, assumptions))
         }
+      }
+    }
+  }
+
+  // No guess passes for something that the text gave.
+  claim if succeeds {
+    every request in result.requests {
+      any index in 0..line_count {
+        request_line(text, assumptions, index) is some(line)
+          and line.is_source_of(request, columns_for(text, assumptions))
       }
     }
   }
@@ -126,6 +152,12 @@ pub fn read(text: Str, assumptions: Assumptions) -> Reading fails Unreadable {
       if request_line(text, assumptions, index) is some(done) {
         done.agrees_with(drives, columns_for(text, assumptions))
       }
+    }
+
+    invariant every row in rows {
+      0 < row.line_number <= number
+        and request_line(text, assumptions, row.line_number - 1) is some(source)
+        and source.is_source_of(row.request, columns_for(text, assumptions))
     }
 
     number += 1
@@ -188,6 +220,12 @@ fn uncommented(comment: Str) -> Str {
 fn from_time_zero(take rows: List<Row>) -> List<Request> {
   claim if succeeds {
     result.size == old rows.size > 0 and result[0].time == 0 and are_in_order(result)
+  }
+
+  claim if succeeds {
+    every request in result {
+      any row in old rows { request == Request { ..row.request, time: request.time } }
+    }
   }
 
   rows.sort_by_int(row => row.time)
