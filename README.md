@@ -48,8 +48,9 @@ All else is only tested. A drawn box's whole report, and the mixing of pixels, a
 plain versions. Drawn pastes and tables are compared with what each line was meant to be, and a
 download reads back the same. A drawn scan has to stay whole among requests of other lengths. Page
 tests read back the figures, bars and pixels for a trace that was worked out by hand, and compare its
-download after nine ways of zooming. `test/million.mjs` gives the built page three files of a million
-lines, and checks it against separate counts.
+download after nine ways of zooming. `test/million.mjs` gives the built page four files of a million
+lines, and checks it against separate counts. It also pastes the last one's download back, and has
+that file refused for one more line that's another drive's.
 
 ## Headers, drives and downloads
 

@@ -2,8 +2,10 @@
 // Gives the built page a file of a million requests, in a real worker, and compares its figures with
 // ones that are worked out here a block at a time.
 import assert from "node:assert/strict"
-import { writeFile } from "node:fs/promises"
+import { existsSync } from "node:fs"
+import { readFile, writeFile } from "node:fs/promises"
 import { basename, join } from "node:path"
+import { setTimeout as sleep } from "node:timers/promises"
 import { withPage } from "./support/chromium.mjs"
 
 const count = 1_000_000
@@ -43,12 +45,16 @@ function measure(requests) {
   }
 }
 
-async function plotFile(page, path) {
+async function submitFile(page, path) {
   await page.click(".masthead .primary")
   await page.waitFor("dialog")
   await page.chooseFile(path)
   await page.waitFor("dialog .primary:enabled")
   await page.click("dialog .primary")
+}
+
+async function plotFile(page, path) {
+  await submitFile(page, path)
   await page.waitFor(".masthead p", `${basename(path)}: 1,000,000 requests`)
   await page.waitFor("#census")
 }
@@ -101,6 +107,45 @@ async function checkTwoReaders(page, scratch) {
   ])
 }
 
+async function download(page, scratch) {
+  const path = join(scratch, "requests.csv")
+  await page.send("Browser.setDownloadBehavior", { behavior: "allow", downloadPath: scratch })
+  await page.click(".report > section > button")
+  for (let tries = 0; tries < 1200 && !existsSync(path); tries++) await sleep(100)
+  return path
+}
+
+// A scan under a header that's a comment, with some fields missing. Its download is plotted in turn,
+// and then it's refused for one more line that's another drive's.
+async function checkHeaderDriveAndDownload(page, scratch) {
+  const op = (i) => (i % 2 === 0 ? "write" : "")
+  const latency = (i) => (i % 4 === 0 ? "200000" : "")
+  const lines = Array.from({ length: count }, (_, i) => `${i},sda,8,${8 * i},${op(i)},${latency(i)}`)
+  const text = `# time_ms,disk,size,lba,op,latency_ns\n${lines.join("\n")}\n`
+  const path = join(scratch, "named.csv")
+  await writeFile(path, text)
+  console.time("the named drive")
+  await plotFile(page, path)
+  console.timeEnd("the named drive")
+  const report = () => page.texts(".report dd, .report .warning")
+  const before = await report()
+  assert.match(before.join(), /latency of 750,000 requests.*assumed for 500,000 requests/)
+
+  console.time("its download")
+  const saved = await download(page, scratch)
+  console.timeEnd("its download")
+  const rows = (await readFile(saved, "utf8")).trim().split("\n").slice(1)
+  assert.equal(rows.length, count)
+  rows.forEach((row, i) => assert.equal(row, `${i * 1e6},${8 * i},8,${op(i)},${latency(i)},1`))
+  await plotFile(page, saved)
+  assert.deepEqual(await report(), before)
+
+  await writeFile(path, `${text}0,sdb,8,0`)
+  await submitFile(page, path)
+  await page.waitFor("[role=alert]", "Line 1000002 is for drive “sdb”")
+  assert.deepEqual(await report(), before)
+}
+
 const requests = makeRequests()
 const expected = measure(requests)
 const lines = requests.map((it) => `${it.time},${it.address},${it.length},${it.op},${it.latency}`)
@@ -126,4 +171,5 @@ await withPage(process.env.SITE, async (page, scratch) => {
   ])
   await checkScanWithGaps(page, scratch)
   await checkTwoReaders(page, scratch)
+  await checkHeaderDriveAndDownload(page, scratch)
 })
