@@ -118,7 +118,10 @@ fn is_unit_in_brackets(field: Str) -> Bool {
 
 fn to_words(title: Str) -> Text {
   var words = title.lower_ascii()
-  for mark in ["_", "-", "(", ")", "[", "]"] { words = words.replace(mark, " ") }
+  for mark in "_-()[]".bytes {
+    if words.has(mark) { words = words.replace("{Char(mark)}", " ") }
+  }
+
   words
 }
 

@@ -190,18 +190,22 @@ pub fn read(text: Str, assumptions: Assumptions) -> Reading fails Unreadable {
   Reading { requests, caveats }
 }
 
-// The last comment at the top of the text that would be accepted as a header without its #s.
+// If there's no ordinary header, this is the last comment above the data that would be accepted as
+// one without its #s.
 fn header_in_comments(text: Str, assumptions: Assumptions) -> Columns? {
   var comments = List<Str>()
   for content in text.split('\n') {
     if content.is_blank() { continue }
-    if not content.trim().starts_with("#") { break }
+    if not content.trim().starts_with("#") {
+      if unnumbered(content).is_header() { return none }
+      break
+    }
+
     comments.push(content)
   }
 
   for comment in reverse comments {
-    content = uncommented(comment)
-    line = Line { number: 0, content, fields: fields.split(content) }
+    line = unnumbered(uncommented(comment))
     if line.is_header() {
       return line.read_header(assumptions) catch _ { continue }
     }
@@ -209,6 +213,9 @@ fn header_in_comments(text: Str, assumptions: Assumptions) -> Columns? {
 
   none
 }
+
+// For a line that's only being tried, so that no message names it.
+fn unnumbered(content: Str) -> Line { Line { number: 0, content, fields: fields.split(content) } }
 
 // A tab after the last # stays, since it may end a column that has no title.
 fn uncommented(comment: Str) -> Str {
