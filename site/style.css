@@ -29,6 +29,7 @@
 
 dialog.roomy { width: min(44rem, 100vw - 2rem); max-width: none }
 dialog.roomy form { --code-min-height: 12rem; --code-max-height: 12rem }
+dialog.roomy .alert { overflow-wrap: anywhere }
 dialog.help { width: min(28rem, 100vw) }
 dialog.help p { margin: 0.7rem 0 }
 .fields { display: grid; grid-template-columns: repeat(auto-fit, minmax(11.5rem, 1fr)); align-items: start; gap: 1rem }

@@ -57,6 +57,15 @@ test "a trace of two drives is refused, and the earlier plot stays" {
   }
 }
 
+test "long names are shown whole, even on a phone, since they may differ only at the end" {
+  tab = open_page()
+  tab.resize(390, 800)
+  name = "nvme_Example_Solid_State_Drive_0123456789abcdef_"
+  plot_text(tab, "time,disk,lba,size\n0,{name}1,0,8\n0,{name}2,0,8")
+  expect tab.has_text(role(:alert), "“{name}1”") and tab.has_text(role(:alert), "“{name}2”")
+  expect not tab.overflows_horizontally(role(:alert))
+}
+
 test "two processes on one drive are measured together" {
   tab = open_page()
   plot_text(tab, two_writes_under("process"))
