@@ -45,12 +45,13 @@ A proof covers every call that returns, and none says what a view shows. File na
 | A download never states a latency or an operation that the trace didn't give, and has each one that it did. | **Proved** in two halves. In `sources/pasted.stet`, each request matches a line with its blocks, and is marked as assumed just where that line is silent. In `sources/labeled.stet`, just the marked fields are left empty. Reading the fields, that it's the right one of two lines with the same blocks, the counts in the warnings, and pasting a download back, are only tested. |
 
 All else is only tested. A drawn box's whole report, and the mixing of pixels, are compared with slow,
-plain versions. Drawn pastes and tables are compared with what each line was meant to be, and a
-download reads back the same. A drawn scan has to stay whole among requests of other lengths. Page
-tests read back the figures, bars and pixels for a trace that was worked out by hand, and compare its
-download after nine ways of zooming. `test/million.mjs` gives the built page four files of a million
-lines, and checks it against separate counts. It also pastes the last one's download back, and has
-that file refused for one more line that's another drive's.
+plain versions. Drawn pastes and tables are compared with what each line was meant to be, among drawn
+comments and drives, and a download reads back with the same figures and warnings. A drawn scan has to
+stay whole among requests of other lengths. Page tests read back the figures, bars and pixels for a
+trace that was worked out by hand, and compare its download after nine ways of zooming.
+`test/million.mjs` gives the built page four files of a million lines, and checks it against separate
+counts. It also pastes the last one's download back, and has that file refused for one more line
+that's another drive's.
 
 ## Headers, drives and downloads
 
@@ -70,9 +71,9 @@ differs and both values. Empty fields don't count, and nor do lines that are lef
 
 - Drives are still merged if there's no header, or their column has another title, such as `host`.
 - Names are compared as text, so `sda` and `SDA` are two drives, and so are `0` and `00`.
-- If a line runs on, its extra fields are taken for an unknown column's, or else for the last one's.
-  With an unknown column on each side of the drive's, such a line is refused even in a trace of one
-  drive, since it can't be told which field names it.
+- If a line runs on, its extra fields are taken for a remark's, which is any column that isn't read, or
+  else for the last column's. With a remark on each side of the drive's column, such a line is refused
+  even in a trace of one drive, since it can't be told which field names it.
 - A separator that isn't in quotes can still hide a drive: `8,0` is read as `8` if a later column
   could have run on, and a line that also lacks its last values doesn't seem to run on at all.
 
@@ -143,7 +144,8 @@ That stops in three places:
   operation such as "reset".
 - **Under a header,** a line needs a field for each title, or the paste is refused. It may stop early,
   unless spaces separate the columns and some are unknown. It may run on if the only unknown columns
-  are the last. Quotes keep a comma, tab or semicolon in its field, but not a space.
+  are the last. For both of those, a drive's column counts as unknown. Quotes keep a comma, tab or
+  semicolon in its field, but not a space.
 - **Blocks** are 512 bytes, and a request in bytes takes in each one that it touches. Time is counted
   from the first request, to the nanosecond, for up to 52 days.
 - **The list** has the 10,000 largest streams. All are drawn and counted, but with hundreds of
@@ -158,7 +160,8 @@ worker, `state/` keeps its answers up to date, and `views/` shows them. Lemmas a
 On the machine where this was last measured, a million requests load in 1 to 3 seconds. The worst
 traces tried take 9 to 21: those that are all in one small hot region or loop over a few addresses,
 and a scan with 30% missing. With a reach of 4,096, such a loop takes 11 seconds for just 50,000
-requests, and only a reload stops a search. Redrawing a million takes 0.1 seconds, and the last
+requests, and only a reload stops a search. A million comments above a trace with no header take 5
+seconds, since each is tried as one. Redrawing a million requests takes 0.1 seconds, and the last
 picture is stretched meanwhile.
 
 It uses Stet's look, data table, panes, gestures, code field, uploads, icons, dialogs, tooltips and

@@ -67,6 +67,7 @@ spec fn Line.shares_drive_with(self, other: Line, columns: Columns) -> Bool {
   }
 }
 
+// Each name that the line gives is the one in `drives`.
 spec fn Line.agrees_with(self, drives: Map<Size, Text>, columns: Columns) -> Bool {
   every position in columns.drives {
     columns.drive_in(@fields, position) is some(name)
@@ -140,6 +141,7 @@ pub fn read(text: Str, assumptions: Assumptions) -> Reading fails Unreadable {
       headers == Int(is_titles(first))
     }
 
+    // `number` lines are done, and the columns are settled before the first request.
     invariant 0 <= number <= line_count and _rest.remaining() == text.parts('\n')[number..]
     invariant is_first == not text.parts('\n')[..number].any(has_content)
     invariant if is_first and is_titles(first) {
