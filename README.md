@@ -11,14 +11,15 @@ the browser. It's written in Stet, whose pages are experimental, and has been tr
 ## Using it
 
 - **Get some requests.** It opens on a generated million, or on fewer at `/?requests=5000`. Generate
-  another mixture, paste your own, or drop a file on the page.
+  another mixture, paste your own, or drop a file on the page. That may be a table or blkparse output.
+- **Choose the drive** at the top of the page, if the trace has several.
 - **Zoom** by scrolling or pinching. Over an axis, scrolling and dragging move only that axis.
 - **Drag a box,** or type its edges, for its queue depth, its distinct blocks and how soon they were
   written again. Its requests can be downloaded, each labeled with its stream.
 - **Click a stream,** on the plot or in the list, to fade the rest. The plot can also be colored by
   reads and writes, or by how soon each write was overwritten. `?` lists the keys.
 
-A pasted line has a time, an address and a length, and may go on with R or W and a latency. Commas,
+A table's line has a time, an address and a length, and may go on with R or W and a latency. Commas,
 tabs, semicolons or spaces separate them. You choose the units, or a header names them:
 
     time_ms,op,offset_bytes,size_bytes,latency_us
@@ -53,7 +54,64 @@ trace that was worked out by hand, and compare its download after nine ways of z
 counts. It also pastes the last one's download back, and has that file refused for one more line
 that's another drive's.
 
-## Headers, drives and downloads
+## Reading blkparse
+
+    8,0    0    3    5.000100000    697  D  WS 1000 + 8 [my app]
+
+An event has `major,minor`, a CPU, a sequence number, a time, a process ID, an action and flags, and
+then `sector + blocks` if it moves data. Whatever follows is ignored. Times are in seconds and blocks
+are 512 bytes, whatever the dialog says.
+
+- **What's skipped.** Blank lines, comments and lines like `Input file sda.blktrace.0 added` are. A
+  paste is blkparse output if its first other line starts with an event's seven fields. After a line
+  like `CPU0 (sda):`, lines that don't start with `major,minor` are the summary, and are skipped too.
+  Any other line that can't be read refuses the paste, by its number.
+- **Only D (issued), C (completed) and R (requeued) matter,** in order of time, and then of line.
+- **A D** with blocks, and R or W among its flags, is a read or a write at that time. Any other D,
+  such as a flush or a trim, is counted as left out.
+- **A read's or write's C** closes the latest open D with the same drive, sector, length and direction,
+  and gives its latency. An R withdraws that D instead, which is then counted as left out.
+- **A request that's never closed** gets the assumed latency, with the usual warning.
+- **A read's or write's C with blocks but nothing to close** makes no request, and a warning counts
+  those. Such an R is ignored.
+
+That stops here:
+
+- Only blkparse's usual format is read. The tables that `-s` prints before the summary are refused.
+- A request that completes in parts is never closed, and each part is a completion with no issue.
+- Of two like requests in flight at once, the later gets the first completion, whichever it was for.
+- A drive that never logs a D, as is usual for a device mapper's, has no requests and isn't listed.
+- A broken `sector + blocks` refuses the paste in any event but a message (`m`), even one that doesn't
+  matter. So does a D, C or R with blocks and both R and W. A D that's cut off before its `+` can't be
+  told from one that moves no data, and is counted as left out.
+- Traces that are joined end to end are taken to share one clock.
+
+## Choosing a drive
+
+**One drive is plotted at a time.** Where several have requests, a chooser lists them with their counts,
+most first. A tie goes to the one that has a request higher in the paste, whatever its time. The page
+opens on the first, and its headline names the one that's plotted. Choosing another keeps the stream
+rule, and clears the zoom, the box and the picked stream. A new trace or mixture replaces the list.
+
+A drive's streams, figures, warnings and download are those of a paste with only its lines, so its time
+starts at its own first request. Only the count of lines left out is the whole paste's. A problem with
+any drive refuses the whole paste, and so does a request for a 1,001st drive, by its line.
+
+**In blkparse output, `major,minor` names the drive. In a table, its drive columns do so together.**
+Those have the title device, dev, disk, drive, volume, lun or nsid, alone or followed by id, name or
+number, with case and punctuation as in other titles. If requests give several names in a column, one
+that leaves it empty refuses the paste, by its line. If they give just one, an empty field stands for
+it. Lines that are left out name no drive. That stops here:
+
+- Drives are still merged if there's no header, or their column has another title, such as `host`.
+- Names are compared as text, so `sda` and `SDA` are two drives, and so are `0` and `00`.
+- If a line runs on, its extra fields are taken for a remark's, which is any column that isn't read, or
+  else for the last column's, where they become part of a drive's name. With a remark on each side of
+  the drive's column, such a line is refused, since it can't be told which field names it.
+- A separator that isn't in quotes can still hide a drive: `8,0` is read as `8` if a later column
+  could have run on, and a line that also lacks its last values doesn't seem to run on at all.
+
+## Headers and downloads
 
 **A header may be a comment,** which is a line that starts with `#`. If a trace has no ordinary header,
 the last comment above its first line of data that would be accepted as one, without its leading `#`s,
@@ -62,20 +120,9 @@ is the header, under all the usual rules. Every other comment is ignored. That s
 - A comment that lacks a known title for the time, the address or the length is ignored without a
   word, and so are its units. So is one with a field that starts with a digit.
 - Prose that has all three, such as `# time then address then length`, is taken for a header.
-- Only the `#`s are removed. A comma or a tab straight after them ends a first column with no title.
-
-**A trace is one drive's.** A column names the drive if its title is device, dev, disk, drive, volume,
-lun or nsid, alone or followed by id, name or number, with case and punctuation as in other titles. If
-two requests have different text in any such column, the paste is refused, with the first line that
-differs and both values. Empty fields don't count, and nor do lines that are left out. That stops here:
-
-- Drives are still merged if there's no header, or their column has another title, such as `host`.
-- Names are compared as text, so `sda` and `SDA` are two drives, and so are `0` and `00`.
-- If a line runs on, its extra fields are taken for a remark's, which is any column that isn't read, or
-  else for the last column's. With a remark on each side of the drive's column, such a line is refused
-  even in a trace of one drive, since it can't be told which field names it.
-- A separator that isn't in quotes can still hide a drive: `8,0` is read as `8` if a later column
-  could have run on, and a line that also lacks its last values doesn't seem to run on at all.
+- Only the `#`s are removed. A comma or a tab straight after them ends a first column with no title,
+  and a line that stops early under such a header is refused, since it may lack that column. A
+  semicolon there makes such a column too, but a short line is then taken to lack its last ones.
 
 **A download has an empty field for each latency or operation that was assumed.** It keeps all those
 that the trace gave, including a latency of 0, one from a completion time, and one that equals the
@@ -83,9 +130,10 @@ assumed value. A generated mixture has no assumed ones. So the whole trace's dow
 the same assumed latency, gives the same figures and the same warnings. That stops in three places:
 
 - It doesn't say which latency was assumed, so whoever opens it with another gets other depths.
-- It doesn't have the lines that were left out, their count, or the drive's name.
+- It doesn't have the lines that were left out, the completions with no issue, the counts of either,
+  or the drive's name.
 - An assumed write still counts as a write in streams and figures, so a stream's number may rest on
-  one. The card under the pointer doesn't say what was assumed, either.
+  one. The card under the pointer says when a latency or a write was assumed.
 
 ## What's put down to chance
 
@@ -143,8 +191,9 @@ That stops in three places:
   can't be read refuses the whole paste, and so does a carriage return in the middle of a line, or an
   operation such as "reset".
 - **Under a header,** a line needs a field for each title, or the paste is refused. It may stop early,
-  unless spaces separate the columns and some are unknown. It may run on if the only unknown columns
-  are the last. For both of those, a drive's column counts as unknown. Quotes keep a comma, tab or
+  unless spaces separate the columns and some are unknown, or the header starts with `#` and then a
+  tab or a comma. It may run on if the only unknown columns are the last.
+  For both of those, a drive's column counts as unknown. Quotes keep a comma, tab or
   semicolon in its field, but not a space.
 - **Blocks** are 512 bytes, and a request in bytes takes in each one that it touches. Time is counted
   from the first request, to the nanosecond, for up to 52 days.
