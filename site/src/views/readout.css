@@ -15,4 +15,5 @@
 .leftward { right: 14px; left: auto }
 .downward { top: 14px; bottom: auto }
 strong { display: flex; align-items: center; gap: 0.4rem }
-p { margin: 0; color: var(--muted-foreground) }
+p { margin: 0 }
+p:not(.warning) { color: var(--muted-foreground) }

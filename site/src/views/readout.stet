@@ -23,6 +23,8 @@ pub view Readout() {
       </p>
       <p>"Issued at {units.exact_time(request.time)}"</p>
       <p>"In flight for {units.rough_time(request.latency)}"</p>
+      if request.is_latency_assumed { <p class="warning">"Its latency was assumed."</p> }
+      if request.is_operation_assumed { <p class="warning">"It was assumed to be a write."</p> }
     </div>
   </div>
 }

@@ -1,5 +1,5 @@
 import test_tabs { css }
-import ../driving { open_known_trace, point_to, settle }
+import ../driving { known_trace, open_known_trace, open_page, plot_text, point_to, settle }
 
 with test_tabs
 
@@ -17,6 +17,23 @@ test "pointing at a request describes it" {
   expect tab.texts(css(".readout strong")) == ["Random"]
   tab.hover(css("h1"))
   expect tab.count(css(".readout")) == 0
+}
+
+test "the card says when a latency or a write was assumed" {
+  tab = open_page()
+  plot_text(tab, known_trace() + "10,900,8\n30,900,8,R\n50,900,8,,1\n70,900,8,W,0.2")
+  (latency, write) = ("Its latency was assumed.", "It was assumed to be a write.")
+  for (time, warnings) in [
+    (10.0, "{latency} {write}"),
+    (30.0, latency),
+    (50.0, write),
+    (70.0, ""),
+  ] {
+    point_to(tab, time, 904.0)
+    settle()
+    expect tab.has_text(css(".readout"), "at block 900")
+    expect tab.texts(css(".readout .warning")).join(" ") == warnings
+  }
 }
 
 test "a click picks out a stream, and a click on nothing brings the rest back" {
