@@ -21,7 +21,9 @@ pub type Columns {
   remarks: List<Size> = [],
 }
 
-pub data Header { titles: Size, is_spaced: Bool }
+// If a comment's # is followed by a tab or a comma, that may end a column with no title, or may
+// just set the titles off. Only a line that has every field shows that it's a column.
+pub data Header { titles: Size, is_spaced: Bool, needs_every_field: Bool }
 
 pub fn Columns.get(self, role: Role) -> Column? { @by_role[Int(role)] }
 
@@ -69,7 +71,12 @@ pub fn Columns.in_usual_order(time_unit: TimeUnit, size_unit: SizeUnit) -> Colum
 
 // A title may end with a unit, as "time_ms" and "Offset (bytes)" do, which replaces the given one.
 // Titles that aren't known are passed over, and so is a second one for the same role.
-pub fn Columns.from_header(line: Str, time_unit: TimeUnit, size_unit: SizeUnit) -> Columns {
+pub fn Columns.from_header(
+  line: Str,
+  time_unit: TimeUnit,
+  size_unit: SizeUnit,
+  is_comment: Bool = false,
+) -> Columns {
   titles = titles_in(line)
   var by_role = List<Column?>.filled(Role.all.size, none)
   for position, title in reverse titles {
@@ -92,7 +99,8 @@ pub fn Columns.from_header(line: Str, time_unit: TimeUnit, size_unit: SizeUnit) 
     if names_drive(title) { drives.push(position) } else { remarks.push(position) }
   }
 
-  header = Header { titles: titles.size, is_spaced: fields.are_spaced(line) }
+  needs_every_field = is_comment and line.bytes.first_where(byte => byte != ' ') is some('\t' | ',')
+  header = Header { titles: titles.size, is_spaced: fields.are_spaced(line), needs_every_field }
   Columns { by_role, header, drives, remarks }
 }
 

@@ -3,7 +3,7 @@ import ../rules/request {
   Address, Length, Operation, Request, Time, are_in_order, block_bytes, microsecond,
 }
 import ../units { TimeUnit }
-import ./columns { Columns, Role, SizeUnit }
+import ./columns { Columns, Header, Role, SizeUnit }
 import ./fields
 
 // What to take for granted where the text doesn't say.
@@ -209,7 +209,7 @@ fn header_in_comments(text: Str, assumptions: Assumptions) -> Columns? {
   for comment in reverse comments {
     line = unnumbered(uncommented(comment))
     if line.is_header() {
-      return line.read_header(assumptions) catch _ { continue }
+      return line.read_header(assumptions, is_comment: true) catch _ { continue }
     }
   }
 
@@ -252,8 +252,8 @@ fn Line.is_header(self) -> Bool {
   not @fields.any(field => field.size > 0 and field[0].is_digit())
 }
 
-fn Line.read_header(self, assumptions: Assumptions) -> Columns {
-  columns = Columns.from_header(@content, assumptions.time_unit, assumptions.size_unit)
+fn Line.read_header(self, assumptions: Assumptions, is_comment: Bool = false) -> Columns {
+  columns = Columns.from_header(@content, assumptions.time_unit, assumptions.size_unit, is_comment)
   for role in [Role.time, :address, :length] {
     if columns.get(role) is none {
       fail @problem("looks like a header, but has no column named “{role.name}”")
@@ -265,6 +265,11 @@ fn Line.read_header(self, assumptions: Assumptions) -> Columns {
 
 // Gives none for a request that moves no data, such as a flush.
 fn Line.read_row(self, columns: Columns, usual_latency: Time) -> Row? {
+  // This comes first, since another field of such a line could pass for a flush or a trim.
+  if columns.header is some(header) and header.needs_every_field and @fields.size < header.titles {
+    fail @misfit(header)
+  }
+
   kind = @field(columns, :operation).lower_ascii()
   if kind is "d" | "ds" | "discard" | "t" | "trim" | "unmap" | "f" | "ff" | "fn" | "flush" | "n" {
     return none
@@ -272,9 +277,7 @@ fn Line.read_row(self, columns: Columns, usual_latency: Time) -> Row? {
 
   if columns.header is some(header)
       and not columns.line_up_with(@fields, fields.are_spaced(@content)) {
-    fail @problem(
-      "has {@fields.size.with_noun("field", "fields")}, but the header has {header.titles}"
-    )
+    fail @misfit(header)
   }
 
   time = @time(columns, :time)
@@ -367,6 +370,10 @@ fn Line.bytes(self, columns: Columns, role: Role) -> i128 {
 fn Line.field(self, columns: Columns, role: Role) -> Str {
   column = columns.get(role) else return ""
   @fields.get(column.position) else ""
+}
+
+fn Line.misfit(self, header: Header) -> Unreadable {
+  @problem("has {@fields.size.with_noun("field", "fields")}, but the header has {header.titles}")
 }
 
 fn Line.bad_field(self, field: Str, role: Role) -> Unreadable {

@@ -96,6 +96,25 @@ test "a line may stop early or run on, where that can't have moved a column" {
   expect requests_in(text).map(request => (request.address, request.length)) == [(16, 8)]
 }
 
+test "a line that stops early is refused if a tab or a comma follows its header's #" {
+  (marks, separator) = (each("#", "##", "# "), each("\t", ","))
+  table = "{marks}|time|lba|size|latency\n".replace("|", separator)
+  expect problem_with(table + "0|1000|8|50".replace("|", separator))
+    == "Line 2 has 4 fields, but the header has 5."
+  expect requests_in(table + "1|0|1000|8|50".replace("|", separator))
+      .map(request => (request.address, request.length))
+    == [(1000, 8)]
+}
+
+// Read as it stands, this write to disk D would be a discard.
+expect problem_with("#,time,lba,size,op,disk\n0,1000,8,W,D")
+  == "Line 2 has 5 fields, but the header has 6."
+
+test "a line may still stop early under any other header" {
+  text = each(",time,lba,size,latency\n1,0,16,8", "#time,lba,size,latency\n0,16,8")
+  expect requests_in(text).map(request => (request.address, request.length)) == [(16, 8)]
+}
+
 test "no text makes it panic" (text: Text, time: Int, address: Int, length: Int, latency: Int) {
   _ = problem_with(text)
   _ = problem_with("{time} {address} {length} W {latency}\n{text},{text},{text}")
