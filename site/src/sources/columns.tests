@@ -46,8 +46,8 @@ fn values_of(table: [Entry], separator: Str) -> Text {
 }
 
 fn requests_in(text: Str) -> List<Request>? {
-  reading = pasted.read(text, Assumptions {}) catch _ { return none }
-  reading.requests
+  drives = pasted.read(text, Assumptions {}) catch _ { return none }
+  drives.flat_map(drive => drive.requests)
 }
 
 fn read_back(table: [Entry], separator: Str) -> List<Request>? {

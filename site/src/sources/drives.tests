@@ -1,9 +1,10 @@
 // Requests for different drives are never read together, and those for one are read as if it had
 // no name.
 import random { Rng }
-import ./pasted { Assumptions, Reading }
+import ../rules/request { Address }
+import ./pasted { Assumptions }
 
-type Outcome = accepted(Reading) | refused(Text)
+type Outcome = accepted(List<Drive>) | refused(Text)
 
 fn outcome_of(rows: [List<Text>], separator: Str) -> Outcome {
   text = rows.map(row => row.join(separator)).join("\n")
@@ -110,3 +111,37 @@ test "a name that runs on from the last column is compared whole" {
 
 expect outcome_of([["time lba size pid disk note"], ["0 16 8 77 sda Web Content"]], " ")
   == :refused("Line 2 has more fields than the header, so it can't be told which is its drive.")
+
+// Each request's time is its line's number, and so is its address.
+fn part_on(name: Str, line_numbers: [Address]) -> Part {
+  rows = line_numbers.map(address => Row {
+    line_number: address,
+    time: address,
+    request: Request { time: 0, address, length: 8 },
+  })
+
+  Part { name, rows }
+}
+
+test "drives are listed by their counts and then their first lines, each from its own time 0" {
+  parts: List<Part> = [
+    part_on("c", [3, 4]),
+    part_on("idle", []),
+    part_on("a", [5, 6, 8]),
+    part_on("b", [2, 9]),
+  ]
+  listed = list(Reading { parts, left_out: 7 })
+  expect listed.map(drive => drive.name) == ["a", "b", "c"]
+  expect listed.map(drive => drive.requests.map(request => request.time))
+    == [[0, 1, 3], [0, 7], [0, 1]]
+  expect listed.all(drive => drive.caveats.left_out == 7)
+}
+
+test "a 1,001st drive is refused by its first line, but one with no requests doesn't count" {
+  var parts = List.filled_by(1000, i => part_on("{i}", [Address(i + 2)])) + [part_on("idle", [])]
+  expect list(Reading { parts, left_out: 0 }).size == 1000
+  parts.push(part_on("top", [1, 5000]))
+  expect list(Reading { parts, left_out: 0 }) fails Unreadable {
+    message: "Line 1001 is for one drive more than the 1,000 that the page can list.",
+  }
+}

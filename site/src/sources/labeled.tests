@@ -11,6 +11,6 @@ test "what's written reads back the same, whichever units are chosen" (
   requests = from_small(smalls)
   whole = report.area_around(requests) else return
   csv = to_csv(search.untangle(requests, Rule { min_steps: 2 }), whole)
-  expect pasted.read(csv, assumptions).requests
-    == requests.map(request => Request { ..request, time: request.time - whole.times.from })
+  expect pasted.read(csv, assumptions).map(drive => drive.requests)
+    == [requests.map(request => Request { ..request, time: request.time - whole.times.from })]
 }

@@ -4,7 +4,9 @@ import ../rules/request {
 }
 import ../units { TimeUnit }
 import ./columns { Columns, Header, Role, SizeUnit }
+import ./drives { Drive, Part, Reading, Row }
 import ./fields
+import ./unreadable { Unreadable }
 
 // What to take for granted where the text doesn't say.
 pub data Assumptions {
@@ -12,16 +14,6 @@ pub data Assumptions {
   size_unit: SizeUnit = :blocks,
   latency: Time = 200 * microsecond,
 }
-
-// How many lines lacked something, or weren't for a read or a write of any blocks.
-pub data Caveats { no_latency: Int = 0, no_operation: Int = 0, left_out: Int = 0 }
-
-pub data Reading { requests: List<Request>, caveats: Caveats }
-
-pub data Unreadable { message: Text }
-
-// A request whose time is still as it was written, which may be far beyond a `Time`.
-data Row { line_number: Int, time: Int, request: Request }
 
 type Line { number: Int, content: Str, fields: List<Str> }
 
@@ -91,18 +83,25 @@ spec fn Line.is_source_of(self, request: Request, columns: Columns) -> Bool {
         and latency == request.latency)
 }
 
-// The requests come back in order of time, with the first at 0. One bad line refuses the whole
-// text, since figures from part of a trace would look just like figures from all of it.
-pub fn read(text: Str, assumptions: Assumptions) -> Reading fails Unreadable {
+// Each drive's requests come back in order of time, with its first at 0. One bad line refuses the
+// whole text, since figures from part of a trace would look just like figures from all of it.
+pub fn read(text: Str, assumptions: Assumptions) -> List<Drive> fails Unreadable {
+  claim if succeeds { result.size > 0 }
   claim if succeeds {
-    result.requests.size > 0 and result.requests[0].time == 0 and are_in_order(result.requests)
+    every drive in result {
+      drive.requests.size > 0 and drive.requests[0].time == 0 and are_in_order(drive.requests)
+    }
   }
 
+  drives.list(read_table(text, assumptions))
+}
+
+fn read_table(text: Str, assumptions: Assumptions) -> Reading fails Unreadable {
   // Each line is kept or counted as left out, unless it's the first and has only titles.
   spec lines = text.parts('\n').count(has_content)
   spec first = text.parts('\n').first_where(has_content)
   claim if succeeds {
-    result.requests.size + result.caveats.left_out == lines - Int(is_titles(first))
+    result.parts.sum(part => part.rows.size) + result.left_out == lines - Int(is_titles(first))
   }
 
   // No two requests are for different drives.
@@ -120,10 +119,11 @@ pub fn read(text: Str, assumptions: Assumptions) -> Reading fails Unreadable {
 
   // No guess passes for something that the text gave.
   claim if succeeds {
-    every request in result.requests {
-      any index in 0..line_count {
-        request_line(text, assumptions, index) is some(line)
-          and line.is_source_of(request, columns_for(text, assumptions))
+    every part in result.parts {
+      every row in part.rows {
+        0 < row.line_number <= line_count
+          and request_line(text, assumptions, row.line_number - 1) is some(line)
+          and line.is_source_of(row.request, columns_for(text, assumptions))
       }
     }
   }
@@ -131,7 +131,7 @@ pub fn read(text: Str, assumptions: Assumptions) -> Reading fails Unreadable {
   var rows = List<Row>(), left_out = 0, is_first = true
   var columns = header_in_comments(text, assumptions)
     else Columns.in_usual_order(assumptions.time_unit, assumptions.size_unit)
-  var number = 0, drives = Map<Size, Text>()
+  var number = 0, names = Map<Size, Text>()
   spec var headers = 0
   for content in text.split('\n') {
     invariant rows.size + left_out + headers + _rest.remaining().count(has_content) == lines
@@ -152,7 +152,7 @@ pub fn read(text: Str, assumptions: Assumptions) -> Reading fails Unreadable {
 
     invariant every index in 0..number {
       if request_line(text, assumptions, index) is some(done) {
-        done.agrees_with(drives, columns_for(text, assumptions))
+        done.agrees_with(names, columns_for(text, assumptions))
       }
     }
 
@@ -163,33 +163,21 @@ pub fn read(text: Str, assumptions: Assumptions) -> Reading fails Unreadable {
     }
 
     number += 1
-
-    // Whatever followed one would pass for extra fields, or a comment, and be lost.
-    if content.trim().has('\r') {
-      fail Unreadable { message: "Line {number} has a carriage return with no line feed after it." }
-    }
-
+    unreadable.check_line_end(number, content)
     if content.is_blank() or content.trim().starts_with("#") { continue }
     line = Line { number, content, fields: fields.split(content) }
     if replace(edit is_first, false) and line.is_header() {
       columns = line.read_header(assumptions)
       spec headers += 1
     } else if line.read_row(columns, assumptions.latency) is some(row) {
-      line.check_drives(columns, edit drives)
+      line.check_drives(columns, edit names)
       rows.push(row)
     } else {
       left_out += 1
     }
   }
 
-  requests = from_time_zero(rows)
-  caveats = Caveats {
-    no_latency: requests.count(request => request.is_latency_assumed),
-    no_operation: requests.count(request => request.is_operation_assumed),
-    left_out,
-  }
-
-  Reading { requests, caveats }
+  Reading { parts: [Part { name: "", rows }], left_out }
 }
 
 // If there's no ordinary header, this is the last comment above the data that would be accepted as
@@ -224,28 +212,6 @@ fn uncommented(comment: Str) -> Str {
   var content = comment
   while content.trim_start().strip_prefix("#") is some(rest) { content = rest }
   content
-}
-
-fn from_time_zero(take rows: List<Row>) -> List<Request> {
-  claim if succeeds {
-    result.size == old rows.size > 0 and result[0].time == 0 and are_in_order(result)
-  }
-
-  claim if succeeds {
-    every request in result {
-      any row in old rows { request == Request { ..row.request, time: request.time } }
-    }
-  }
-
-  rows.sort_by_int(row => row.time)
-  start = rows.first()?.time else fail Unreadable { message: "There are no reads or writes here." }
-  rows.map(row => {
-    time = Time.of(row.time - start) else fail Unreadable {
-      message: "Line {row.line_number} is over 52 days after the first request. Is the unit of time right?",
-    }
-
-    Request { ..row.request, time }
-  })
 }
 
 fn Line.is_header(self) -> Bool {
@@ -381,4 +347,4 @@ fn Line.bad_field(self, field: Str, role: Role) -> Unreadable {
   @problem("has “{field.first_bytes(40)}”, which can't be its {role.name}")
 }
 
-fn Line.problem(self, what: Str) -> Unreadable { Unreadable { message: "Line {@number} {what}." } }
+fn Line.problem(self, what: Str) -> Unreadable { Unreadable.at(@number, what) }

@@ -1,7 +1,13 @@
 import random
+import ./drives { Caveats }
+
+fn only_drive(text: Str, assumptions: Assumptions) -> Drive {
+  [drive] = read(text, assumptions) else panic("these traces are of one drive")
+  drive
+}
 
 fn requests_in(text: Str, assumptions: Assumptions = Assumptions {}) -> List<Request> {
-  read(text, assumptions).requests
+  only_drive(text, assumptions).requests
 }
 
 fn problem_with(text: Str) -> Text {
@@ -20,7 +26,7 @@ test "the same request can be written in many ways" {
     "time_ms lba len op completed_us\n2 16 8 r 2001.5",
   )
 
-  expect read(text, Assumptions {}) == Reading { requests: [one_read], caveats: Caveats {} }
+  expect read(text, Assumptions {}) == [Drive { requests: [one_read] }]
 }
 
 test "the chosen units apply unless the header has its own" {
@@ -42,7 +48,8 @@ test "requests are put in order from time 0, and ties keep their order" {
 }
 
 test "what's assumed or left out is counted" {
-  reading = read("0 0 8\n1 8 8 R\n2 0 0 FWS\n3 64 8 trim\n4 0 8 W 9", Assumptions { latency: 77 })
+  reading =
+    only_drive("0 0 8\n1 8 8 R\n2 0 0 FWS\n3 64 8 trim\n4 0 8 W 9", Assumptions { latency: 77 })
   expect reading.caveats == Caveats { no_latency: 2, no_operation: 1, left_out: 2 }
   expect reading.requests.map(request => (request.operation, request.latency))
     == [(:write, 77), (:read, 77), (:write, 9000)]
@@ -150,7 +157,7 @@ fn lines_for(meants: [Meant], separator: Separator) -> List<Text> {
   List.filled_by(meants.size, i => fields_for(meants[i], i).join(between))
 }
 
-fn expected_from(meants: [Meant]) -> Reading {
+fn expected_from(meants: [Meant]) -> Drive {
   var requests = List<Request>(), caveats = Caveats {}
   for address, meant in meants {
     if meant is :blank | :comment { continue }
@@ -180,7 +187,7 @@ fn expected_from(meants: [Meant]) -> Reading {
 
   start = requests.map(request => request.time).min() else 0
   for edit request in requests { request.time -= start }
-  Reading { requests: requests.sorted_by(request => request.time), caveats }
+  Drive { requests: requests.sorted_by(request => request.time), caveats }
 }
 
 test "each line is kept as it was meant, or counted as left out" (
@@ -193,7 +200,7 @@ test "each line is kept as it was meant, or counted as left out" (
   if expected.requests.is_empty() {
     expect problem_with(text) == "There are no reads or writes here."
   } else {
-    expect read(text, Assumptions { latency: 77 }) == expected
+    expect read(text, Assumptions { latency: 77 }) == [expected]
   }
 }
 

@@ -5,7 +5,7 @@ import ./box_heading { BoxHeading }
 import ../plot/inks
 import ../rules/report { Census, Report }
 import ../rules/rewrites { Band }
-import ../sources/pasted { Caveats }
+import ../sources/drives { Caveats }
 import ../state/session
 import ../units
 import ./depth_chart { DepthChart }
