@@ -116,7 +116,7 @@ async function download(page, scratch) {
 }
 
 // A scan under a header that's a comment, with some fields missing. Its download is plotted in turn,
-// and then it's refused for one more line that's another drive's.
+// and then it's given one more line that's another drive's.
 async function checkHeaderDriveAndDownload(page, scratch) {
   const op = (i) => (i % 2 === 0 ? "write" : "")
   const latency = (i) => (i % 4 === 0 ? "200000" : "")
@@ -142,7 +142,9 @@ async function checkHeaderDriveAndDownload(page, scratch) {
 
   await writeFile(path, `${text}0,sdb,8,0`)
   await submitFile(page, path)
-  await page.waitFor("[role=alert]", "Line 1000002 is for drive “sdb”")
+  await page.waitFor(".masthead p", "named.csv, drive sda: 1,000,000 requests")
+  await page.waitFor("#census")
+  assert.deepEqual(await page.texts(".chooser option"), ["sda (1,000,000 requests)", "sdb (1 request)"])
   assert.deepEqual(await report(), before)
 }
 

@@ -3,6 +3,7 @@ import site
 import uploads
 import extra/panes { Pane, Panes }
 import widgets/tooltips
+import ./views/drive_chooser { DriveChooser }
 import ./views/help { Help }
 import ./views/mixture_dialog { MixtureDialog }
 import ./views/stream_table { StreamTable }
@@ -17,9 +18,11 @@ import ./views/toolbar { Toolbar }
 
 const config = site.Config { wasm: ["site/src/workload"] }
 
-// Only these dialogs can change the rule or the trace, so no gesture, key or button that zooms can.
+// Only these views can change the rule, the trace or the drive, so no gesture, key or button that
+// zooms can.
 claim never uses session.use_rule except [RuleDialog]
 claim never uses session.open except [PasteDialog, MixtureDialog]
+claim never uses session.choose_drive except [DriveChooser]
 
 const layout = [
   Pane { label: "Plot", least: 260 },
@@ -62,13 +65,16 @@ view Masthead() {
     <h1><Icon name={icons.hard_drive}/>"Drive Access Pattern Plot"</h1>
     <p class="muted" role="status">
       if session.overview is some(overview) {
-        "{session.name}: {overview.requests.with_noun("request", "requests")}"
+        {session.name}
+        if overview.choices.size > 1 { ", drive {overview.choices[overview.plotted].name}" }
+        ": {overview.requests.with_noun("request", "requests")}"
         " in {units.rough_time(overview.whole.times.size())}"
         if overview.caveats.left_out > 0 {
           ", leaving out {overview.caveats.left_out.with_commas()} that moved no data"
         }
       }
     </p>
+    <DriveChooser/>
     <div class="row">
       <button on.click={@is_mixing = true}><Icon name={icons.shuffle}/>"Generate a mixture"</button>
       <button class="primary" on.click={paste_dialog.show()}>

@@ -19,6 +19,21 @@ pub fn plot_text(tab: BrowserTab, text: Str) {
 
 pub fn headline(tab: BrowserTab) -> Text { tab.texts(css(".masthead p")).join("") }
 
+pub fn drives_listed(tab: BrowserTab) -> List<Text> { tab.texts(css(".chooser option")) }
+
+pub fn choose_drive(tab: BrowserTab, position: Int) {
+  tab.type(css(".chooser select"), "{position}")
+  settle()
+}
+
+pub const download_header = "time_ns,sector,sectors,op,latency_ns,stream\n"
+
+pub fn download(tab: BrowserTab) -> Text {
+  tab.click("Download these requests, with their streams")
+  settle()
+  tab.downloads().last()?.text() else panic("nothing was downloaded")
+}
+
 // Over 100 ms and 1,000 blocks, this has two streams and four random requests:
 // - 9 sequential writes of 10 blocks from block 100, one every 10 ms from 0.
 // - 9 reads of 5 blocks from block 500 with a stride of 40, one every 10 ms from 2 ms.

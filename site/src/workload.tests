@@ -86,7 +86,33 @@ test "a mixture's download has every operation and latency" (seed: u8) {
   expect not workload.to_csv(workload.overview().whole).contains(",,")
 }
 
-type Step = generate(u8) | paste | paste_nonsense | change_rule(Bool) | look(u8)
+// `known` is on the second of these drives. The first has the same requests and two more, which
+// rewrite some blocks and lengthen a stream.
+fn on_two_drives() -> Source {
+  lines = known.lines().map(line => "b {line}\na {line}\n")
+  text = "disk time lba size op latency\n{lines.join("")}a 7 24 8 W 1\na 8 0 8 W 1"
+  :text(text, Assumptions {})
+}
+
+test "a drive that's chosen has the streams, figures and download of its lines alone" {
+  var workload = Workload()
+  _ = workload.load(on_two_drives(), Rule { min_steps: 2 })
+  (chosen, alone) = (workload.choose(1), load_known())
+  choices: List<Choice> = [Choice { name: "a", requests: 9 }, Choice { name: "b", requests: 7 }]
+  expect chosen == Overview { ..alone.overview(), choices, plotted: 1 }
+  expect workload.measure(chosen.whole) == alone.measure(chosen.whole)
+  expect workload.to_csv(chosen.whole) == alone.to_csv(chosen.whole)
+}
+
+type Step =
+  | generate(u8)
+  | paste
+  | paste_drives
+  | choose(u8)
+  | paste_nonsense
+  | change_rule(Bool)
+  | look(u8)
+
 type Steps = List<Step> where it.size <= 8
 
 fn look_somewhere(workload: Workload, seed: u8) {
@@ -108,11 +134,16 @@ test "whatever came before, the list, the census and the download agree with a f
 ) {
   var workload = load_known()
   var source = Source.text(known, Assumptions {})
-  var rule = Rule { min_steps: 2 }
+  var rule = Rule { min_steps: 2 }, drive = 0
   for step in steps {
     match step {
       :generate(seed) => source = :mixture(Recipe { requests: 150, seed })
       :paste => source = :text(known, Assumptions {})
+      :paste_drives => source = on_two_drives()
+      :choose(position) => {
+        drive = Int(position) % workload.overview().choices.size
+        _ = workload.choose(drive)
+      }
       :paste_nonsense =>
         expect workload.load(:text("0 0 8\n?", Assumptions {}), Rule {}) is :refused(_)
       :change_rule(is_strict) => {
@@ -122,12 +153,16 @@ test "whatever came before, the list, the census and the download agree with a f
       :look(seed) => look_somewhere(workload, seed)
     }
 
-    if step is :generate(_) | :paste { _ = workload.load(source, rule) }
+    if step is :generate(_) | :paste | :paste_drives {
+      _ = workload.load(source, rule)
+      drive = 0
+    }
   }
 
   var fresh = Workload()
   overview = workload.overview()
-  expect fresh.load(source, rule) == :loaded(overview)
+  opened = fresh.load(source, rule)
+  expect (if drive == 0 { opened } else { :loaded(fresh.choose(drive)) }) == :loaded(overview)
   report = workload.measure(overview.whole)
   expect report == fresh.measure(overview.whole)
 

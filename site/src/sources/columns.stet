@@ -16,10 +16,12 @@ pub data Column { position: Size, time_unit: TimeUnit, size_unit: SizeUnit }
 pub type Columns {
   by_role: List<Column?>,
   pub readonly header: Header? = none,
-  // The positions, in order, of the columns that name a drive, and of the others that have no role.
-  pub readonly drives: List<Size> = [],
+  // In order, the columns that name a drive, and the positions of the others that have no role.
+  pub readonly drives: List<DriveColumn> = [],
   remarks: List<Size> = [],
 }
+
+pub data DriveColumn { position: Size, title: Text }
 
 // If a comment's # is followed by a tab or a comma, that may end a column with no title, or may
 // just set the titles off. Only a line that has every field shows that it's a column.
@@ -93,10 +95,14 @@ pub fn Columns.from_header(
     }
   }
 
-  var drives = List<Size>(), remarks = List<Size>()
+  var drives = List<DriveColumn>(), remarks = List<Size>()
   for position, title in titles {
     if by_role.any(column => column?.position == position) { continue }
-    if names_drive(title) { drives.push(position) } else { remarks.push(position) }
+    if names_drive(title) {
+      drives.push(DriveColumn { position, title })
+    } else {
+      remarks.push(position)
+    }
   }
 
   needs_every_field = is_comment and line.bytes.first_where(byte => byte != ' ') is some('\t' | ',')

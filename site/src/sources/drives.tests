@@ -1,5 +1,5 @@
-// Requests for different drives are never read together, and those for one are read as if it had
-// no name.
+// Requests for different drives are never read together, and those for one are read as if they were
+// alone.
 import random { Rng }
 import ../rules/request { Address }
 import ./pasted { Assumptions }
@@ -11,6 +11,16 @@ fn outcome_of(rows: [List<Text>], separator: Str) -> Outcome {
   :accepted(pasted.read(text, Assumptions {}) catch problem { return :refused(problem.message) })
 }
 
+fn listed_for(rows: [List<Text>], separator: Str) -> List<(Text, Int)> {
+  :accepted(listed) = outcome_of(rows, separator) else return []
+  listed.map(drive => (drive.name, drive.requests.size))
+}
+
+fn without_names(outcome: Outcome) -> Outcome {
+  :accepted(listed) = outcome else return outcome
+  :accepted(listed.map(drive => Drive { ..drive, name: "" }))
+}
+
 fn pick(edit rng: Rng, choices: [Str]) -> Text { choices[rng.below(choices.size)] }
 
 fn draw_drive_title(edit rng: Rng) -> Text {
@@ -19,34 +29,36 @@ fn draw_drive_title(edit rng: Rng) -> Text {
   if rng.below(4) == 0 { title.upper_ascii() } else { title }
 }
 
-// Row 0 is the header. Only the rows in `kept` count, and only the columns in `drives`.
-fn first_clash(rows: [List<Text>], kept: [Int], drives: [Int]) -> Text? {
-  for later in kept {
-    for column in drives {
-      for earlier in kept.filter(row => row < later) {
-        (first, second) = (rows[earlier][column], rows[later][column])
-        if first != "" and second != "" and first != second {
-          return "Line {later + 1} is for drive “{second}”, but an earlier one is for “{first}”. "
-            + "The page takes one drive at a time."
-        }
-      }
-    }
-  }
-
-  none
+// Row 0 is the header, and only the rows in `kept` count.
+fn has_several_names(rows: [List<Text>], kept: [Int], column: Int) -> Bool {
+  Set.of(kept.map(row => rows[row][column]).filter(name => name != "")).size > 1
 }
 
-test "a table is refused at the first request for a second drive, and only then" (seed: u32) {
+// Each drive's requests are those of a table that has only its lines, and no drive columns.
+fn each_alone(plain: [List<Text>], groups: [List<Int>], left_out: Int) -> Outcome {
+  var listed = List<Drive>()
+  for group in groups.sorted_by(group => (-group.size, group[0])) {
+    :accepted([drive]) = outcome_of(([0] + group).map(row => plain[row]), ",")
+      else panic("a table with no drive columns is one drive's")
+    listed.push(Drive { ..drive, caveats: Caveats { ..drive.caveats, left_out } })
+  }
+
+  if listed.is_empty() { :refused("There are no reads or writes here.") } else { :accepted(listed) }
+}
+
+test "each of a table's drives is read as if alone, unless a request leaves its drive in doubt" (
+  seed: u32,
+) {
   var rng = random.new(seed)
   var rows: List<List<Text>> = [["time", "lba", "size", "op"]], kept = List<Int>()
-  for row in 1..=rng.between(1, 6) {
+  for row in 1..=rng.between(1, 8) {
     (size, operation) = (pick(edit rng, ["8", "8", "8", "0"]), pick(edit rng, ["W", "R", "", "F"]))
     rows.push(["{rng.below(9)}", "{row}", size, operation])
     if size != "0" and operation != "F" { kept.push(row) }
   }
 
   separator = each(",", ";", "\t")
-  plain = outcome_of(rows, separator)
+  plain = copy rows
   var drives = List<Int>(), at = 0
   for _ in 0..rng.between(1, 3) {
     at = rng.between(at, rows[0].size)
@@ -55,16 +67,53 @@ test "a table is refused at the first request for a second drive, and only then"
     other_title =
       pick(edit rng, ["process", "id", "disk_ms", "Device (bytes)", "devices", "my disk"])
     rows[0].insert(at, if is_drive { draw_drive_title(edit rng) } else { other_title })
-    for edit row in rows[1..] {
-      row.insert(at, pick(edit rng, ["sda", "sda", "sda", "", "", "sdb", "SDA", "0", "00"]))
-    }
+    names = pick(edit rng, ["sda,sda,sda,,,sdb,SDA,0,00", "sda,", "sda,sdb", "sda,SDA,0,00"])
+    for edit row in rows[1..] { row.insert(at, pick(edit rng, names.split(',').list())) }
 
     at += 1
   }
 
+  telling = drives.filter(column => has_several_names(rows, kept, column))
+  refusals = telling.filter_map(column => {
+    row = try kept.first_where(row => rows[row][column] == "")
+    some(
+      Outcome.refused(
+        "Line {row + 1} has nothing under “{rows[0][column]}”, where others name several drives."
+      )
+    )
+  })
+
   rows[0][0] = each("", "# ") + rows[0][0]
-  expect outcome_of(rows, separator)
-    == (first_clash(rows, kept, drives).map(message => Outcome.refused(message)) else plain)
+  outcome = without_names(outcome_of(rows, separator))
+  if refusals.is_empty() {
+    groups = kept.group_by(row => telling.map(column => rows[row][column])).values()
+    expect outcome == each_alone(plain, groups, rows.size - 1 - kept.size)
+  } else {
+    expect refusals.has(outcome)
+  }
+}
+
+test "an empty field stands for its column's only name, even above that name" {
+  rows: List<List<Text>> = [
+    ["time,lba,size,disk,LUN,nsid"],
+    ["0,0,8,a,,"],
+    ["0,0,8,b,,"],
+    ["0,0,8,b,7,"],
+    ["0,0,8,b"],
+  ]
+  expect listed_for(rows, "") == [("disk b, LUN 7", 3), ("disk a, LUN 7", 1)]
+}
+
+test "names that would read alike if they were joined are still two drives" {
+  rows: List<List<Text>> = [["time;lba;size;disk;lun"], ["0;0;8;a, lun b;c"], ["0;0;8;a;b, lun c"]]
+  expect listed_for(rows, "").map(((_, requests)) => requests) == [1, 1]
+}
+
+test "the limit of 52 days is on each drive, and one that's over it refuses them all" {
+  var rows: List<List<Text>> = [["time_s,lba,size,disk"], ["0,0,8,a"], ["9000000,0,8,b"]]
+  expect listed_for(rows, "") == [("a", 1), ("b", 1)]
+  rows.push(["0,0,8,b"])
+  expect outcome_of(rows, "") is :refused(why) and why.starts_with("Line 3 is over 52 days")
 }
 
 // Two requests, each with the usual columns and then these. Every other column has a remark of one
@@ -92,21 +141,23 @@ fn with_remarks(titles: [Str], drives: [Str], edit rng: Rng) -> List<List<Text>>
 test "a remark that runs on never hides a second drive" (seed: u32) {
   var rng = random.new(seed)
   titles = each("disk note", "note disk", "pid note disk", "pid disk note").words().list()
-  expect outcome_of(with_remarks(titles, ["sda", "sdb"], edit rng), each(",", " ")) is :refused(_)
+  rows = with_remarks(titles, ["sda", "sdb"], edit rng)
+  is_in_doubt = titles == ["pid", "disk", "note"] and rows.any(row => row.size > rows[0].size)
+  expect listed_for(rows, each(",", " ")) == if is_in_doubt { [] } else { [("sda", 1), ("sdb", 1)] }
 }
 
 test "remarks that run on to one side of a drive don't make it two" (seed: u32) {
   var rng = random.new(seed)
   titles = each("disk note", "note disk", "pid note disk", "disk pid note").words().list()
-  expect outcome_of(with_remarks(titles, ["sda", "sda"], edit rng), each(",", " "))
+  expect without_names(outcome_of(with_remarks(titles, ["sda", "sda"], edit rng), each(",", " ")))
     == outcome_of(with_remarks([], ["sda", "sda"], edit rng), ",")
 }
 
 test "a name that runs on from the last column is compared whole" {
   var rng = random.new(0)
   (separator, first, second) = each((",", "8,0", "8,16"), (" ", "Disk 1 (C:)", "Disk 2 (C:)"))
-  expect outcome_of(with_remarks(["disk"], [first, first], edit rng), separator) is :accepted(_)
-  expect outcome_of(with_remarks(["disk"], [first, second], edit rng), separator) is :refused(_)
+  expect listed_for(with_remarks(["disk"], [first, first], edit rng), separator).size == 1
+  expect listed_for(with_remarks(["disk"], [first, second], edit rng), separator).size == 2
 }
 
 expect outcome_of([["time lba size pid disk note"], ["0 16 8 77 sda Web Content"]], " ")

@@ -17,6 +17,13 @@ pub data Assumptions {
 
 type Line { number: Int, content: Str, fields: List<Str> }
 
+// What the requests so far have had in one of the drive columns.
+type Names { first: Text = "", are_several: Bool = false, first_empty_line: Int? = none }
+
+// A drive's name in each drive column, or "" for that column's first name. A field may be empty
+// only in a column that has no other, so it gets "" too, even if that name has yet to be read.
+type DriveKey = List<Text>
+
 spec fn has_content(line: [u8]) -> Bool {
   (any char in utf8_chars(line) { not is_blank_char(char) }) and not line.trim().starts_with("#")
 }
@@ -52,18 +59,10 @@ spec fn request_line(text: Str, assumptions: Assumptions, index: Size) -> Line? 
 }
 
 spec fn Line.shares_drive_with(self, other: Line, columns: Columns) -> Bool {
-  every position in columns.drives {
-    columns.drive_in(@fields, position) is some(own)
-      and columns.drive_in(other.fields, position) is some(others)
+  every column in columns.drives {
+    columns.drive_in(@fields, column.position) is some(own)
+      and columns.drive_in(other.fields, column.position) is some(others)
       and (own == others or own == "" or others == "")
-  }
-}
-
-// Each name that the line gives is the one in `drives`.
-spec fn Line.agrees_with(self, drives: Map<Size, Text>, columns: Columns) -> Bool {
-  every position in columns.drives {
-    columns.drive_in(@fields, position) is some(name)
-      and (name == "" or drives.get(position) == name)
   }
 }
 
@@ -104,14 +103,15 @@ fn read_table(text: Str, assumptions: Assumptions) -> Reading fails Unreadable {
     result.parts.sum(part => part.rows.size) + result.left_out == lines - Int(is_titles(first))
   }
 
-  // No two requests are for different drives.
+  // No two requests that are kept together are for different drives.
   spec line_count = text.parts('\n').size
   claim if succeeds {
-    every one in 0..line_count {
-      every other in 0..line_count {
-        if request_line(text, assumptions, one) is some(a)
-            and request_line(text, assumptions, other) is some(b) {
-          a.shares_drive_with(b, columns_for(text, assumptions))
+    every part in result.parts {
+      every one in part.rows {
+        every other in part.rows {
+          request_line(text, assumptions, Size(one.line_number - 1)) is some(a)
+            and request_line(text, assumptions, Size(other.line_number - 1)) is some(b)
+            and a.shares_drive_with(b, columns_for(text, assumptions))
         }
       }
     }
@@ -128,13 +128,17 @@ fn read_table(text: Str, assumptions: Assumptions) -> Reading fails Unreadable {
     }
   }
 
-  var rows = List<Row>(), left_out = 0, is_first = true
+  var by_drive = Map<DriveKey, List<Row>>(), left_out = 0, is_first = true
   var columns = header_in_comments(text, assumptions)
     else Columns.in_usual_order(assumptions.time_unit, assumptions.size_unit)
-  var number = 0, names = Map<Size, Text>()
+  var number = 0, seen = List.filled(columns.drives.size, Names {})
   spec var headers = 0
   for content in text.split('\n') {
-    invariant rows.size + left_out + headers + _rest.remaining().count(has_content) == lines
+    invariant by_drive.values().sum(rows => rows.size)
+        + left_out
+        + headers
+        + _rest.remaining().count(has_content)
+      == lines
     invariant if is_first {
       headers == 0 and _rest.remaining().first_where(has_content) == first
     } else {
@@ -145,21 +149,17 @@ fn read_table(text: Str, assumptions: Assumptions) -> Reading fails Unreadable {
     invariant 0 <= number <= line_count and _rest.remaining() == text.parts('\n')[number..]
     invariant is_first == not text.parts('\n')[..number].any(has_content)
     invariant if is_first and is_titles(first) {
-      rows.size == 0
+      by_drive.size == 0
     } else {
       identical(columns, columns_for(text, assumptions))
     }
 
-    invariant every index in 0..number {
-      if request_line(text, assumptions, index) is some(done) {
-        done.agrees_with(names, columns_for(text, assumptions))
+    invariant every _, rows in by_drive {
+      every row in rows {
+        0 < row.line_number <= number
+          and request_line(text, assumptions, row.line_number - 1) is some(source)
+          and source.is_source_of(row.request, columns_for(text, assumptions))
       }
-    }
-
-    invariant every row in rows {
-      0 < row.line_number <= number
-        and request_line(text, assumptions, row.line_number - 1) is some(source)
-        and source.is_source_of(row.request, columns_for(text, assumptions))
     }
 
     number += 1
@@ -168,16 +168,33 @@ fn read_table(text: Str, assumptions: Assumptions) -> Reading fails Unreadable {
     line = Line { number, content, fields: fields.split(content) }
     if replace(edit is_first, false) and line.is_header() {
       columns = line.read_header(assumptions)
+      seen = List.filled(columns.drives.size, Names {})
       spec headers += 1
     } else if line.read_row(columns, assumptions.latency) is some(row) {
-      line.check_drives(columns, edit names)
-      rows.push(row)
+      by_drive.get_or_insert(line.drive_key(columns, edit seen), []).push(row)
     } else {
       left_out += 1
     }
   }
 
-  Reading { parts: [Part { name: "", rows }], left_out }
+  var parts = List<Part>()
+  for (key, rows) in by_drive.into_list() {
+    parts.push(Part { name: drive_name(key, columns, seen), rows })
+  }
+
+  Reading { parts, left_out }
+}
+
+// Where several columns name a drive, each name comes after its title, as in "disk a, lun 1".
+fn drive_name(key: DriveKey, columns: Columns, seen: [Names]) -> Text {
+  var names = List<Text>()
+  for i, column in columns.drives {
+    name = if key[i].is_empty() { seen[i].first } else { key[i] }
+    if name.is_empty() { continue }
+    names.push(if columns.drives.size > 1 { "{column.title} {name}" } else { name })
+  }
+
+  names.join(", ")
 }
 
 // If there's no ordinary header, this is the last comment above the data that would be accepted as
@@ -262,22 +279,30 @@ fn Line.read_row(self, columns: Columns, usual_latency: Time) -> Row? {
   Row { line_number: @number, time, request }
 }
 
-// `drives` has the name that earlier requests gave, by the position of its column.
-fn Line.check_drives(self, columns: Columns, edit drives: Map<Size, Text>) {
-  claim if succeeds { @agrees_with(drives, columns) }
-  claim every position, name in old drives { drives.get(position) == name }
-
-  for position in columns.drives {
-    name = columns.drive_in(@fields, position)
+fn Line.drive_key(self, columns: Columns, edit seen: [Names]) -> DriveKey {
+  var key = List<Text>()
+  for i, column in columns.drives {
+    name = columns.drive_in(@fields, column.position)
       else fail @problem("has more fields than the header, so it can't be told which is its drive")
-    if name.is_empty() { continue }
-    earlier = drives.get_or_insert(position, name)
-    if name != earlier {
-      fail @problem(
-        "is for drive “{name}”, but an earlier one is for “{earlier}”. The page takes one drive at a time"
+    key.push(seen[i].add(name, @number))
+    if seen[i].are_several and seen[i].first_empty_line is some(number) {
+      fail Unreadable.at(
+        number,
+        "has nothing under “{column.title}”, where others name several drives",
       )
     }
   }
+
+  key
+}
+
+// Gives what stands for the name in a `DriveKey`.
+fn Names.add(edit self, take name: Text, line_number: Int) -> Text {
+  if @first.is_empty() { @first = name }
+  if name.is_empty() { @first_empty_line = @first_empty_line else line_number }
+  if name.is_empty() or name == @first { return "" }
+  @are_several = true
+  name
 }
 
 fn Line.operation(self, kind: Str) -> Operation? {

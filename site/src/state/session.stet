@@ -18,6 +18,7 @@ pub const mixture_name = "Generated mixture"
 
 type Job =
   | load
+  | choose(Size)
   | untangle(Rule)
   | pick(Aim)
   | draw(Scene)
@@ -37,13 +38,16 @@ var clicked: Aim? = none
 
 pub var name = ""
 pub var rule = Rule {}
+
+// The drive that's wanted, as a position among the overview's choices.
+pub var drive: Size = 0
 pub var overview: Overview? = none
 pub var drawn: Picture? = none
 pub var measured: Report? = none
 pub var to_download: Area? = none
 pub var has_stopped = false
 
-pub live is_busy = @next_job is some(:load | :untangle(_))
+pub live is_busy = @next_job is some(:load | :choose(_) | :untangle(_))
 live wanted_area: Area? = if selection.boxed is none { @overview?.whole } else { selection.boxed }
 
 live aim: Aim? = if (camera.scene, pointer.hovered) is (some(scene), some(point)) {
@@ -77,18 +81,22 @@ pub fn open(source_name: Str, take source: Source) -> Text? {
 
 pub fn use_rule(chosen: Rule) { @rule = chosen }
 
+pub fn choose_drive(chosen: Size) { @drive = chosen }
+
 pub fn download() { @to_download = @wanted_area }
 
 // The pointer and the plot may both have moved on by the time that the worker is free.
 pub fn pick_pointed_stream() { @clicked = @aim }
 
 fn choose_job() -> Job? {
-  // Whatever the view is, the search is run again only for a new trace or a new rule.
+  // Whatever the view is, the search is run again only for a new trace, drive or rule.
   claim if result is some(:load) { @order is not none }
+  claim if result is some(:choose(chosen)) { chosen == @drive and @overview?.plotted != chosen }
   claim if result is some(:untangle(chosen)) { chosen == @rule and @overview?.rule != chosen }
 
   if @to_download is some(area) { return :download(area) }
   if @order is not none { return :load }
+  if (try @overview).plotted != @drive { return :choose(@drive) }
   if (try @overview).rule != @rule { return :untangle(@rule) }
   if @clicked is some(target) { return :pick(target) }
   if camera.scene is some(scene) and @drawn?.scene != scene { return :draw(scene) }
@@ -109,6 +117,7 @@ fn work() {
     await until @next_job is not none
     match @next_job else continue {
       :load => await load(edit engine, @rule)
+      :choose(chosen) => start_over(await engine.run((edit it) => it.choose(chosen)))
       :untangle(chosen) => adopt(await engine.run((edit it) => it.untangle(chosen)))
       :pick(target) => await pick(edit engine, target)
       :draw(scene) => @drawn = await engine.run(it => it.draw(scene))
@@ -131,10 +140,9 @@ fn load(edit engine: Kept<Workload>, chosen: Rule) {
   match await engine.run((edit it) => it.load(wanted.source, chosen)) {
     :refused(why) => @refusal = why
     :loaded(loaded) => {
-      camera.start_over(loaded.whole)
-      selection.choose(none)
-      (@name, @refusal) = (wanted.name, none)
-      adopt(loaded)
+      // A drive that was chosen meanwhile was one of the last trace's.
+      (@name, @drive, @refusal) = (wanted.name, loaded.plotted, none)
+      start_over(loaded)
     }
   }
 
@@ -149,6 +157,12 @@ fn pick(edit engine: Kept<Workload>, target: Aim) {
   } else {
     camera.clear_spotlight()
   }
+}
+
+fn start_over(newest: Overview) {
+  camera.start_over(newest.whole)
+  selection.choose(none)
+  adopt(newest)
 }
 
 // Whatever was worked out from the old streams is forgotten, so that it's worked out again.

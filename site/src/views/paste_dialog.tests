@@ -1,6 +1,6 @@
 // What the page makes of a trace's header, and of the drives that it names.
-import test_tabs { BrowserTab, css, role }
-import ../driving { headline, open_known_trace, open_page, plot_text }
+import test_tabs { BrowserTab, css }
+import ../driving { drives_listed, headline, open_page, plot_text }
 
 with test_tabs
 
@@ -43,17 +43,13 @@ fn two_writes_under(title: Str) -> Text {
   "time_ms,{title},op,lba,blocks,latency_ms\n0,sda,W,100,8,2\n1,sdb,W,100,8,2"
 }
 
-test "a trace of two drives is refused, and the earlier plot stays" {
-  tab = open_known_trace()
-  before = (headline(tab), tab.texts(css(".report dd")))
+test "a trace of two drives is plotted one drive at a time" {
+  tab = open_page()
   texts = ["disk", "DiskNumber", "device_id", "Volume ID", "LUN"].map(two_writes_under)
   for text in texts + ["# " + texts[0]] {
     plot_text(tab, text)
-    expect tab.texts(role(:alert)) == [
-      "Line 3 is for drive “sdb”, but an earlier one is for “sda”. The page takes one drive at a time.",
-    ]
-    tab.click("Close")
-    expect (headline(tab), tab.texts(css(".report dd"))) == before
+    expect tab.count(css("dialog")) == 0 and figures(tab) == ["1", "8"]
+    expect drives_listed(tab) == ["sda (1 request)", "sdb (1 request)"]
   }
 }
 
@@ -62,8 +58,9 @@ test "long names are shown whole, even on a phone, since they may differ only at
   tab.resize(390, 800)
   name = "nvme_Example_Solid_State_Drive_0123456789abcdef_"
   plot_text(tab, "time,disk,lba,size\n0,{name}1,0,8\n0,{name}2,0,8")
-  expect tab.has_text(role(:alert), "“{name}1”") and tab.has_text(role(:alert), "“{name}2”")
-  expect not tab.overflows_horizontally(role(:alert))
+  expect drives_listed(tab) == ["{name}1 (1 request)", "{name}2 (1 request)"]
+  expect headline(tab).contains("{name}1")
+  expect not tab.overflows_horizontally(css("html, .masthead p"))
 }
 
 test "two processes on one drive are measured together" {

@@ -1,5 +1,7 @@
-import test_tabs { BrowserTab, css }
-import ../driving { open_known_trace, open_page, plot_text, set_edges, settle }
+import test_tabs { css }
+import ../driving {
+  download, download_header, open_known_trace, open_page, plot_text, set_edges, settle,
+}
 
 with test_tabs
 
@@ -59,14 +61,6 @@ test "the download has the box's requests, and names their streams" {
     "22000000,580,5,read,4000000,2",
     "25000000,105,20,write,10000000,random",
   ]
-}
-
-const download_header = "time_ns,sector,sectors,op,latency_ns,stream\n"
-
-fn download(tab: BrowserTab) -> Text {
-  tab.click("Download these requests, with their streams")
-  settle()
-  tab.downloads().last()?.text() else panic("nothing was downloaded")
 }
 
 test "a download leaves out what was assumed, so it's pasted back with the same warnings" {
