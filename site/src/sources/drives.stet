@@ -7,15 +7,20 @@ const most_drives = 1000
 // A request whose time is still as it was written, which may be far beyond a `Time`.
 pub data Row { line_number: Int, time: Int, request: Request }
 
-// One drive's part of a paste, in the order of its lines.
-pub data Part { name: Text, rows: List<Row> }
+// One drive's part of a paste, in the order of its lines, and its completions that had no issue.
+pub data Part { name: Text, rows: List<Row>, no_issue: Int = 0 }
 
 // A paste that has been read, with a count of the lines that weren't for a read or a write of any
 // blocks.
 pub data Reading { parts: List<Part>, left_out: Int }
 
-// How many of a drive's requests lacked something. `left_out` is the whole paste's.
-pub data Caveats { no_latency: Int = 0, no_operation: Int = 0, left_out: Int = 0 }
+// How many of a drive's requests and completions lacked something. `left_out` is the whole paste's.
+pub data Caveats {
+  no_latency: Int = 0,
+  no_operation: Int = 0,
+  no_issue: Int = 0,
+  left_out: Int = 0,
+}
 
 pub data Drive { name: Text = "", requests: List<Request>, caveats: Caveats = Caveats {} }
 
@@ -43,11 +48,12 @@ pub fn list(take reading: Reading) -> List<Drive> fails Unreadable {
 }
 
 fn Part.into_drive(take self, left_out: Int) -> Drive {
-  Part { name, rows } = take self
+  Part { name, rows, no_issue } = take self
   requests = from_time_zero(rows)
   caveats = Caveats {
     no_latency: requests.count(request => request.is_latency_assumed),
     no_operation: requests.count(request => request.is_operation_assumed),
+    no_issue,
     left_out,
   }
 

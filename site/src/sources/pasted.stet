@@ -1,8 +1,10 @@
-// Reading a trace from text, which has one request on each line.
+// Reading a trace from text, which is blkparse's output or else a table with a request on each
+// line.
 import ../rules/request {
   Address, Length, Operation, Request, Time, are_in_order, block_bytes, microsecond,
 }
 import ../units { TimeUnit }
+import ./blkparse
 import ./columns { Columns, Header, Role, SizeUnit }
 import ./drives { Drive, Part, Reading, Row }
 import ./fields
@@ -92,7 +94,11 @@ pub fn read(text: Str, assumptions: Assumptions) -> List<Drive> fails Unreadable
     }
   }
 
-  drives.list(read_table(text, assumptions))
+  if blkparse.is_output(text) {
+    drives.list(blkparse.read(text, assumptions.latency))
+  } else {
+    drives.list(read_table(text, assumptions))
+  }
 }
 
 fn read_table(text: Str, assumptions: Assumptions) -> Reading fails Unreadable {
