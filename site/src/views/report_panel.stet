@@ -90,6 +90,11 @@ view QueueDepth(report: Report, caveats: Caveats) {
         "This is an estimate, since the latency of {caveats.no_latency.with_noun("request", "requests")} in the trace was assumed."
       </p>
     }
+    if caveats.no_issue > 0 {
+      <p class="warning">
+        "No request was made for {caveats.no_issue.with_noun("completion", "completions")} in the trace with no issue."
+      </p>
+    }
   </section>
 }
 
