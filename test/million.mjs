@@ -2,9 +2,10 @@
 // Gives the built page a file of a million requests, in a real worker, and compares its figures with
 // ones that are worked out here a block at a time.
 import assert from "node:assert/strict"
-import { existsSync } from "node:fs"
+import { createWriteStream, existsSync } from "node:fs"
 import { readFile, writeFile } from "node:fs/promises"
 import { basename, join } from "node:path"
+import { pipeline } from "node:stream/promises"
 import { setTimeout as sleep } from "node:timers/promises"
 import { withPage } from "./support/chromium.mjs"
 
@@ -148,6 +149,43 @@ async function checkHeaderDriveAndDownload(page, scratch) {
   assert.deepEqual(await report(), before)
 }
 
+// The same requests as blkparse prints them, with five events each, one CPU's lines after another's.
+// A second drive's one request is for the first one's blocks, and completes while it's in flight.
+async function checkBlkparse(page, scratch, requests, figures) {
+  const path = join(scratch, "blkparse.txt")
+  const pad = (value, width) => `${value}`.padStart(width)
+  let sequence = 0
+  const line = (drive, cpu, time, action, { op, address, length }) =>
+    `${drive} ${pad(cpu, 4)} ${pad(++sequence, 8)} ${pad((1 + time / 1e6).toFixed(9), 15)} 31697  ` +
+    `${action}  ${op}S ${address} + ${length} [${action === "C" ? 0 : "kworker/u16:3"}]\n`
+
+  function* lines() {
+    yield "Input file sda.blktrace.0 added\n"
+    yield line("  8,16", 0, 0, "D", requests[0]) + line("  8,16", 0, 5, "C", requests[0])
+    for (const it of requests) {
+      yield [..."QGID"].map((action) => line("  8,0 ", 0, it.time, action, it)).join("")
+    }
+    for (const it of requests) yield line("  8,0 ", 1, it.time + it.latency, "C", it)
+    yield "CPU0 (sda):\n Reads Queued: 500,000\n"
+  }
+
+  await pipeline(lines, createWriteStream(path, { highWaterMark: 1 << 20 }))
+  console.time("the blkparse output")
+  await submitFile(page, path)
+  await page.waitFor(".masthead p", "blkparse.txt, drive 8,0: 1,000,000 requests")
+  await page.waitFor("#census")
+  console.timeEnd("the blkparse output")
+  assert.deepEqual(await page.texts(".report dd, .report .warning"), figures)
+
+  await page.select(".chooser select", "1")
+  await page.waitFor(".masthead p", "drive 8,16: 1 request in 5 µs")
+  console.time("choosing its first drive again")
+  await page.select(".chooser select", "0")
+  await page.waitFor("#census", "1,000,000")
+  console.timeEnd("choosing its first drive again")
+  assert.deepEqual(await page.texts(".report dd, .report .warning"), figures)
+}
+
 const requests = makeRequests()
 const expected = measure(requests)
 const lines = requests.map((it) => `${it.time},${it.address},${it.length},${it.op},${it.latency}`)
@@ -171,6 +209,7 @@ await withPage(process.env.SITE, async (page, scratch) => {
     "500,000 in 2 streams",
     "500,000 random",
   ])
+  await checkBlkparse(page, scratch, requests, await page.texts(".report dd"))
   await checkScanWithGaps(page, scratch)
   await checkTwoReaders(page, scratch)
   await checkHeaderDriveAndDownload(page, scratch)

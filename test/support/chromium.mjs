@@ -82,6 +82,11 @@ async function openPage(sendToBrowser, url) {
     send,
     texts,
     click: (selector) => run(`${all(selector)}[0].click()`),
+    select: (selector, value) =>
+      run(`${all(selector)}.slice(0, 1).forEach(it => {
+        it.value = ${JSON.stringify(value)}
+        it.dispatchEvent(new Event("change", { bubbles: true }))
+      })`),
     async chooseFile(path) {
       const { objectId } = await run(`${all("input[type=file]")}[0]`, false)
       await send("DOM.setFileInputFiles", { objectId, files: [path] })
