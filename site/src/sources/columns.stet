@@ -31,11 +31,12 @@ pub fn Columns.get(self, role: Role) -> Column? { @by_role[Int(role)] }
 
 // Whether it's sure that each field is under its own title. A title or a value that has a separator
 // in it moves the fields after it, and so does an empty value between spaces.
-pub fn Columns.line_up_with(self, row: [Str], is_spaced: Bool) -> Bool {
+pub fn Columns.line_up_with(self, row: [Str], line: Str) -> Bool {
   header = @header else return true
+  if row.size == header.titles { return true }
   known = @by_role.count(column => column is not none)
   if row.size < header.titles {
-    return known == header.titles or not (is_spaced or header.is_spaced)
+    return known == header.titles or not (fields.are_spaced(line) or header.is_spaced)
   }
 
   if row[header.titles..].all(field => field.is_empty()) { return true }

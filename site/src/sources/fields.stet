@@ -16,6 +16,7 @@ fn separator_in(line: Str) -> u8? {
 // A quote counts only in a field that starts with one, since elsewhere it may stand for inches.
 fn split_outside_quotes(line: Str, separator: u8) -> List<Str> {
   var fields = List<Str>(), start = 0, is_quoted = false
+  fields.reserve(8)  // Few lines have more, and growing the list for each is slow.
   for at, byte in line.bytes {
     if byte == '"' and line[start..].trim().starts_with("\"") { is_quoted = not is_quoted }
     if byte == separator and not is_quoted {

@@ -264,8 +264,7 @@ fn Line.read_row(self, columns: Columns, usual_latency: Time) -> Row? {
     return none
   }
 
-  if columns.header is some(header)
-      and not columns.line_up_with(@fields, fields.are_spaced(@content)) {
+  if columns.header is some(header) and not columns.line_up_with(@fields, @content) {
     fail @misfit(header)
   }
 
