@@ -3,7 +3,7 @@
 // ones that are worked out here a block at a time.
 import assert from "node:assert/strict"
 import { createWriteStream, existsSync } from "node:fs"
-import { readFile, writeFile } from "node:fs/promises"
+import { readFile, truncate, writeFile } from "node:fs/promises"
 import { basename, join } from "node:path"
 import { pipeline } from "node:stream/promises"
 import { setTimeout as sleep } from "node:timers/promises"
@@ -186,6 +186,16 @@ async function checkBlkparse(page, scratch, requests, figures) {
   assert.deepEqual(await page.texts(".report dd, .report .warning"), figures)
 }
 
+async function checkTooLarge(page, scratch) {
+  const path = join(scratch, "huge.txt")
+  await writeFile(path, "")
+  await truncate(path, 600e6)
+  await page.click(".masthead .primary")
+  await page.waitFor("dialog")
+  await page.chooseFile(path)
+  await page.waitFor("[role=alert]", "huge.txt is too large")
+}
+
 const requests = makeRequests()
 const expected = measure(requests)
 const lines = requests.map((it) => `${it.time},${it.address},${it.length},${it.op},${it.latency}`)
@@ -213,4 +223,5 @@ await withPage(process.env.SITE, async (page, scratch) => {
   await checkScanWithGaps(page, scratch)
   await checkTwoReaders(page, scratch)
   await checkHeaderDriveAndDownload(page, scratch)
+  await checkTooLarge(page, scratch)
 })

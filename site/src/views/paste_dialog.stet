@@ -11,6 +11,8 @@ import ../units { TimeUnit }
 // A browser takes minutes to lay out a million lines, so a longer paste is kept out of the field.
 const most_bytes_in_field = 100_000
 
+const byte_order_mark_size = 3
+
 const example =
   "time,address,length,op,latency\n0,2048,8,W,180\n35,917504,256,R,420\n60,2056,8,W,175"
 
@@ -45,6 +47,12 @@ pub action show_with_file(file: File) {
   name = Files.name(file)
   @attachment = (await Files.read_text(file)).map(text => Attachment { name, text })
   if @attachment is none { @problem = "{name} couldn't be read as text." }
+
+  // Chromium reads a file as empty if it's over 512 MiB. A smaller one may be just a byte-order
+  // mark.
+  if @attachment?.text == "" and Files.size(file) > byte_order_mark_size {
+    (@attachment, @problem) = (none, "{name} is too large for this browser to read.")
+  }
 }
 
 // What the dialog asks to have plotted.
@@ -80,7 +88,9 @@ pub view PasteDialog() {
         <code>"time_ms"</code> " or " <code>"offset_bytes"</code> "."
       </p>
       <p class="muted">
-        "Or give the output of " <code>"blkparse"</code> " as it is, which is always read in seconds "
+        "Or give the output of "
+        <code>"blkparse"</code>
+        " as it is, which is always read in seconds "
         "and 512-byte blocks. Nothing leaves this browser."
       </p>
       <Lines/>
