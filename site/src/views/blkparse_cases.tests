@@ -79,8 +79,7 @@ test "a lost completion leaves a latency assumed, and stray ones are counted" {
   ])
   expect downloaded_lines(tab) == ["0,100,8,write,,random", "1000000,100,8,write,300000,random"]
   expect tab.texts(css("#depth dd")) == ["0.38", "1"]
-  expect warnings(tab)
-    == [one_assumed, "No request was made for 2 completions in the trace with no issue."]
+  expect warnings(tab) == [one_assumed, "This leaves out 2 completions with no issue to pair with."]
 
   field = tab.bounding_box(css(".field"))
   tab.point_at(css(".field"), field.width / 102.0, field.height / 2.0)
@@ -106,8 +105,7 @@ test "events are taken in order of time, and then of line" {
   ])
   expect downloaded_lines(tab)
     == ["0,100,8,write,250000,random", "400000,200,8,write,,random", "600000,300,8,read,0,random"]
-  expect warnings(tab)
-    == [one_assumed, "No request was made for 1 completion in the trace with no issue."]
+  expect warnings(tab) == [one_assumed, "This leaves out 1 completion with no issue to pair with."]
 }
 
 // This starts and ends on the first drive.

@@ -92,7 +92,7 @@ view QueueDepth(report: Report, caveats: Caveats) {
     }
     if caveats.no_issue > 0 {
       <p class="warning">
-        "No request was made for {caveats.no_issue.with_noun("completion", "completions")} in the trace with no issue."
+        "This leaves out {caveats.no_issue.with_noun("completion", "completions")} with no issue to pair with."
       </p>
     }
   </section>
