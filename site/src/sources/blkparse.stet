@@ -16,9 +16,91 @@ pub fn is_output(text: Str) -> Bool {
   false
 }
 
+// The line's event, if it's one that matters and is this drive's.
+spec fn event_on(drive: Str, line: [u8], number: Int) -> Event? {
+  words = (try line.utf8()).words().list()
+  parsed = try Line.of(words)
+  if words[0] == drive and parsed.event(number) returns event { event } else { none }
+}
+
+// The drive's events in the first `count` lines.
+spec fn events_on(drive: Str, text: Str, count: Int) -> [Event] {
+  require count <= text.parts('\n').size
+  decreases count
+
+  if count <= 0 { return [] }
+  earlier = events_on(drive, text, count - 1)
+  if event_on(drive, text.parts('\n')[count - 1], count) is some(event) {
+    earlier + [event]
+  } else {
+    earlier
+  }
+}
+
+spec fn is_issue(line: [u8]) -> Bool {
+  line.utf8() is some(content)
+    and starts_with_drive(content.words().list())
+    and content.words().list().get(5) == "D"
+}
+
+// Each part's requests and latencies come from its own drive's events, and every D is one of those
+// requests or is counted as left out.
+pub spec fn accounts_for(reading: Reading, text: Str) -> Bool {
+  lines = text.parts('\n')
+  reading.parts.sum(part => part.rows.size) + reading.left_out == lines.count(is_issue)
+    and reading.parts.all_distinct(part => part.name)
+    and every part in reading.parts {
+      pairing.are_paired_from(part.rows, events_on(part.name, text, lines.size))
+    }
+}
+
 pub fn read(text: Str, usual_latency: Time) -> Reading fails Unreadable {
-  var by_drive = Map<Str, List<Event>>(), left_out = 0, number = 0, is_in_summary = false
+  claim if succeeds { accounts_for(result, text) }
+
+  (by_drive, moved_no_data) = read_events(text)
+  var parts = List<Part>(), left_out = moved_no_data
+  spec entries = by_drive.entry_list()
+  for at, (name, events) in by_drive.into_list() {
+    invariant parts.size == at
+    invariant parts.sum(part => part.rows.size) + left_out
+      == moved_no_data
+        + entries[..at].sum(entry => entry.value.count(event => event.action == :issue))
+    invariant every i, part in parts {
+      part.name == entries[i].key and pairing.are_paired_from(part.rows, entries[i].value)
+    }
+
+    pairing.Paired { rows, withdrawn, no_issue } = take pairing.pair(events, usual_latency)
+    parts.push(Part { name, rows, no_issue })
+    left_out += withdrawn
+  }
+
+  Reading { parts, left_out }
+}
+
+// Gives each drive's events, and a count of the Ds that weren't for a read or a write of any
+// blocks.
+fn read_events(text: Str) -> (Map<Text, List<Event>>, Int) {
+  spec lines = text.parts('\n')
+  claim if succeeds {
+    every drive, events in result.0 { events == events_on(drive, text, lines.size) }
+  }
+
+  claim if succeeds {
+    result.0.values().sum(events => events.count(event => event.action == :issue)) + result.1
+      == lines.count(is_issue)
+  }
+
+  var by_drive = Map<Text, List<Event>>(), left_out = 0, number = 0, is_in_summary = false
   for content in text.split('\n') {
+    invariant 0 <= number <= lines.size and _rest.remaining() == lines[number..]
+    invariant every drive: Text {
+      (by_drive.get(drive) else []) == events_on(drive, text, number)
+    }
+
+    invariant by_drive.values().sum(events => events.count(event => event.action == :issue))
+        + left_out
+      == lines[..number].count(is_issue)
+
     number += 1
     unreadable.check_line_end(number, content)
     words = content.words().list()
@@ -28,21 +110,15 @@ pub fn read(text: Str, usual_latency: Time) -> Reading fails Unreadable {
       } else if line.action == "D" {
         left_out += 1
       }
+    } else if starts_with_drive(words)
+        or not (is_in_summary or starts_summary(content) or is_always_skipped(content)) {
+      fail Unreadable.at(number, "can't be read as one of blkparse's events")
     } else if starts_summary(content) {
       is_in_summary = true
-    } else if not is_always_skipped(content) and (not is_in_summary or starts_with_drive(words)) {
-      fail Unreadable.at(number, "can't be read as one of blkparse's events")
     }
   }
 
-  var parts = List<Part>()
-  for (name, events) in by_drive.into_list() {
-    pairing.Paired { rows, withdrawn, no_issue } = take pairing.pair(events, usual_latency)
-    parts.push(Part { name, rows, no_issue })
-    left_out += withdrawn
-  }
-
-  Reading { parts, left_out }
+  (by_drive, left_out)
 }
 
 fn is_always_skipped(content: Str) -> Bool {

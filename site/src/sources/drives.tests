@@ -89,7 +89,7 @@ test "each of a table's drives is read as if alone, unless a request leaves its 
     groups = kept.group_by(row => telling.map(column => rows[row][column])).values()
     expect outcome == each_alone(plain, groups, rows.size - 1 - kept.size)
   } else {
-    expect refusals.has(outcome)
+    expect outcome == refusals[0]
   }
 }
 

@@ -6,8 +6,9 @@ import ../rules/request {
 import ../units { TimeUnit }
 import ./blkparse
 import ./columns { Columns, Header, Role, SizeUnit }
-import ./drives { Drive, Part, Reading, Row }
+import ./drives { Drive, Reading, Row }
 import ./fields
+import ./sorter { Named, Sorter }
 import ./unreadable { Unreadable }
 
 // What to take for granted where the text doesn't say.
@@ -18,13 +19,6 @@ pub data Assumptions {
 }
 
 type Line { number: Int, content: Str, fields: List<Str> }
-
-// What the requests so far have had in one of the drive columns.
-type Names { first: Text = "", are_several: Bool = false, first_empty_line: Int? = none }
-
-// A drive's name in each drive column, or "" for that column's first name. A field may be empty
-// only in a column that has no other, so it gets "" too, even if that name has yet to be read.
-type DriveKey = List<Text>
 
 spec fn has_content(line: [u8]) -> Bool {
   (any char in utf8_chars(line) { not is_blank_char(char) }) and not line.trim().starts_with("#")
@@ -60,14 +54,6 @@ spec fn request_line(text: Str, assumptions: Assumptions, index: Size) -> Line? 
   }
 }
 
-spec fn Line.shares_drive_with(self, other: Line, columns: Columns) -> Bool {
-  every column in columns.drives {
-    columns.drive_in(@fields, column.position) is some(own)
-      and columns.drive_in(other.fields, column.position) is some(others)
-      and (own == others or own == "" or others == "")
-  }
-}
-
 // The request is marked as assumed just where the line is silent, and otherwise has what it says.
 spec fn Line.is_source_of(self, request: Request, columns: Columns) -> Bool {
   kind = @field(columns, :operation)
@@ -94,6 +80,17 @@ pub fn read(text: Str, assumptions: Assumptions) -> List<Drive> fails Unreadable
     }
   }
 
+  claim if succeeds {
+    any reading: Reading {
+      drives.are_made_from(result, reading)
+        and if blkparse.is_output(text) {
+          blkparse.accounts_for(reading, text)
+        } else {
+          accounts_for_table(reading, text, assumptions)
+        }
+    }
+  }
+
   if blkparse.is_output(text) {
     drives.list(blkparse.read(text, assumptions.latency))
   } else {
@@ -101,50 +98,44 @@ pub fn read(text: Str, assumptions: Assumptions) -> List<Drive> fails Unreadable
   }
 }
 
+// The row has what its line says, with no guess that passes for something the text gave.
+spec fn is_from_its_line(named: Named, text: Str, assumptions: Assumptions) -> Bool {
+  columns = columns_for(text, assumptions)
+  Size.of(named.row.line_number - 1) is some(index)
+    and request_line(text, assumptions, index) is some(line)
+    and line.is_source_of(named.row.request, columns)
+    and named.names.size == columns.drives.size
+    and every i, column in columns.drives {
+      columns.drive_in(line.fields, column.position) == named.names[i]
+    }
+}
+
+// Each line is one drive's request or is counted as left out, unless it's the first and has only
+// titles.
+spec fn accounts_for_table(reading: Reading, text: Str, assumptions: Assumptions) -> Bool {
+  lines = text.parts('\n')
+  any all: List<Named> {
+    all.size + reading.left_out
+        == lines.count(has_content) - Int(is_titles(lines.first_where(has_content)))
+      and (every i in 1..all.size { all[i - 1].row.line_number < all[i].row.line_number })
+      and (every named in all { is_from_its_line(named, text, assumptions) })
+      and sorter.are_sorted_from(reading.parts, all)
+  }
+}
+
 fn read_table(text: Str, assumptions: Assumptions) -> Reading fails Unreadable {
-  // Each line is kept or counted as left out, unless it's the first and has only titles.
+  claim if succeeds { accounts_for_table(result, text, assumptions) }
+
   spec lines = text.parts('\n').count(has_content)
   spec first = text.parts('\n').first_where(has_content)
-  claim if succeeds {
-    result.parts.sum(part => part.rows.size) + result.left_out == lines - Int(is_titles(first))
-  }
-
-  // No two requests that are kept together are for different drives.
   spec line_count = text.parts('\n').size
-  claim if succeeds {
-    every part in result.parts {
-      every one in part.rows {
-        every other in part.rows {
-          request_line(text, assumptions, Size(one.line_number - 1)) is some(a)
-            and request_line(text, assumptions, Size(other.line_number - 1)) is some(b)
-            and a.shares_drive_with(b, columns_for(text, assumptions))
-        }
-      }
-    }
-  }
-
-  // No guess passes for something that the text gave.
-  claim if succeeds {
-    every part in result.parts {
-      every row in part.rows {
-        0 < row.line_number <= line_count
-          and request_line(text, assumptions, row.line_number - 1) is some(line)
-          and line.is_source_of(row.request, columns_for(text, assumptions))
-      }
-    }
-  }
-
-  var by_drive = Map<DriveKey, List<Row>>(), left_out = 0, is_first = true
+  var left_out = 0, is_first = true
   var columns = header_in_comments(text, assumptions)
     else Columns.in_usual_order(assumptions.time_unit, assumptions.size_unit)
-  var number = 0, seen = List.filled(columns.drives.size, Names {})
+  var number = 0, rows = sorter_for(columns)
   spec var headers = 0
   for content in text.split('\n') {
-    invariant by_drive.values().sum(rows => rows.size)
-        + left_out
-        + headers
-        + _rest.remaining().count(has_content)
-      == lines
+    invariant rows.added.size + left_out + headers + _rest.remaining().count(has_content) == lines
     invariant if is_first {
       headers == 0 and _rest.remaining().first_where(has_content) == first
     } else {
@@ -155,17 +146,17 @@ fn read_table(text: Str, assumptions: Assumptions) -> Reading fails Unreadable {
     invariant 0 <= number <= line_count and _rest.remaining() == text.parts('\n')[number..]
     invariant is_first == not text.parts('\n')[..number].any(has_content)
     invariant if is_first and is_titles(first) {
-      by_drive.size == 0
+      rows.added.size == 0
     } else {
       identical(columns, columns_for(text, assumptions))
     }
 
-    invariant every _, rows in by_drive {
-      every row in rows {
-        0 < row.line_number <= number
-          and request_line(text, assumptions, row.line_number - 1) is some(source)
-          and source.is_source_of(row.request, columns_for(text, assumptions))
-      }
+    invariant every i in 1..rows.added.size {
+      rows.added[i - 1].row.line_number < rows.added[i].row.line_number
+    }
+
+    invariant every named in rows.added {
+      named.row.line_number <= number and is_from_its_line(named, text, assumptions)
     }
 
     number += 1
@@ -174,34 +165,19 @@ fn read_table(text: Str, assumptions: Assumptions) -> Reading fails Unreadable {
     line = Line { number, content, fields: fields.split(content) }
     if replace(edit is_first, false) and line.is_header() {
       columns = line.read_header(assumptions)
-      seen = List.filled(columns.drives.size, Names {})
+      rows = sorter_for(columns)
       spec headers += 1
     } else if line.read_row(columns, assumptions.latency) is some(row) {
-      by_drive.get_or_insert(line.drive_key(columns, edit seen), []).push(row)
+      rows.add(row, line.drive_names(columns))
     } else {
       left_out += 1
     }
   }
 
-  var parts = List<Part>()
-  for (key, rows) in by_drive.into_list() {
-    parts.push(Part { name: drive_name(key, columns, seen), rows })
-  }
-
-  Reading { parts, left_out }
+  Reading { parts: rows.into_parts(), left_out }
 }
 
-// Where several columns name a drive, each name comes after its title, as in "disk a, lun 1".
-fn drive_name(key: DriveKey, columns: Columns, seen: [Names]) -> Text {
-  var names = List<Text>()
-  for i, column in columns.drives {
-    name = if key[i].is_empty() { seen[i].first } else { key[i] }
-    if name.is_empty() { continue }
-    names.push(if columns.drives.size > 1 { "{column.title} {name}" } else { name })
-  }
-
-  names.join(", ")
-}
+fn sorter_for(columns: Columns) -> Sorter { Sorter(columns.drives.map(column => column.title)) }
 
 // If there's no ordinary header, this is the last comment above the data that would be accepted as
 // one without its #s.
@@ -284,30 +260,11 @@ fn Line.read_row(self, columns: Columns, usual_latency: Time) -> Row? {
   Row { line_number: @number, time, request }
 }
 
-fn Line.drive_key(self, columns: Columns, edit seen: [Names]) -> DriveKey {
-  var key = List<Text>()
-  for i, column in columns.drives {
-    name = columns.drive_in(@fields, column.position)
+fn Line.drive_names(self, columns: Columns) -> List<Text> {
+  columns.drives.map(column => {
+    columns.drive_in(@fields, column.position)
       else fail @problem("has more fields than the header, so it can't be told which is its drive")
-    key.push(seen[i].add(name, @number))
-    if seen[i].are_several and seen[i].first_empty_line is some(number) {
-      fail Unreadable.at(
-        number,
-        "has nothing under “{column.title}”, where others name several drives",
-      )
-    }
-  }
-
-  key
-}
-
-// Gives what stands for the name in a `DriveKey`.
-fn Names.add(edit self, take name: Text, line_number: Int) -> Text {
-  if @first.is_empty() { @first = name }
-  if name.is_empty() { @first_empty_line = @first_empty_line else line_number }
-  if name.is_empty() or name == @first { return "" }
-  @are_several = true
-  name
+  })
 }
 
 fn Line.operation(self, kind: Str) -> Operation? {

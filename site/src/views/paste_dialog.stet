@@ -85,7 +85,10 @@ pub view PasteDialog() {
       <p class="muted">
         "Give each request a line with its time, address and length, and then R or W and its latency "
         "if you have them. A header can put the columns in any order, and name their units, as in "
-        <code>"time_ms"</code> " or " <code>"offset_bytes"</code> ". Or give blkparse's output as it is, "
+        <code>"time_ms"</code>
+        " or "
+        <code>"offset_bytes"</code>
+        ". Or give blkparse's output as it is, "
         "which is always read in seconds and 512-byte blocks. Nothing leaves this browser."
       </p>
       <Lines/>
