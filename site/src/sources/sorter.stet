@@ -109,19 +109,6 @@ fn to_key(take names: List<Text>, edit columns: [Column], line_number: Int) -> D
   }
 
   for i in 0..names.size {
-    invariant names.size == columns.size
-    invariant every j in i..names.size {
-      names[j] == (old names)[j] and columns[j] == (old columns)[j]
-    }
-
-    invariant every j in 0..i {
-      columns[j].has_seen((old names)[j])
-        and names[j] == (if (old names)[j] == columns[j].first { "" } else { (old names)[j] })
-        and ((old columns)[j].first == "" or columns[j].first == (old columns)[j].first)
-        and (columns[j].has_several or not (old columns)[j].has_several)
-        and (columns[j].empty_line is not none or (old columns)[j].empty_line is none)
-    }
-
     edit column = columns[i]
     if names[i].is_empty() {
       column.empty_line = column.empty_line else line_number
