@@ -36,23 +36,25 @@ A proof covers every call that returns, and none says what a view shows. File na
 | No sequential stream is left among the random requests, unless its steps can lead to an address that's read, or written, more than four times. | **Proved** for any trace and rule, in `rules/search.stet`. The count is over the whole trace, so it says nothing of a file that's read five times. Nor does it say which stream gets a request that two want, or that a stream isn't split. Those are only tested. |
 | No strided stream is left there either, and a long enough stretch is never dealt out among multiples of its stride. | Only **tested,** on drawn scans and rules in `rules/strides.tests`. The next two sections say where it stops. |
 | A run is taken for a hot region only if one of its addresses is read, or written, more than four times. | **Proved,** in `rules/runs.stet`. A wider stride that's picked out of such a run is left as random too, even if none of its own addresses is repeated. That, the check's other limits, and that a hot region stays random, are only tested. |
-| Zooming never changes what's a stream. | **Proved** in `workload.stet`: the streams are always the search's answer for the trace and the rule, and for nothing else. The compiler checks that only the three dialogs call the functions that change those, though not that `state/session.stet` has no other way to. It's proved that no search is scheduled otherwise, by Stet's experimental model of a page. Passing a job to the worker, and coloring its answer, are only tested. |
+| Zooming never changes what's a stream. | **Proved** in `workload.stet`: the streams are always the search's answer for the plotted drive's requests and the rule, and for nothing else. The compiler checks that only the three dialogs and the drive's chooser call the functions that change those, though not that `state/session.stet` has no other way to. It's proved that no search is scheduled otherwise, by Stet's experimental model of a page. Passing a job to the worker, and coloring its answer, are only tested. |
 | A box's distinct blocks are counted exactly, however its requests overlap each other or its edges. | **Proved** equal to asking about each block in turn, in `rules/blocks.stet` and `rules/report.stet`. |
 | A box's counts of reads, writes, random requests and each stream's requests are right, and so are its blocks moved, blocks written and peak queue depth. | **Proved,** in `rules/report.stet`. The average depth, its chart and the whole drive's depth are only tested. |
 | Each rewrite is two real writes of its blocks, with their true delay. The total, soonest and median are those of the rewrites found. | **Proved,** in `rules/rewrites.stet`. That each block's *next* write is the one found, that none is missed, cutting them to the box, and the bands are only tested. |
 | The overview's counts, and the pattern and number of requests in each row of the list, are the streams' own. "Whole trace" has all of every request. The download has just the box's requests, each with its own stream's number. | **Proved,** in `workload.stet` and `sources/labeled.stet`. Which streams are listed, and their other columns, are only tested. |
-| Each pasted line that isn't blank, a comment or the header is kept or counted as left out, or else the paste is refused and nothing changes. Every source gives its requests in order of time. | **Proved,** in `sources/` and `workload.stet`. Reading a line's fields, which lines are left out or refused, and the text that the dialog passes on, are only tested. |
-| No two requests in a trace that's plotted have different names in a drive's column. | **Proved,** in `sources/pasted.stet`. Finding the header, which titles name a drive, which field is under one, and that one drive is accepted, are only tested. |
-| A download never states a latency or an operation that the trace didn't give, and has each one that it did. | **Proved** in two halves. In `sources/pasted.stet`, each request matches a line with its blocks, and is marked as assumed just where that line is silent. In `sources/labeled.stet`, just the marked fields are left empty. Reading the fields, that it's the right one of two lines with the same blocks, the counts in the warnings, and pasting a download back, are only tested. |
+| Every D, and each line of a table that isn't blank, a comment or the header, is one request on exactly one drive or is counted as left out, or else the paste is refused and nothing changes. Every source gives its requests in order of time. | **Proved,** in `sources/` and `workload.stet`. Telling blkparse output from a table, reading a line's fields, which lines are left out or refused, and the text that the dialog passes on, are only tested. |
+| Every measured latency from blkparse is the time from a request's issue to a completion of the same blocks, in the same direction, on its drive. No completion is used twice. | **Proved,** in `sources/pairing.stet` and `sources/blkparse.stet`. Reading an event's fields, that the *latest* open D is the one closed, that no pair is missed, what an R withdraws, and the count of completions with no issue, are only tested. |
+| Requests for different drives are never measured together, or put in one stream. | **Proved** in two halves. In `sources/`, a drive's requests have the same `major,minor`, or the same text in each drive column that has several names. In `workload.stet`, all that's searched, measured or downloaded is one drive's requests. Finding the header, which titles name a drive, which field is under one, and that a table's drive isn't split in two, are only tested. |
+| The chooser has every drive with requests, with its true count, most first. Each drive's time starts at its own first request, and choosing it keeps the stream rule. | **Proved,** in `sources/drives.stet` and `workload.stet`. The order of ties, a table's names for its drives, and clearing the zoom, the box and the picked stream, are only tested. |
+| A download never states a latency or an operation that the trace didn't give, and has each one that it did. | **Proved** in two halves. In `sources/pasted.stet`, each of a table's requests has its own line's blocks, and is marked as assumed just where that line is silent. In `sources/labeled.stet`, just the marked fields are left empty. For blkparse, see above. Reading the fields, and pasting a download back, are only tested. |
 
-All else is only tested. A drawn box's whole report, and the mixing of pixels, are compared with slow,
-plain versions. Drawn pastes and tables are compared with what each line was meant to be, among drawn
-comments and drives, and a download reads back with the same figures and warnings. A drawn scan has to
-stay whole among requests of other lengths. Page tests read back the figures, bars and pixels for a
-trace that was worked out by hand, and compare its download after nine ways of zooming.
-`test/million.mjs` gives the built page four files of a million lines, and checks it against separate
-counts. It also pastes the last one's download back, and has that file refused for one more line
-that's another drive's.
+All else is only tested. A drawn box's whole report, the mixing of pixels, and the pairing of drawn
+events are compared with slow, plain versions. Drawn pastes and tables are compared with what each line
+was meant to be, among drawn comments, and each of their drives with a paste of only its lines. A
+download reads back with the same figures and warnings. A drawn scan has to stay whole among requests of
+other lengths. Page tests read back the figures, bars and pixels for a trace that was worked out by
+hand, and compare its download after nine ways of zooming. `test/million.mjs` gives the built page four
+tables of a million lines, and checks it against separate counts. It gives the first one again as five
+million events, beside a second drive, and pastes the last one's download back.
 
 ## Reading blkparse
 
@@ -85,6 +87,9 @@ That stops here:
   matter. So does a D, C or R with blocks and both R and W. A D that's cut off before its `+` can't be
   told from one that moves no data, and is counted as left out.
 - Traces that are joined end to end are taken to share one clock.
+- A table whose lines start with those seven fields is taken for blkparse output, even under a header
+  in a comment. Under an ordinary header, it's still a table.
+- Chromium can't read a file of over 512 MiB, which is about six million events. The dialog says so.
 
 ## Choosing a drive
 
@@ -127,7 +132,8 @@ is the header, under all the usual rules. Every other comment is ignored. That s
 **A download has an empty field for each latency or operation that was assumed.** It keeps all those
 that the trace gave, including a latency of 0, one from a completion time, and one that equals the
 assumed value. A generated mixture has no assumed ones. So the whole trace's download, pasted back with
-the same assumed latency, gives the same figures and the same warnings. That stops in three places:
+the same assumed latency, gives the same figures, and the same warnings of what was assumed. That stops
+in three places:
 
 - It doesn't say which latency was assumed, so whoever opens it with another gets other depths.
 - It doesn't have the lines that were left out, the completions with no issue, the counts of either,
@@ -192,9 +198,8 @@ That stops in three places:
   operation such as "reset".
 - **Under a header,** a line needs a field for each title, or the paste is refused. It may stop early,
   unless spaces separate the columns and some are unknown, or the header starts with `#` and then a
-  tab or a comma. It may run on if the only unknown columns are the last.
-  For both of those, a drive's column counts as unknown. Quotes keep a comma, tab or
-  semicolon in its field, but not a space.
+  tab or a comma. It may run on if the only unknown columns are the last. For both of those, a drive's
+  column counts as unknown. Quotes keep a comma, tab or semicolon in its field, but not a space.
 - **Blocks** are 512 bytes, and a request in bytes takes in each one that it touches. Time is counted
   from the first request, to the nanosecond, for up to 52 days.
 - **The list** has the 10,000 largest streams. All are drawn and counted, but with hundreds of
@@ -204,9 +209,12 @@ That stops in three places:
 
 In site/src, `rules/` has the analysis, `sources/` reads, writes and generates traces, and `plot/`
 turns them into pixels. None of those has vars or views. `workload.stet` runs them as Wasm in a
-worker, `state/` keeps its answers up to date, and `views/` shows them. Lemmas are in `rules/proofs/`.
+worker, `state/` keeps its answers up to date, and `views/` shows them. The analysis has its
+lemmas in `rules/proofs/`.
 
-On the machine where this was last measured, a million requests load in 1 to 3 seconds. The worst
+On the machine where this was last measured, a million requests load in 1 to 3 seconds. As blkparse
+output with five events each, which is about 400 MB, they take 6 to 8, or 16 if some of its text isn't
+ASCII. Choosing a drive searches it afresh, which takes 1.5 seconds for a million requests. The worst
 traces tried take 9 to 21: those that are all in one small hot region or loop over a few addresses,
 and a scan with 30% missing. With a reach of 4,096, such a loop takes 11 seconds for just 50,000
 requests, and only a reload stops a search. A million comments above a trace with no header take 5
@@ -216,4 +224,5 @@ picture is stretched meanwhile.
 It uses Stet's look, data table, panes, gestures, code field, uploads, icons, dialogs, tooltips and
 shortcuts. It leaves extra/zoomable, which scales a picture equally both ways, since here each axis
 zooms by itself. It leaves tabs, since the colorings share one panel, and toasts, since each message
-stays beside what it's about.
+stays beside what it's about. The drive's chooser is the browser's own select, and not the combobox or
+the menus' select, since its options are plain text and it has to show the one that's chosen.
