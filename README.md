@@ -125,9 +125,8 @@ is the header, under all the usual rules. Every other comment is ignored. That s
 - A comment that lacks a known title for the time, the address or the length is ignored without a
   word, and so are its units. So is one with a field that starts with a digit.
 - Prose that has all three, such as `# time then address then length`, is taken for a header.
-- Only the `#`s are removed. A comma or a tab straight after them ends a first column with no title,
-  and a line that stops early under such a header is refused, since it may lack that column. A
-  semicolon there makes such a column too, but a short line is then taken to lack its last ones.
+- Only the `#`s are removed. A comma, a tab or a semicolon straight after them ends a first column with
+  no title, and a line that stops early under such a header is refused, since it may lack that column.
 
 **A download has an empty field for each latency or operation that was assumed.** It keeps all those
 that the trace gave, including a latency of 0, one from a completion time, and one that equals the
@@ -140,6 +139,23 @@ in three places:
   or the drive's name.
 - An assumed write still counts as a write in streams and figures, so a stream's number may rest on
   one. The card under the pointer says when a latency or a write was assumed.
+
+## Where a stream pauses
+
+**"Longest pause, in ms", under "Change the rule", ends a stream wherever it pauses for longer.** It
+starts empty, which means no limit. Otherwise it takes a number from 0.001 to 3,600,000, with at most
+three decimal places. Commas may only set off thousands, so `1,000` is a second and `0,5` is refused.
+The limit lasts through a new trace, mixture or drive, and the note beside the button gives it.
+
+A pause is the time from the issue of one of a stream's requests to the issue of its next, whatever
+their latencies and whatever comes in between. One of exactly the limit doesn't cut it. Each burst,
+sequential or strided, is a stream like any other, with its own number, color, count and rate. So it
+keeps the other rules too:
+
+- **A burst with too few steps isn't a stream.** Its requests are random, unless they make another.
+- **A burst may be put down to chance,** as below, even if the uncut stream was too long for that.
+- **The search never takes a step that's too slow,** so it doesn't just cut the streams that it finds
+  with no limit. Requests that a slow stream would have taken are free for a quicker one.
 
 ## What's put down to chance
 
@@ -182,7 +198,8 @@ That stops in three places:
 ## What the brief left open
 
 - **A stream** is all reads or all writes. It takes 8 steps, each within 512 requests of the last. A
-  sequential one skips no blocks, and a stride is at most 65,536. "Change the rule" sets all four.
+  sequential one skips no blocks, and a stride is at most 65,536. "Change the rule" sets all four,
+  and the longest pause.
 - **The search is greedy,** and takes sequential streams first, so it can split or swap streams that
   meet at one block with the same length. A stray request can split a stream whose lengths vary, and
   a stream that ends can run on into one that started later. If a sequential run comes out too short,
@@ -198,8 +215,9 @@ That stops in three places:
   operation such as "reset".
 - **Under a header,** a line needs a field for each title, or the paste is refused. It may stop early,
   unless spaces separate the columns and some are unknown, or the header starts with `#` and then a
-  tab or a comma. It may run on if the only unknown columns are the last. For both of those, a drive's
-  column counts as unknown. Quotes keep a comma, tab or semicolon in its field, but not a space.
+  tab, a comma or a semicolon. It may run on if the only unknown columns are the last. For both of
+  those, a drive's column counts as unknown. Quotes keep a comma, tab or semicolon in its field, but
+  not a space.
 - **Blocks** are 512 bytes, and a request in bytes takes in each one that it touches. Time is counted
   from the first request, to the nanosecond, for up to 52 days.
 - **The list** has the 10,000 largest streams. All are drawn and counted, but with hundreds of
