@@ -23,8 +23,8 @@ pub type Columns {
 
 pub data DriveColumn { position: Size, title: Text }
 
-// If a comment's # is followed by a tab or a comma, that may end a column with no title, or may
-// just set the titles off. Only a line that has every field shows that it's a column.
+// If a comment's # is followed by a tab, a comma or a semicolon, that may end a column with no
+// title, or may just set the titles off. Only a line that has every field shows that it's a column.
 pub data Header { titles: Size, is_spaced: Bool, needs_every_field: Bool }
 
 pub fn Columns.get(self, role: Role) -> Column? { @by_role[Int(role)] }
@@ -106,7 +106,8 @@ pub fn Columns.from_header(
     }
   }
 
-  needs_every_field = is_comment and line.bytes.first_where(byte => byte != ' ') is some('\t' | ',')
+  needs_every_field =
+    is_comment and line.bytes.first_where(byte => byte != ' ') is some('\t' | ',' | ';')
   header = Header { titles: titles.size, is_spaced: fields.are_spaced(line), needs_every_field }
   Columns { by_role, header, drives, remarks }
 }

@@ -103,8 +103,8 @@ test "a line may stop early or run on, where that can't have moved a column" {
   expect requests_in(text).map(request => (request.address, request.length)) == [(16, 8)]
 }
 
-test "a line that stops early is refused if a tab or a comma follows its header's #" {
-  (marks, separator) = (each("#", "##", "# "), each("\t", ","))
+test "a line that stops early is refused if a tab, a comma or a semicolon follows its header's #" {
+  (marks, separator) = (each("#", "##", "# "), each("\t", ",", ";"))
   table = "{marks}|time|lba|size|latency\n".replace("|", separator)
   expect problem_with(table + "0|1000|8|50".replace("|", separator))
     == "Line 2 has 4 fields, but the header has 5."
