@@ -1,7 +1,7 @@
 // A slow, plain look for streams that the search left among the random requests. It's written from
 // README.md, and uses none of the search's helpers.
 import ./request { Request }
-import ./streams { Partition }
+import ./streams { Partition, Rule }
 
 // The most steps that any sequential run of random requests takes.
 pub fn longest_sequential(partition: Partition) -> Int {
@@ -25,6 +25,10 @@ pub fn is_repeat(one: Request, other: Request) -> Bool {
   one.address == other.address and one.operation == other.operation
 }
 
+pub fn is_too_late(last: Request, next: Request, rule: Rule) -> Bool {
+  next.time > last.time + (rule.max_pause else return false)
+}
+
 fn longest_run(partition: Partition, is_step: fn(Size, Size) -> Bool) -> Int {
   (requests, owners) = (partition.requests[..], partition.owners[..])
   var steps_to = List.filled(requests.size, 0)
@@ -32,6 +36,7 @@ fn longest_run(partition: Partition, is_step: fn(Size, Size) -> Bool) -> Int {
     if owners[from] is not none { continue }
     for to in from + 1..min(from + partition.rule.reach + 1, requests.size) {
       if owners[to] is not none or requests[to].operation != requests[from].operation { continue }
+      if is_too_late(requests[from], requests[to], partition.rule) { continue }
       if is_step(from, to) { steps_to[to] = max(steps_to[to], steps_to[from] + 1) }
     }
   }

@@ -1,6 +1,6 @@
 import random { Rng }
 import ./remainder
-import ./request { Operation, Request }
+import ./request { Operation, Request, microsecond }
 import ./search { untangle }
 import ./streams { Rule }
 
@@ -45,7 +45,12 @@ test "no sequential stream is left in the remainder, whatever the rule" (seed: u
     max_stride: [0, 65_536][rng.below(2)],
   }
 
-  expect remainder.longest_sequential(untangle(crowded_scans(edit rng), rule)) < rule.min_steps
+  requests = crowded_scans(edit rng)
+  expect remainder.longest_sequential(untangle(requests, rule)) < rule.min_steps
+
+  slowed = requests.map(request => Request { ..request, time: request.time * microsecond })
+  limited = Rule { ..rule, max_pause: rng.between(1, 20) * microsecond }
+  expect remainder.longest_sequential(untangle(slowed, limited)) < rule.min_steps
 }
 
 const scan_length = 8

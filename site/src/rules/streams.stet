@@ -1,6 +1,6 @@
 // What a stream is, and the record of which stream each request belongs to. The search can only
 // propose streams. They're accepted or refused here.
-import ./request { Request }
+import ./request { Request, microsecond, millisecond }
 
 // Any two requests make a stride, so it takes a second step to show a pattern.
 pub type MinSteps = Int where 2 <= it <= 1000, "Choose from 2 to 1,000 steps."
@@ -8,12 +8,14 @@ pub type MinSteps = Int where 2 <= it <= 1000, "Choose from 2 to 1,000 steps."
 // The search's time grows with its reach, which is why that has a limit.
 pub type Reach = Int where 1 <= it <= 4096, "Choose from 1 to 4,096 requests."
 pub type Distance = Int where 0 <= it < 1 << 48, "Give a number of blocks, from 0 up."
+pub type Pause = Int where microsecond <= it <= 3_600_000 * millisecond
 
 pub data Rule {
   min_steps: MinSteps = 8,
   reach: Reach = 512,      // How many places later in the trace a stream's next request may be.
   max_skip: Distance = 0,  // How many blocks a sequential stream may leave out at a step.
   max_stride: Distance = 65_536,
+  max_pause: Pause? = none,  // From one request's issue to the next one's. None is no limit.
 }
 
 // A stride is measured from one request's first block to the next one's.
@@ -22,7 +24,8 @@ pub type Pattern = sequential | strided(Int)
 // `members` are positions in the trace.
 pub data Stream { pattern: Pattern, members: List<Size> }
 
-// Whether `next` is where the pattern says that the request after `last` should be.
+// Whether `next` is where the pattern says that the request after `last` should be, and comes soon
+// enough.
 pub fn Rule.fits(self, pattern: Pattern, last: Request, next: Request) -> Bool {
   // A stream never stands still, turns back, or mixes reads with writes.
   claim if result {
@@ -35,7 +38,11 @@ pub fn Rule.fits(self, pattern: Pattern, last: Request, next: Request) -> Bool {
     :strided(stride) => moved == stride and 0 < stride <= @max_stride
   }
 
-  is_in_place and next.operation == last.operation
+  is_in_place and next.operation == last.operation and @allows_pause(next.time - last.time)
+}
+
+fn Rule.allows_pause(self, pause: Int) -> Bool {
+  if @max_pause is some(limit) { pause <= limit } else { true }
 }
 
 pub fn Rule.allows_step(self, requests: [Request], pattern: Pattern, from: Size, to: Size) -> Bool {
@@ -154,6 +161,7 @@ pub proof fn keeps_its_pattern(partition: Partition, id: Size, step: Size) {
   claim stream.members.size > partition.rule.min_steps
   claim 0 < stream.members[step] - stream.members[step - 1] <= partition.rule.reach
   claim next.address > last.address and next.operation == last.operation
+  claim if partition.rule.max_pause is some(limit) { next.time <= last.time + limit }
   claim match stream.pattern {
     :sequential => 0 <= next.address - (last.address + last.length) <= partition.rule.max_skip
     :strided(stride) =>
@@ -165,6 +173,7 @@ pub proof fn keeps_its_pattern(partition: Partition, id: Size, step: Size) {
 pub proof fn allows_every_fair_step(rule: Rule, requests: [Request], from: Size, to: Size) {
   require from < to < requests.size, to - from <= rule.reach
   require requests[from].operation == requests[to].operation
+  require if rule.max_pause is some(limit) { requests[to].time <= requests[from].time + limit }
 
   spec moved = requests[to].address - requests[from].address
   claim if 0 <= moved - requests[from].length <= rule.max_skip {

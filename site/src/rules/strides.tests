@@ -110,7 +110,10 @@ fn stretches(partition: Partition, stride: Int) -> List<List<Size>> {
     if not (pattern is :strided(other) and other % stride == 0) { continue }
     var id = found.size
     if waiting.get((request.operation, request.address)) is some(earlier)
-        and found[earlier].any(member => position - member <= partition.rule.reach) {
+        and found[earlier].any(member => {
+          position - member <= partition.rule.reach
+            and not remainder.is_too_late(partition.requests[member], request, partition.rule)
+        }) {
       id = earlier
     } else {
       found.push([])
@@ -123,18 +126,19 @@ fn stretches(partition: Partition, stride: Int) -> List<List<Size>> {
   found
 }
 
-fn draw_rule(edit rng: Rng) -> Rule {
+fn draw_rule(edit rng: Rng, limits_pauses: Bool) -> Rule {
   Rule {
     min_steps: rng.between(2, 14),
     reach: [1, 3, 8, 40, 512, 4096][rng.below(6)],
     max_skip: [0, 0, 8][rng.below(3)],
     max_stride: [32, 100, 65_536, (1 << 48) - 1][rng.below(4)],
+    max_pause: if limits_pauses { some(rng.between(1, 20) * microsecond) } else { none },
   }
 }
 
 test "a stretch with enough steps is one whole stream, and no multiple has any of it" (seed: u32) {
   var rng = random.new(seed)
-  rule = draw_rule(edit rng)
+  rule = draw_rule(edit rng, each(false, true))
   partition = untangle(lossy_scans(edit rng), rule)
   for stride in 1..=min(rule.max_stride, 400) {
     for members in stretches(partition, stride) {
@@ -166,7 +170,7 @@ fn meeting_scans(edit rng: Rng) -> List<Request> {
 
 test "scans that repeat each other's addresses leave no stream in the remainder" (seed: u32) {
   var rng = random.new(seed)
-  rule = draw_rule(edit rng)
+  rule = draw_rule(edit rng, each(false, true))
   partition = untangle(meeting_scans(edit rng), rule)
   for stride in 16..=min(rule.max_stride, 400) by 16 {
     expect remainder.longest_strided(partition, stride) < rule.min_steps
