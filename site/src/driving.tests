@@ -26,6 +26,13 @@ pub fn choose_drive(tab: BrowserTab, position: Int) {
   settle()
 }
 
+pub fn change_rule(tab: BrowserTab, field: Str, text: Str) {
+  tab.click("Change the rule")
+  tab.type(css(field), text)
+  tab.click("Find streams")
+  settle()
+}
+
 pub const download_header = "time_ns,sector,sectors,op,latency_ns,stream\n"
 
 pub fn download(tab: BrowserTab) -> Text {

@@ -1,7 +1,9 @@
 // Changing what counts as a stream.
 import widgets/dialog
-import ../rules/streams { Distance, MinSteps, Reach, Rule }
+import ../rules/request { microsecond }
+import ../rules/streams { Distance, MinSteps, Pause, Reach, Rule }
 import ../state/session
+import ../units { TimeUnit }
 
 pub view RuleDialog(on.close) {
   var min_steps: MinSteps? = session.rule.min_steps
@@ -9,12 +11,16 @@ pub view RuleDialog(on.close) {
   var max_skip: Distance? = session.rule.max_skip
   var max_stride: Distance? = session.rule.max_stride
 
+  // This is text, since an optional number would be none for a mistake as well as for no limit.
+  var max_pause = session.rule.max_pause.map(limit => TimeUnit.milliseconds.exact(limit)) else ""
+
   fn typed() -> Rule? {
     Rule {
       min_steps: try @min_steps,
       reach: try @reach,
       max_skip: try @max_skip,
       max_stride: try @max_stride,
+      max_pause: if @max_pause.is_blank() { none } else { some(try read_pause(@max_pause)) },
     }
   }
 
@@ -52,6 +58,14 @@ pub view RuleDialog(on.close) {
           <input id="max-stride" inputmode="numeric" required value={edit @max_stride}/>
           <small>"From one request's start to the next. With 0, none are found."</small>
         </label>
+        <label>
+          "Longest pause, in ms"
+          <input id="max-pause" inputmode="decimal" value={edit @max_pause}/>
+          <small>
+            "A longer wait ends a stream. From 0.001 to 3,600,000, with up to three decimals, or "
+            "empty for no limit."
+          </small>
+        </label>
       </div>
       <footer>
         <button type="button" class="ghost" on.click={on.close()}>"Cancel"</button>
@@ -59,4 +73,14 @@ pub view RuleDialog(on.close) {
       </footer>
     </form>
   </dialog.Dialog>
+}
+
+// Milliseconds with up to three decimals. Commas may only set off thousands, so that 0,5 isn't 5.
+fn read_pause(text: Str) -> Pause? {
+  (whole, rest) = text.trim().cut('.')
+  (digits, decimals) = (whole.replace(",", ""), rest else "")
+  if decimals.size > 3 { return none }
+  if whole.has(',') and whole != digits.parse_digits(10)?.with_commas() { return none }
+  microseconds = try (digits + decimals.pad_end(3, fill: '0')).parse_digits(10)
+  Pause.of(try microseconds.checked_mul(microsecond))
 }

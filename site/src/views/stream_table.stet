@@ -10,7 +10,7 @@ import ../rules/request { block_bytes, second }
 import ../rules/roster { Entry }
 import ../rules/span { Span }
 import ../state/camera
-import ../units
+import ../units { TimeUnit }
 import ../workload { Overview }
 import ./swatch { Swatch }
 
@@ -91,6 +91,9 @@ view Heading(overview: Overview) {
     </SpotlightButton>
     <p class="muted">
       "A stream takes {overview.rule.min_steps} steps in a row."
+      if overview.rule.max_pause is some(limit) {
+        " It may pause for up to {TimeUnit.milliseconds.exact(limit)} ms."
+      }
       if overview.listed.size < overview.streams {
         " The largest {overview.listed.size.with_commas()} are listed."
       }
