@@ -2,7 +2,7 @@
 import ./doubts { Doubts }
 import ./runs { Addresses, longest_by_chance }
 import ./span { Span }
-import ./streams { Partition, Stream }
+import ./streams { Distance, Partition, Stream }
 import ./upcoming { Upcoming }
 
 // Every request of a long stream looks for its round, so that takes no more steps than this.
@@ -113,6 +113,7 @@ fn Search.first_step(self, start: Size, seconds: Span, strides: Span, steps: Int
   if strides.size() == 0 { return none }
   (requests, rule) = (@partition.requests[..], @partition.rule)
   first = requests[start]
+  steps_left = u16(steps - 1)
   chosen = try @addresses.find_near(
     seconds.from - 1,
     seconds.size(),
@@ -123,25 +124,26 @@ fn Search.first_step(self, start: Size, seconds: Span, strides: Span, steps: Int
       @partition.is_random(second)
         and strides.has(stride)
         and rule.fits(:strided(stride), first, requests[second])
-        and @goes_on(second, stride, steps - 1)
+        and @goes_on(second, stride, steps_left)
     },
   )
 
   (chosen, requests[chosen].address - first.address)
 }
 
-// Whether a stride that has taken one step, to `second`, takes this many more.
-fn Search.goes_on(self, second: Size, stride: Int, steps: Int) -> Bool {
-  (requests, reach) = (@partition.requests[..], @partition.rule.reach)
+// Whether a stride that has taken one step, to `second`, takes this many more. This is the search's
+// busiest loop, and the narrow types spare it some tests for overflow.
+fn Search.goes_on(self, second: Size, stride: Distance, steps: u16) -> Bool {
+  (requests, rule) = (@partition.requests[..], @partition.rule)
 
   // In a busy region most strides take a few steps by luck, so it's quicker to try the last first.
   goal = requests[second].address + steps * stride
-  if @upcoming.find(goal, second + steps * reach, _ => true) is none { return false }
+  if @upcoming.find(goal, second + steps * rule.reach, _ => true) is none { return false }
 
   var position = second
   for _ in 0..steps {
-    position = @upcoming.find(requests[position].address + stride, position + reach, next => {
-      @can_step(position, next, stride)
+    position = @upcoming.find(requests[position].address + stride, position + rule.reach, next => {
+      rule.allows_step(requests, :strided(stride), position, next) and @partition.is_random(next)
     }) else return false
   }
 
