@@ -138,6 +138,14 @@ pub fn measure(partition: Partition, all_rewrites: [Rewrite], area: Area) -> Rep
   }
 }
 
+// No part of the rule, such as its longest pause, changes a box's depth, blocks or rewrites.
+pub proof fn ignores_the_rule(one: Partition, other: Partition, found: [Rewrite], area: Area) {
+  require one.requests == other.requests
+  claim if measure(one, found, area) returns first and measure(other, found, area) returns second {
+    identical(first, Report { ..second, census: first.census })
+  }
+}
+
 // The part of each request that's in the area.
 pub fn touched(requests: [Request], area: Area) -> List<Span> {
   claim every block: Int {
