@@ -4,10 +4,11 @@
 import assert from "node:assert/strict"
 import { createWriteStream, existsSync } from "node:fs"
 import { readFile, truncate, writeFile } from "node:fs/promises"
-import { basename, join } from "node:path"
+import { join } from "node:path"
 import { pipeline } from "node:stream/promises"
 import { setTimeout as sleep } from "node:timers/promises"
 import { withPage } from "./support/chromium.mjs"
+import { plotFile, submitFile } from "./support/plotting.mjs"
 
 const count = 1_000_000
 const driveBlocks = 20_000_000
@@ -44,20 +45,6 @@ function measure(requests) {
     peak: `${depths.reduce((most, it) => Math.max(most, it))}`,
     median: `${(Int32Array.from(delays).sort()[(delays.length - 1) >> 1] / 1e6).toFixed(2)} s`,
   }
-}
-
-async function submitFile(page, path) {
-  await page.click(".masthead .primary")
-  await page.waitFor("dialog")
-  await page.chooseFile(path)
-  await page.waitFor("dialog .primary:enabled")
-  await page.click("dialog .primary")
-}
-
-async function plotFile(page, path) {
-  await submitFile(page, path)
-  await page.waitFor(".masthead p", `${basename(path)}: 1,000,000 requests`)
-  await page.waitFor("#census")
 }
 
 // A page test's wheel can't have Shift held, so that's tried here.

@@ -87,6 +87,11 @@ async function openPage(sendToBrowser, url) {
         it.value = ${JSON.stringify(value)}
         it.dispatchEvent(new Event("change", { bubbles: true }))
       })`),
+    type: (selector, text) =>
+      run(`${all(selector)}.slice(0, 1).forEach(it => {
+        it.value = ${JSON.stringify(text)}
+        it.dispatchEvent(new Event("input", { bubbles: true }))
+      })`),
     async chooseFile(path) {
       const { objectId } = await run(`${all("input[type=file]")}[0]`, false)
       await send("DOM.setFileInputFiles", { objectId, files: [path] })
