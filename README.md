@@ -33,8 +33,10 @@ A proof covers every call that returns, and none says what a view shows. File na
 |-|-|
 | Every request belongs to exactly one stream, or to the random remainder. | **Proved,** in `rules/streams.stet`. |
 | A stream is declared only after enough consecutive steps, each of which goes forward and fits its one pattern. | **Proved,** in the same file. The search only proposes streams, and a proved check accepts or refuses each one. |
+| With a limit on pauses, no stream has a longer one. A step is never refused for a pause that's within it, or if there's no limit. | **Proved,** in the same file. Reading the field, and that each burst is found whole, are only tested. |
+| The limit never changes a box's queue depth, distinct blocks or rewrites. | **Proved** of the whole rule, in `rules/report.stet` and `workload.stet`. |
 | No sequential stream is left among the random requests, unless its steps can lead to an address that's read, or written, more than four times. | **Proved** for any trace and rule, in `rules/search.stet`. The count is over the whole trace, so it says nothing of a file that's read five times. Nor does it say which stream gets a request that two want, or that a stream isn't split. Those are only tested. |
-| No strided stream is left there either, and a long enough stretch is never dealt out among multiples of its stride. | Only **tested,** on drawn scans and rules in `rules/strides.tests`. The next two sections say where it stops. |
+| No strided stream is left there either, and a long enough stretch is never dealt out among multiples of its stride. | Only **tested,** on drawn scans and rules in `rules/strides.tests`. The sections on chance and on strides say where it stops. |
 | A run is taken for a hot region only if one of its addresses is read, or written, more than four times. | **Proved,** in `rules/runs.stet`. A wider stride that's picked out of such a run is left as random too, even if none of its own addresses is repeated. That, the check's other limits, and that a hot region stays random, are only tested. |
 | Zooming never changes what's a stream. | **Proved** in `workload.stet`: the streams are always the search's answer for the plotted drive's requests and the rule, and for nothing else. The compiler checks that only the three dialogs and the drive's chooser call the functions that change those, though not that `state/session.stet` has no other way to. It's proved that no search is scheduled otherwise, by Stet's experimental model of a page. Passing a job to the worker, and coloring its answer, are only tested. |
 | A box's distinct blocks are counted exactly, however its requests overlap each other or its edges. | **Proved** equal to asking about each block in turn, in `rules/blocks.stet` and `rules/report.stet`. |
@@ -51,10 +53,11 @@ All else is only tested. A drawn box's whole report, the mixing of pixels, and t
 events are compared with slow, plain versions. Drawn pastes and tables are compared with what each line
 was meant to be, among drawn comments, and each of their drives with a paste of only its lines. A
 download reads back with the same figures and warnings. A drawn scan has to stay whole among requests of
-other lengths. Page tests read back the figures, bars and pixels for a trace that was worked out by
-hand, and compare its download after nine ways of zooming. `test/million.mjs` gives the built page four
-tables of a million lines, and checks it against separate counts. It gives the first one again as five
-million events, beside a second drive, and pastes the last one's download back.
+other lengths, and drawn scans that pause have to come out as just their bursts. Page tests read back
+the figures, bars and pixels for a trace that was worked out by hand, and compare its download after
+nine ways of zooming. `test/million.mjs` gives the built page four tables of a million lines, and checks
+it against separate counts. It gives the first one again as five million events, beside a second drive,
+and pastes the last one's download back. `test/pauses.mjs` tries four limits on a million requests.
 
 ## Reading blkparse
 
@@ -154,6 +157,7 @@ keeps the other rules too:
 
 - **A burst with too few steps isn't a stream.** Its requests are random, unless they make another.
 - **A burst may be put down to chance,** as below, even if the uncut stream was too long for that.
+  Twelve readers that are two steps apart, in bursts of 100, leave 3% of their requests random.
 - **The search never takes a step that's too slow,** so it doesn't just cut the streams that it finds
   with no limit. Requests that a slow stream would have taken are free for a quicker one.
 
@@ -236,8 +240,9 @@ ASCII. Choosing a drive searches it afresh, which takes 1.5 seconds for a millio
 traces tried take 9 to 21: those that are all in one small hot region or loop over a few addresses,
 and a scan with 30% missing. With a reach of 4,096, such a loop takes 11 seconds for just 50,000
 requests, and only a reload stops a search. A million comments above a trace with no header take 5
-seconds, since each is tried as one. Redrawing a million requests takes 0.1 seconds, and the last
-picture is stretched meanwhile.
+seconds, since each is tried as one. A limit on pauses that leaves all of a million-request scan random
+takes 3 to 5. Redrawing a million requests takes 0.1 seconds, and the last picture is stretched
+meanwhile.
 
 It uses Stet's look, data table, panes, gestures, code field, uploads, icons, dialogs, tooltips and
 shortcuts. It leaves extra/zoomable, which scales a picture equally both ways, since here each axis
