@@ -27,37 +27,67 @@ tabs, semicolons or spaces separate them. You choose the units, or a header name
 
 ## The rules
 
-A proof covers every call that returns, and none says what a view shows. File names are in site/src.
+Three limits apply to all of the proofs:
+
+- **They start from the requests as they were read.** Reading the text is only tested: telling blkparse
+  output from a table, finding the header, matching fields to titles, numbers and units, and which lines
+  are left out or refused. So is what the dialogs pass on. If a column is misread, the figures are exact
+  for the wrong requests.
+- **They stop short of the screen.** Passing jobs to the worker, and showing and coloring its answers,
+  are only tested.
+- **They don't say that an answer comes,** or how soon.
+
+File names are in site/src. Later sections explain blkparse's events, drives, chance and strides.
+
+### Streams
 
 | Rule | How it's kept, and where that stops |
 |-|-|
 | Every request belongs to exactly one stream, or to the random remainder. | **Proved,** in `rules/streams.stet`. |
 | A stream is declared only after enough consecutive steps, each of which goes forward and fits its one pattern. | **Proved,** in the same file. The search only proposes streams, and a proved check accepts or refuses each one. |
-| With a limit on pauses, no stream has a longer one. A step is never refused for a pause that's within it, or if there's no limit. | **Proved,** in the same file. Reading the field, and that each burst is found whole, are only tested. |
-| The limit never changes a box's queue depth, distinct blocks or rewrites. | **Proved** of the whole rule, in `rules/report.stet` and `workload.stet`. |
-| No sequential stream is left among the random requests, unless its steps can lead to an address that's read, or written, more than four times. | **Proved** for any trace and rule, in `rules/search.stet`. The count is over the whole trace, so it says nothing of a file that's read five times. Nor does it say which stream gets a request that two want, or that a stream isn't split. Those are only tested. |
-| No strided stream is left there either, and a long enough stretch is never dealt out among multiples of its stride. | Only **tested,** on drawn scans and rules in `rules/strides.tests`. The sections on chance and on strides say where it stops. |
-| A run is taken for a hot region only if one of its addresses is read, or written, more than four times. | **Proved,** in `rules/runs.stet`. A wider stride that's picked out of such a run is left as random too, even if none of its own addresses is repeated. That, the check's other limits, and that a hot region stays random, are only tested. |
-| Zooming never changes what's a stream. | **Proved** in `workload.stet`: the streams are always the search's answer for the plotted drive's requests and the rule, and for nothing else. The compiler checks that only the three dialogs and the drive's chooser call the functions that change those, though not that `state/session.stet` has no other way to. It's proved that no search is scheduled otherwise, by Stet's experimental model of a page. Passing a job to the worker, and coloring its answer, are only tested. |
+| With a limit on pauses, no stream has a longer one. | **Proved,** in the same file. |
+| A pause within the limit doesn't cut a stream, and with no limit, no pause does. | It's **proved** there that the check allows such a step. That the search takes it is only tested, on scans that have their blocks to themselves. Another request for a scan's next block can lead the search astray, and the limit may then cut a scan that never paused. |
+| No sequential stream is left among the random requests, unless it leads to an address that's read, or written, more than four times. | **Proved,** in `rules/search.stet`. The count is over the whole trace, so this says nothing of a file that's read five times. Which stream gets a request that two want, and that a stream isn't split, are only tested. |
+| No strided stream is left among the random requests, or shared out among multiples of its stride. | Only **tested,** in `rules/strides.tests`. The sections on chance and on strides give its exceptions, and a scan that a limit on pauses cuts by mistake is another. |
+| A run is put down to chance only if one of its addresses is read, or written, more than four times. | **Proved** of the check for hot regions, in `rules/runs.stet`. A wider stride that's picked out of such a run is left as random too, even if its own addresses aren't repeated. That, and the rest of the section on chance, are only tested. |
+| Zooming never changes what's a stream. | It's **proved** in `workload.stet` that the streams depend only on the plotted drive's requests and the rule, and in `state/session.stet`, by Stet's experimental model of a page, that only a new trace, drive or rule starts a search. The compiler checks that only the three dialogs and the drive's chooser ask for those, but not that `state/session.stet` never changes them by itself. |
+| The counts above the list, and each listed stream's pattern and number of requests, are right. | **Proved,** in `workload.stet`. Which streams are listed, and their other columns, such as the rate, are only tested. |
+
+### Boxes
+
+| Rule | How it's kept, and where that stops |
+|-|-|
 | A box's distinct blocks are counted exactly, however its requests overlap each other or its edges. | **Proved** equal to asking about each block in turn, in `rules/blocks.stet` and `rules/report.stet`. |
 | A box's counts of reads, writes, random requests and each stream's requests are right, and so are its blocks moved, blocks written and peak queue depth. | **Proved,** in `rules/report.stet`. The average depth, its chart and the whole drive's depth are only tested. |
-| Each rewrite is two real writes of its blocks, with their true delay. The total, soonest and median are those of the rewrites found. | **Proved,** in `rules/rewrites.stet`. That each block's *next* write is the one found, that none is missed, cutting them to the box, and the bands are only tested. |
-| The overview's counts, and the pattern and number of requests in each row of the list, are the streams' own. "Whole trace" has all of every request. The download has just the box's requests, each with its own stream's number. | **Proved,** in `workload.stet` and `sources/labeled.stet`. Which streams are listed, and their other columns, are only tested. |
-| Every D, and each line of a table that isn't blank, a comment or the header, is one request on exactly one drive or is counted as left out, or else the paste is refused and nothing changes. Every source gives its requests in order of time. | **Proved,** in `sources/` and `workload.stet`. Telling blkparse output from a table, reading a line's fields, which lines are left out or refused, and the text that the dialog passes on, are only tested. |
-| Every measured latency from blkparse is the time from a request's issue to a completion of the same blocks, in the same direction, on its drive. No completion is used twice. | **Proved,** in `sources/pairing.stet` and `sources/blkparse.stet`. Reading an event's fields, that the *latest* open D is the one closed, that no pair is missed, what an R withdraws, and the count of completions with no issue, are only tested. |
-| Requests for different drives are never measured together, or put in one stream. | **Proved** in two halves. In `sources/`, a drive's requests have the same `major,minor`, or the same text in each drive column that has several names. In `workload.stet`, all that's searched, measured or downloaded is one drive's requests. Finding the header, which titles name a drive, which field is under one, and that a table's drive isn't split in two, are only tested. |
-| The chooser has every drive with requests, with its true count, most first. Each drive's time starts at its own first request, and choosing it keeps the stream rule. | **Proved,** in `sources/drives.stet` and `workload.stet`. The order of ties, a table's names for its drives, and clearing the zoom, the box and the picked stream, are only tested. |
-| A download never states a latency or an operation that the trace didn't give, and has each one that it did. | **Proved** in two halves. In `sources/pasted.stet`, each of a table's requests has its own line's blocks, and is marked as assumed just where that line is silent. In `sources/labeled.stet`, just the marked fields are left empty. For blkparse, see above. Reading the fields, and pasting a download back, are only tested. |
+| Each rewrite is two real writes of its blocks, with their true delay. The total, soonest and median are those of the rewrites found. | **Proved,** in `rules/rewrites.stet`. That each block's *next* write is the one found, that none is missed, cutting them to the box, and the bars of delays are only tested. |
+| No part of "Change the rule", such as the longest pause, changes a box's queue depth, distinct blocks or rewrites. | **Proved,** in `rules/report.stet` and `workload.stet`. |
+| "Whole trace" has all of every request. | **Proved,** in `workload.stet`. |
 
-All else is only tested. A drawn box's whole report, the mixing of pixels, and the pairing of drawn
-events are compared with slow, plain versions. Drawn pastes and tables are compared with what each line
-was meant to be, among drawn comments, and each of their drives with a paste of only its lines. A
-download reads back with the same figures and warnings. A drawn scan has to stay whole among requests of
-other lengths, and drawn scans that pause have to come out as just their bursts. Page tests read back
-the figures, bars and pixels for a trace that was worked out by hand, and compare its download after
-nine ways of zooming. `test/million.mjs` gives the built page four tables of a million lines, and checks
-it against separate counts. It gives the first one again as five million events, beside a second drive,
-and pastes the last one's download back. `test/pauses.mjs` tries four limits on a million requests.
+### Traces, drives and downloads
+
+| Rule | How it's kept, and where that stops |
+|-|-|
+| No request is lost. Each line of a table's data, and each issue (D) in blkparse output, is one request on one drive or is counted as left out. Otherwise the paste is refused, and nothing changes. | **Proved,** in `sources/` and `workload.stet`. |
+| Each drive's requests are in order of time, counted from its own first request. | **Proved,** in `sources/`. |
+| Each latency that's measured from blkparse runs from a request's issue to a completion of the same blocks, in the same direction, on its drive. No completion is used twice. | **Proved,** in `sources/pairing.stet` and `sources/blkparse.stet`. That the *latest* issue gets the completion, that no pair is missed, what a requeue withdraws, and the count of completions with no issue, are only tested. |
+| Requests for different drives are never measured together, or put in one stream. | **Proved** of the drives whose names were read, in `sources/` and `workload.stet`. If a table's drive column isn't recognized, its drives are merged without a warning, as "Choosing a drive" says. That a table's drive isn't split in two is only tested. |
+| The chooser has every drive with requests, with its true count, most first. Choosing one keeps the stream rule. | **Proved,** in `sources/drives.stet` and `workload.stet`. The order of ties, a table's names for its drives, and clearing the zoom, the box and the picked stream, are only tested. |
+| A download has just the box's requests, each with its own stream's number. | **Proved,** in `sources/labeled.stet`. Pasting it back is only tested. |
+| A download never states a latency or an operation that the trace didn't give, and has each one that it did. | **Proved** for a table, in `sources/pasted.stet` and `sources/labeled.stet`. For blkparse output, that it has *every* latency rests on no pair being missed, which is only tested. |
+
+### Tests
+
+All else is only tested. Tests on random input compare a box's whole report, the mixing of pixels, and
+the pairing of events with slow, plain versions. They compare pastes with what each line was meant to
+be, and each drive with a paste of only its lines. A download has to read back with the same figures and
+warnings. A sequential scan has to stay whole among requests of other lengths, and scans that pause have
+to come out as just their bursts.
+
+Page tests read back the figures, bars and pixels for a trace that was worked out by hand, and compare
+its download after nine ways of zooming. `test/million.mjs` gives the built page four tables of a
+million lines, and checks it against separate counts. It gives the first one again as five million
+events, beside a second drive, and pastes the last one's download back. `test/pauses.mjs` tries four
+limits on a million requests.
 
 ## Reading blkparse
 
