@@ -10,6 +10,12 @@ import { setTimeout as sleep } from "node:timers/promises"
 const contentTypes = { ".html": "text/html", ".js": "text/javascript", ".wasm": "application/wasm" }
 const patience = 120_000
 
+// The browser pastes by itself when it's sent one of these.
+const keys = {
+  "ctrl+v": { key: "v", code: "KeyV", windowsVirtualKeyCode: 86, modifiers: 2 },
+  "shift+insert": { key: "Insert", code: "Insert", windowsVirtualKeyCode: 45, modifiers: 8 },
+}
+
 // Calls `use` with the open page and a folder for scratch files, and tidies up afterward.
 export async function withPage(site, use) {
   const scratch = await mkdtemp(join(tmpdir(), "plot-"))
@@ -73,7 +79,7 @@ async function openPage(sendToBrowser, url) {
   const { sessionId } = await sendToBrowser("Target.attachToTarget", { targetId, flatten: true })
   const send = (method, params) => sendToBrowser(method, params, sessionId)
   const run = async (expression, returnByValue = true) =>
-    (await send("Runtime.evaluate", { expression, returnByValue })).result
+    (await send("Runtime.evaluate", { expression, returnByValue, awaitPromise: true })).result
   const all = (selector) => `[...document.querySelectorAll(${JSON.stringify(selector)})]`
   const texts = async (selector) => (await run(`${all(selector)}.map(it => it.textContent)`)).value
   await send("Page.navigate", { url })
@@ -92,6 +98,24 @@ async function openPage(sendToBrowser, url) {
         it.value = ${JSON.stringify(text)}
         it.dispatchEvent(new Event("input", { bubbles: true }))
       })`),
+    // Unlike `click`, this moves the focus and the cursor. It aims near the bottom right corner.
+    async clickWithMouse(selector, button = "left") {
+      await this.waitFor(selector)
+      const box = (await run(`${all(selector)}[0].getBoundingClientRect().toJSON()`)).value
+      const place = { x: box.right - 25, y: box.bottom - Math.min(25, box.height / 2) }
+      for (const type of ["mousePressed", "mouseReleased"]) {
+        await send("Input.dispatchMouseEvent", { type, ...place, button, clickCount: 1 })
+      }
+    },
+    // Goes through the browser's own clipboard.
+    async paste(text, chord = "ctrl+v") {
+      const permissions = ["clipboardReadWrite", "clipboardSanitizedWrite"]
+      await sendToBrowser("Browser.grantPermissions", { permissions })
+      await run(`navigator.clipboard.writeText(${JSON.stringify(text)})`)
+      for (const type of ["rawKeyDown", "keyUp"]) {
+        await send("Input.dispatchKeyEvent", { type, ...keys[chord] })
+      }
+    },
     async chooseFile(path) {
       const { objectId } = await run(`${all("input[type=file]")}[0]`, false)
       await send("DOM.setFileInputFiles", { objectId, files: [path] })
