@@ -2,10 +2,22 @@
 // Pastes into the built page with the browser's own clipboard and keys. A page test can't show what
 // the browser does by itself after a paste's handlers, or where it sends one.
 import assert from "node:assert/strict"
+import { writeFile } from "node:fs/promises"
+import { join } from "node:path"
 import { withPage } from "./support/chromium.mjs"
 
 const scan = (count, op) =>
   Array.from({ length: count }, (_, i) => `${100 * i},${8 * i},8,${op},50\n`).join("")
+
+async function open(page) {
+  await page.clickWithMouse(".masthead .primary")
+  await page.waitFor("dialog")
+}
+
+async function chooseFile(page, path) {
+  await page.chooseFile(path)
+  await page.waitFor(".attachment", "writes.csv")
+}
 
 async function plot(page) {
   await page.clickWithMouse("dialog .primary:enabled")
@@ -40,7 +52,54 @@ async function checkOnThePage(page, chord) {
   await expectOneScan(page, 4000, "W")
 }
 
-await withPage(process.env.SITE, async (page) => {
+async function checkOneAfterAnother(page, file) {
+  for (const writes of [10_000, 20, file]) {
+    for (const reads of [30, 10_000]) {
+      await open(page)
+      await (writes === file ? chooseFile(page, file) : page.paste(scan(writes, "W")))
+      await plot(page)
+      await open(page)
+      await page.paste(scan(reads, "R"))
+      await plot(page)
+      await expectOneScan(page, reads, "R")
+    }
+  }
+
+  await open(page)
+  await page.paste(scan(10_000, "W"))
+  await page.paste(scan(10_000, "R"))
+  await plot(page)
+  await expectOneScan(page, 10_000, "R")
+}
+
+async function checkWhatsKept(page, file) {
+  await page.paste(scan(20, "W"))
+  await plot(page)
+  await open(page)
+  await page.select("dialog select", "milliseconds")
+  await plot(page)
+  assert.deepEqual(await page.texts(".masthead p"), ["Pasted requests: 20 requests in 1.95 s"])
+
+  await open(page)
+  await page.clickWithMouse("textarea")
+  await page.paste("2000,160,8,W,50")
+  await plot(page)
+  await expectOneScan(page, 21, "W")
+
+  await open(page)
+  await chooseFile(page, file)
+  await page.run(`document.querySelector("dialog [inputmode]").select()`)
+  await page.paste("300")
+  assert.equal((await page.run(`document.querySelector("dialog [inputmode]").value`)).value, "300")
+  await plot(page)
+  assert.match((await page.texts(".masthead p"))[0], /^writes.csv: 50 requests/)
+}
+
+await withPage(process.env.SITE, async (page, scratch) => {
+  const file = join(scratch, "writes.csv")
+  await writeFile(file, scan(50, "W"))
   await page.waitFor("#census")
   for (const chord of ["ctrl+v", "shift+insert"]) await checkOnThePage(page, chord)
+  await checkOneAfterAnother(page, file)
+  await checkWhatsKept(page, file)
 })

@@ -86,6 +86,7 @@ async function openPage(sendToBrowser, url) {
 
   return {
     send,
+    run,
     texts,
     click: (selector) => run(`${all(selector)}[0].click()`),
     select: (selector, value) =>
