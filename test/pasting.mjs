@@ -95,11 +95,76 @@ async function checkWhatsKept(page, file) {
   assert.match((await page.texts(".masthead p"))[0], /^writes.csv: 50 requests/)
 }
 
+const focus = (page, selector) => page.run(`document.querySelector("${selector}").focus()`)
+
+// The ways that the open dialog can come to hold a trace of writes.
+const histories = {
+  "a short paste": (page) => page.paste(scan(20, "W")),
+  "a long paste": (page) => page.paste(scan(6000, "W")),
+  "a file": chooseFile,
+  async "a long paste at the cursor"(page) {
+    await page.paste(scan(20, "W"))
+    await page.clickWithMouse("textarea")
+    await page.paste(scan(6000, "W"))
+  },
+  async "a long paste at the cursor that's removed"(page) {
+    await histories["a long paste at the cursor"](page)
+    await page.clickWithMouse(".attachment button")
+  },
+  async "a long paste that's refused"(page) {
+    await page.paste(`${scan(6000, "W")}oops`)
+    await page.clickWithMouse("dialog .primary:enabled")
+    await page.waitFor("dialog [role=alert]")
+  },
+}
+
+// What may come between that and the next paste, other than a click or a key among the lines.
+const interludes = {
+  nothing() {},
+  "going to a unit": (page) => focus(page, "dialog select"),
+  "a click on the title": (page) => page.clickWithMouse("dialog h2"),
+  closing: (page) => page.clickWithMouse("dialog footer .ghost"),
+  async "closing and opening"(page) {
+    await interludes.closing(page)
+    await open(page)
+  },
+}
+
+async function checkNothingIsCarriedOver(page, file) {
+  let count = 0
+  for (const [history, fill] of Object.entries(histories)) {
+    for (const [interlude, pass] of Object.entries(interludes)) {
+      for (const least of [30, 6000]) {
+        // Each has its own number of reads, so that none can pass for the one before.
+        const reads = least + count++
+        await open(page)
+        await fill(page, file)
+        await pass(page)
+        await page.paste(scan(reads, "R"))
+        await plot(page)
+          .then(() => expectOneScan(page, reads, "R"))
+          .catch((cause) => assert.fail(`${reads} reads after ${history} and ${interlude}: ${cause}`))
+      }
+    }
+  }
+}
+
+async function checkAfterChoosingDrive(page) {
+  await page.paste("time,lba,size,disk\n0,0,8,sda\n0,0,8,sdb")
+  await plot(page)
+  await focus(page, ".chooser select")
+  await page.paste(scan(30, "R"))
+  await plot(page)
+  await expectOneScan(page, 30, "R")
+}
+
 await withPage(process.env.SITE, async (page, scratch) => {
   const file = join(scratch, "writes.csv")
   await writeFile(file, scan(50, "W"))
   await page.waitFor("#census")
   for (const chord of ["ctrl+v", "shift+insert"]) await checkOnThePage(page, chord)
+  await checkNothingIsCarriedOver(page, file)
+  await checkAfterChoosingDrive(page)
   await checkOneAfterAnother(page, file)
   await checkWhatsKept(page, file)
 })
