@@ -87,7 +87,19 @@ Page tests read back the figures, bars and pixels for a trace that was worked ou
 its download after nine ways of zooming. `test/million.mjs` gives the built page four tables of a
 million lines, and checks it against separate counts. It gives the first one again as five million
 events, beside a second drive, and pastes the last one's download back. `test/pauses.mjs` tries four
-limits on a million requests.
+limits on a million requests. `test/pasting.mjs` pastes with the browser's own clipboard and keys, after
+each way of filling the dialog.
+
+## Pasting
+
+**A paste on the page, or straight into the opened dialog, replaces whatever the dialog held.** Until
+then it keeps the last trace, to be read with other units. A paste with no text empties the open
+dialog, and does nothing on the page.
+
+**Once you've clicked, typed or moved the cursor among the lines, a paste there goes at the cursor.**
+That lasts until the dialog is closed, or its lines are replaced. The right click that opens the
+browser's menu doesn't count. A paste in any other field that has a cursor, such as the latency,
+changes only that field. With the focus anywhere else, it replaces the lines, even if they were edited.
 
 ## Reading blkparse
 

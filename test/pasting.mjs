@@ -2,7 +2,7 @@
 // Pastes into the built page with the browser's own clipboard and keys. A page test can't show what
 // the browser does by itself after a paste's handlers, or where it sends one.
 import assert from "node:assert/strict"
-import { writeFile } from "node:fs/promises"
+import { truncate, writeFile } from "node:fs/promises"
 import { join } from "node:path"
 import { withPage } from "./support/chromium.mjs"
 
@@ -106,6 +106,7 @@ const histories = {
     await page.paste(scan(20, "W"))
     await page.clickWithMouse("textarea")
     await page.paste(scan(6000, "W"))
+    await page.waitFor(".attachment", "and the field's lines")
   },
   async "a long paste at the cursor that's removed"(page) {
     await histories["a long paste at the cursor"](page)
@@ -149,6 +150,26 @@ async function checkNothingIsCarriedOver(page, file) {
   }
 }
 
+async function checkFromTheMenu(page) {
+  await open(page)
+  await page.paste(scan(20, "W"))
+  await page.clickWithMouse("textarea", "right")
+  await page.paste(scan(30, "R"))
+  await plot(page)
+  await expectOneScan(page, 30, "R")
+}
+
+async function checkWhileReadingFile(page, scratch) {
+  const path = join(scratch, "slow.txt")
+  await writeFile(path, "")
+  await truncate(path, 200e6)
+  await open(page)
+  await page.chooseFile(path)
+  await page.paste(scan(40, "R"))
+  await plot(page)
+  await expectOneScan(page, 40, "R")
+}
+
 async function checkAfterChoosingDrive(page) {
   await page.paste("time,lba,size,disk\n0,0,8,sda\n0,0,8,sdb")
   await plot(page)
@@ -166,5 +187,7 @@ await withPage(process.env.SITE, async (page, scratch) => {
   await checkNothingIsCarriedOver(page, file)
   await checkAfterChoosingDrive(page)
   await checkOneAfterAnother(page, file)
+  await checkFromTheMenu(page)
+  await checkWhileReadingFile(page, scratch)
   await checkWhatsKept(page, file)
 })

@@ -53,11 +53,7 @@ view Page() {
 }
 
 fn take_paste(event: TextEvent) {
-  if not event.in_text_field and not event.text.is_blank() {
-    // Or else the browser would paste it again, into the field that's about to get the focus.
-    event.prevent_default()
-    paste_dialog.show_with_text(event.text)
-  }
+  if not event.text.is_blank() { paste_dialog.take_unless_in_field(event) }
 }
 
 view Masthead() {

@@ -124,6 +124,42 @@ test "a paste of any length replaces just what's selected in the field" {
   expect tab.texts(css("#blocks dd"))[0] == blocks
 }
 
+test "a paste replaces the last trace, unless a key has typed or moved among its lines" {
+  set_time_limit(2m)
+  (key, is_kept) = each(
+    ("#", true),
+    ("enter", true),
+    ("tab", true),
+    ("right", true),
+    ("shift", false),
+    ("escape", false),
+    ("ctrl+c", false),
+  )
+
+  tab = open_page()
+  plot_text(tab, "0 0 8\n")
+  tab.click("Paste requests")
+  tab.press(key)
+  tab.paste("Lines of requests", "5 8 8")
+  lines = tab.value("Lines of requests")
+  expect lines.ends_with("5 8 8") and lines.starts_with("0 0 8") == is_kept
+}
+
+test "a paste with no text doesn't leave the last trace to be plotted in its place" {
+  tab = open_page()
+  plot_text(tab, "0 0 8")
+  tab.click("Paste requests")
+  expect not tab.is_disabled("Plot them")
+  tab.paste("Lines of requests", "")
+  expect tab.is_disabled("Plot them")
+}
+
+test "lines that the field shows apart are read apart" {
+  tab = open_page()
+  plot_text(tab, "0 0 8\r5 8 8\r\n9 16 8")
+  expect headline(tab) == "Pasted requests: 3 requests in 209 µs"
+}
+
 test "a file can be dropped on the page, if it's text" {
   tab = open_page()
   tab.add_file("trace.bin", "application/octet-stream", [0xff, 0xfe, 0xff])

@@ -92,7 +92,7 @@ async function openPage(sendToBrowser, url) {
     select: (selector, value) =>
       run(`${all(selector)}.slice(0, 1).forEach(it => {
         it.value = ${JSON.stringify(value)}
-        it.dispatchEvent(new Event("change", { bubbles: true }))
+        for (const type of ["input", "change"]) it.dispatchEvent(new Event(type, { bubbles: true }))
       })`),
     type: (selector, text) =>
       run(`${all(selector)}.slice(0, 1).forEach(it => {
@@ -102,6 +102,7 @@ async function openPage(sendToBrowser, url) {
     // Unlike `click`, this moves the focus and the cursor. It aims near the bottom right corner.
     async clickWithMouse(selector, button = "left") {
       await this.waitFor(selector)
+      await run(`${all(selector)}[0].scrollIntoView({ block: "end" })`)
       const box = (await run(`${all(selector)}[0].getBoundingClientRect().toJSON()`)).value
       const place = { x: box.right - 25, y: box.bottom - Math.min(25, box.height / 2) }
       for (const type of ["mousePressed", "mouseReleased"]) {

@@ -13,6 +13,9 @@ const most_bytes_in_field = 100_000
 
 const byte_order_mark_size = 3
 
+// Pasting from the mouse's menu takes a press of this button, which doesn't count as a click.
+const menu_button = 2
+
 const example =
   "time,address,length,op,latency\n0,2048,8,W,180\n35,917504,256,R,420\n60,2056,8,W,175"
 
@@ -29,14 +32,28 @@ var size_unit = Assumptions {}.size_unit
 var usual_latency: Microseconds? = Assumptions {}.latency / microsecond
 var problem: Text? = none
 
-pub fn show() { (@is_open, @problem) = (true, none) }
+// Whether the lines in the field have been clicked or typed among. Until then, a paste replaces
+// them.
+var is_editing = false
 
-pub fn show_with_text(text: Str) {
+pub fn show() { (@is_open, @problem, @is_editing) = (true, none, false) }
+
+// This goes by the cursor, since a select counts as a text field but can't be pasted into.
+pub fn take_unless_in_field(event: TextEvent) {
+  if event.selection is none { take_as_trace(event) }
+}
+
+// The paste replaces whatever the dialog holds, or is about to.
+fn take_as_trace(event: TextEvent) {
+  // Or else the browser would paste it again, into the field.
+  event.prevent_default()
+  show_with_file.stop()
   show()
-  if text.size > most_bytes_in_field {
-    @attachment = Attachment { name: "Pasted requests", text }
+  if event.text.size > most_bytes_in_field {
+    @attachment = Attachment { name: "Pasted requests", text: event.text }
   } else {
-    (@typed, @attachment) = (text, none)
+    // The field shows a carriage return as the end of a line, so it has to be read as one.
+    (@typed, @attachment) = (event.text.replace("\r\n", "\n").replace("\r", "\n"), none)
   }
 }
 
@@ -79,7 +96,13 @@ pub view PasteDialog() {
 
   is_ready = @usual_latency is not none and (@attachment is not none or not @typed.is_blank())
 
-  <dialog.Dialog class="roomy" aria-label="Your requests" on.close={@is_open = false}>
+  // The page doesn't hear a paste in a dialog.
+  <dialog.Dialog
+    class="roomy"
+    aria-label="Your requests"
+    on.close={@is_open = false}
+    on.paste={take_unless_in_field(event)}
+  >
     <form on.submit={submit()}>
       <h2>"Your requests"</h2>
       <p class="muted">
@@ -116,7 +139,15 @@ fn with_pasted(field: Str, text: Str, selection: (Int, Int)) -> Text {
 
 expect with_pasted("0 0 8 W 5", "1 8 8\n", (9, 9)) == "0 0 8 W 5\n1 8 8"
 
+fn moves_cursor(key: Str) -> Bool {
+  key.starts_with("Arrow") or key is "Home" | "End" | "PageUp" | "PageDown"
+}
+
 view Lines() {
+  fn take_paste(event: TextEvent, field: Str) {
+    if @is_editing { divert_if_long(event, field) } else { take_as_trace(event) }
+  }
+
   fn divert_if_long(event: TextEvent, field: Str) {
     if event.text.size <= most_bytes_in_field { return }
     event.prevent_default()
@@ -124,7 +155,7 @@ view Lines() {
     has_more = selection.1 - selection.0 < field.size
     name = if has_more { "Pasted requests and the field's lines" } else { "Pasted requests" }
     @attachment = Attachment { name, text: with_pasted(field, event.text, selection) }
-    @problem = none
+    (@problem, @is_editing) = (none, false)
   }
 
   if @attachment is some(attachment) {
@@ -142,7 +173,10 @@ view Lines() {
       autofocus
       placeholder={example}
       value={edit @typed}
-      on.paste={divert_if_long(event, value)}
+      on.paste={take_paste(event, value)}
+      on.input={@is_editing = true}
+      on.mousedown={if event.button != menu_button { @is_editing = true }}
+      on.keydown={if moves_cursor(event.key) { @is_editing = true }}
       on.keydown.escape={event.prevent_default()}
     />
   }
