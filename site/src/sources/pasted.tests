@@ -117,6 +117,33 @@ test "a line that stops early is refused if a tab, a comma or a semicolon follow
 expect problem_with("#,time,lba,size,op,disk\n0,1000,8,W,D")
   == "Line 2 has 5 fields, but the header has 6."
 
+test "a line that stops early is refused under an untitled column, or a comment's label" {
+  header = each(
+    "time_us\t\tlba\tblocks\tlatency_us",
+    "\ttime\tlba\tsize\tlatency",
+    "#fields\tts\tlba\tsize\tlatency",
+  )
+
+  expect problem_with("{header}\n0\t1000\t8\t50") == "Line 2 has 4 fields, but the header has 5."
+}
+
+// Read as they stand, these two drives would be one.
+expect problem_with("time\tlba\tsize\t\tdisk\n0\t1000\t8\tsda\n10\t1000\t8\tsdb")
+  == "Line 2 has 4 fields, but the header has 5."
+
+test "a line that has each title's field, or lacks only the last ones, is still read" {
+  text = each(
+    ",time,lba,size,latency\n1,0,1000,8,50",
+    "time,lba,size,\n0,1000,8",
+    "time,lba,size,op,note\n0,1000,8,W",
+    "# time,lba,size,op,latency\n0,1000,8",
+    "#id,time,lba,size\n1,0,1000,8",
+    "#disk,time,lba,size,op\nsda,0,1000,8",
+  )
+
+  expect requests_in(text).map(request => (request.address, request.length)) == [(1000, 8)]
+}
+
 test "a line may still stop early under any other header" {
   text = each(",time,lba,size,latency\n1,0,16,8", "#time,lba,size,latency\n0,16,8")
   expect requests_in(text).map(request => (request.address, request.length)) == [(16, 8)]
