@@ -133,3 +133,24 @@ test "a header in a comment accepts and refuses just what an ordinary one does" 
   text = "{titles_of(table, separator)}\n{values_of(table, separator)}"
   expect requests_in("#{text}") == requests_in(text)
 }
+
+test "what only lines up or labels a header never moves a value to another title" (seed: u32) {
+  var rng = random.new(seed)
+  separator = each(",", ";", "\t", " ")
+  table = draw_table(edit rng)
+  var padded = copy table
+  for _ in 0..rng.below(3) {
+    padded.insert(rng.below(padded.size), Entry { title: pick(edit rng, ["", " "]), value: "5" })
+  }
+
+  marks = each("", "#", "# ")
+  if not marks.is_empty() and rng.below(2) == 0 {
+    padded.insert(0, Entry { title: pick(edit rng, ["fields", "Columns:"]), value: "5" })
+  }
+
+  header = marks + titles_of(padded, separator)
+  expect (requests_in("{header}\n{values_of(table, separator)}") else [meant]) == [meant]
+  if separator != " " {
+    expect requests_in("{header}\n{values_of(padded, separator)}") == [meant]
+  }
+}
