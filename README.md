@@ -171,7 +171,25 @@ is the header, under all the usual rules. Every other comment is ignored. That s
   word, and so are its units. So is one with a field that starts with a digit.
 - Prose that has all three, such as `# time then address then length`, is taken for a header.
 - Only the `#`s are removed. A comma, a tab or a semicolon straight after them ends a first column with
-  no title, and a line that stops early under such a header is refused, since it may lack that column.
+  no title, and a label such as `#fields` is a first column's title.
+
+**Under a header, a line needs a field for each column.** It may run on if the only unknown columns are
+the last. It may stop early, and is then taken to lack its last columns, except under these headers,
+where it's refused by its number:
+
+- One with an untitled column anywhere before its last title, as when tabs line the titles up.
+- One in a comment whose first title isn't known, such as `#fields`. A drive's title is known.
+- One that has an unknown column, if spaces separate its titles or the line's fields. Here, and for
+  running on, a drive's column counts as unknown.
+
+Columns can still be misread without a word, since fields are only counted:
+
+- A line may lack a column that isn't its last. Under `time,pid,lba,size,latency`, or a label that isn't
+  in a comment, as in `fields,time,lba,size,latency`, `0,1000,8,50` is 50 blocks at address 8.
+- An extra field, even an empty one at the end, can make up for a missing one. Under
+  `time,,lba,size,latency`, `0,1000,8,50,` is misread in the same way.
+- A first column that the header leaves out, such as row numbers, is read under the first title if the
+  last column is a remark, since the line seems to run on.
 
 **A download has an empty field for each latency or operation that was assumed.** It keeps all those
 that the trace gave, including a latency of 0, one from a completion time, and one that equals the
@@ -259,11 +277,7 @@ That stops in three places:
   figures say so. Flushes, trims and empty requests are counted and left out. Any other line that
   can't be read refuses the whole paste, and so does a carriage return in the middle of a line, or an
   operation such as "reset".
-- **Under a header,** a line needs a field for each title, or the paste is refused. It may stop early,
-  unless spaces separate the columns and some are unknown, or the header starts with `#` and then a
-  tab, a comma or a semicolon. It may run on if the only unknown columns are the last. For both of
-  those, a drive's column counts as unknown. Quotes keep a comma, tab or semicolon in its field, but
-  not a space.
+- **Quotes** keep a comma, tab or semicolon in its field, but not a space.
 - **Blocks** are 512 bytes, and a request in bytes takes in each one that it touches. Time is counted
   from the first request, to the nanosecond, for up to 52 days.
 - **The list** has the 10,000 largest streams. All are drawn and counted, but with hundreds of

@@ -23,8 +23,9 @@ pub type Columns {
 
 pub data DriveColumn { position: Size, title: Text }
 
-// If a comment's # is followed by a tab, a comma or a semicolon, that may end a column with no
-// title, or may just set the titles off. Only a line that has every field shows that it's a column.
+// A gap before a title may be a column, or may just line the titles up. A comment's first word may
+// be a column's title, or just a label. Only a line that has every field shows that they're
+// columns.
 pub data Header { titles: Size, is_spaced: Bool, needs_every_field: Bool }
 
 pub fn Columns.get(self, role: Role) -> Column? { @by_role[Int(role)] }
@@ -106,8 +107,9 @@ pub fn Columns.from_header(
     }
   }
 
+  last_title = titles.find_last_where(title => not title.is_blank()) else 0
   needs_every_field =
-    is_comment and line.bytes.first_where(byte => byte != ' ') is some('\t' | ',' | ';')
+    titles[..last_title].any(title => title.is_blank()) or (is_comment and remarks.first() == 0)
   header = Header { titles: titles.size, is_spaced: fields.are_spaced(line), needs_every_field }
   Columns { by_role, header, drives, remarks }
 }

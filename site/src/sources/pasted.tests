@@ -127,6 +127,9 @@ test "a line that stops early is refused under an untitled column, or a comment'
   expect problem_with("{header}\n0\t1000\t8\t50") == "Line 2 has 4 fields, but the header has 5."
 }
 
+expect problem_with(",time,lba,size,latency\n1,0,16,8")
+  == "Line 2 has 4 fields, but the header has 5."
+
 // Read as they stand, these two drives would be one.
 expect problem_with("time\tlba\tsize\t\tdisk\n0\t1000\t8\tsda\n10\t1000\t8\tsdb")
   == "Line 2 has 4 fields, but the header has 5."
@@ -145,7 +148,7 @@ test "a line that has each title's field, or lacks only the last ones, is still 
 }
 
 test "a line may still stop early under any other header" {
-  text = each(",time,lba,size,latency\n1,0,16,8", "#time,lba,size,latency\n0,16,8")
+  text = each("id,time,lba,size,latency\n1,0,16,8", "#time,lba,size,latency\n0,16,8")
   expect requests_in(text).map(request => (request.address, request.length)) == [(16, 8)]
 }
 

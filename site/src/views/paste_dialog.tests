@@ -39,6 +39,15 @@ test "a comment is ignored above an ordinary header, below a request, or if it's
   }
 }
 
+test "a short line under a header that's lined up with tabs is refused, and the plot stays" {
+  tab = open_page()
+  plot_text(tab, "0,0,8\n5,8,8")
+  plot_text(tab, "time_us\t\tlba\tblocks\tlatency_us\n0\t1000\t8\t50")
+  expect tab.texts(css("[role=alert]")) == ["Line 2 has 4 fields, but the header has 5."]
+  tab.click("Close")
+  expect figures(tab) == ["2", "16"]
+}
+
 fn two_writes_under(title: Str) -> Text {
   "time_ms,{title},op,lba,blocks,latency_ms\n0,sda,W,100,8,2\n1,sdb,W,100,8,2"
 }
