@@ -1,0 +1,54 @@
+#!/usr/bin/env node
+// Asks the built page for long streams, in scans whose stretches are nearly all too short.
+import assert from "node:assert/strict"
+import { writeFile } from "node:fs/promises"
+import { join } from "node:path"
+import { withPage } from "./support/chromium.mjs"
+import { submitFile } from "./support/plotting.mjs"
+
+// This is twice what's promised, since the other scripts run at the same time.
+const secondsPerRequest = 60 / 1_000_000
+
+// The lines for `count` turns, of which 1% are missing at random.
+function lossy(count, line) {
+  let state = 1
+  const isKept = () => (state = (state * 16807) % 2147483647) % 100 !== 0
+  return Array.from({ length: count }, (_, i) => line(i)).filter(isKept)
+}
+
+const sequential = (i) => `${100 * i},${8 * i},8,R,50`
+
+async function plotLines(page, scratch, name, lines) {
+  const path = join(scratch, name)
+  await writeFile(path, lines.join("\n"))
+  await submitFile(page, path)
+  await page.waitFor(".masthead p", `${name}: ${lines.length.toLocaleString("en-US")} requests`)
+  await page.waitFor("#census")
+}
+
+async function askFor(page, steps, count) {
+  await page.click(".streams header > button:last-child")
+  await page.waitFor("#min-steps")
+  await page.type("#min-steps", `${steps}`)
+  const start = performance.now()
+  await page.click("dialog .primary")
+  await page.waitFor(".streams header p", `takes ${steps} steps`)
+  await page.waitFor("#census")
+  const seconds = (performance.now() - start) / 1000
+  const outcome = `${await page.texts(".masthead p")}, ${steps} steps: ${seconds.toFixed(1)} s`
+  console.log(outcome)
+  assert.ok(seconds < count * secondsPerRequest, outcome)
+}
+
+await withPage(process.env.SITE, async (page, scratch) => {
+  await page.waitFor("#census")
+  await plotLines(page, scratch, "scan.csv", lossy(100_000, sequential))
+  for (const [steps, share, ...largest] of [
+    [500, "17.4%", "every 24 blocks", "reads", "763"],
+    [1000, "3.2%", "every 352 blocks", "reads", "1,152"],
+  ]) {
+    await askFor(page, steps, 100_000)
+    assert.equal((await page.texts("#census dd"))[1], share)
+    assert.deepEqual((await page.texts(".stream-table tbody td")).slice(1, 4), largest)
+  }
+})
