@@ -18,6 +18,13 @@ function lossy(count, line) {
 
 const sequential = (i) => `${100 * i},${8 * i},8,R,50`
 
+const otherShapes = {
+  "strided.csv": (i) => `${i},${100 * i},8,W`,
+  "readers.csv": (i) => `${i},${8 * (i >> 1) + 1e9 * (i % 2)},8,R`,
+  "twice.csv": (i) => `${i},${8 * (i % 50_000)},8,R`,
+  "copy.csv": (i) => `${i},${8 * (i >> 1)},8,${"RW"[i % 2]}`,
+}
+
 async function plotLines(page, scratch, name, lines) {
   const path = join(scratch, name)
   await writeFile(path, lines.join("\n"))
@@ -51,4 +58,14 @@ await withPage(process.env.SITE, async (page, scratch) => {
     assert.equal((await page.texts("#census dd"))[1], share)
     assert.deepEqual((await page.texts(".stream-table tbody td")).slice(1, 4), largest)
   }
+
+  for (const [name, line] of Object.entries(otherShapes)) {
+    await askFor(page, 8, 100_000)
+    await plotLines(page, scratch, name, lossy(100_000, line))
+    for (const steps of [300, 1000]) await askFor(page, steps, 100_000)
+  }
+
+  await askFor(page, 8, 100_000)
+  await plotLines(page, scratch, "million.csv", lossy(1_000_000, sequential))
+  await askFor(page, 1000, 1_000_000)
 })
