@@ -88,7 +88,8 @@ its download after nine ways of zooming. `test/million.mjs` gives the built page
 million lines, and checks it against separate counts. It gives the first one again as five million
 events, beside a second drive, and pastes the last one's download back. `test/pauses.mjs` tries four
 limits on a million requests. `test/pasting.mjs` pastes with the browser's own clipboard and keys, after
-each way of filling the dialog.
+each way of filling the dialog. `test/steps.mjs` times the search for long streams in scans with gaps.
+The starts that it rules out to save time are compared with a slow, plain count of their steps.
 
 ## Pasting
 
@@ -292,13 +293,26 @@ lemmas in `rules/proofs/`.
 
 On the machine where this was last measured, a million requests load in 1 to 3 seconds. As blkparse
 output with five events each, which is about 400 MB, they take 6 to 8, or 16 if some of its text isn't
-ASCII. Choosing a drive searches it afresh, which takes 1.5 seconds for a million requests. The worst
-traces tried take 9 to 21: those that are all in one small hot region or loop over a few addresses,
-and a scan with 30% missing. With a reach of 4,096, such a loop takes 11 seconds for just 50,000
+ASCII. Choosing a drive searches it afresh, which takes 1.5 seconds for a million requests. Under the
+usual rule, the worst traces tried take 9 to 37: those that are all in one small hot region or loop over
+a few addresses, and a scan with 30% missing. With a reach of 4,096, such a loop takes 11 seconds for just 50,000
 requests, and only a reload stops a search. A million comments above a trace with no header take 5
 seconds, since each is tried as one. A limit on pauses that leaves all of a million-request scan random
 takes 3 to 5. Redrawing a million requests takes 0.1 seconds, and the last picture is stretched
 meanwhile.
+
+**More steps in a row are slower,** where a trace has many runs that fall short. The search shares its
+work among runs of one stride, so it's slowest where they have many different strides. These are for a
+million requests, in seconds:
+
+| Trace | 8 steps | 100 steps | 1,000 steps |
+|-|-|-|-|
+| A scan with 1% missing (6 with 250 steps, and 9 with 500) | 1 | 1 | 10 to 15 |
+| The same, with a reach of 4,096 | | | 180 |
+| A scan with 5% missing | 1 | 18 | 16 |
+| A scan with 30% missing | 9 | 31 | 33 |
+| A hot region that drifts upward | 22 to 37 | 30 | 47 |
+| A hundred scans with 1% missing, each at its own stride | 2 | 3 | 180 |
 
 It uses Stet's look, data table, panes, gestures, code field, uploads, icons, dialogs, tooltips and
 shortcuts. It leaves extra/zoomable, which scales a picture equally both ways, since here each axis

@@ -41,7 +41,7 @@ pub fn Rule.fits(self, pattern: Pattern, last: Request, next: Request) -> Bool {
   is_in_place and next.operation == last.operation and @allows_pause(next.time - last.time)
 }
 
-fn Rule.allows_pause(self, pause: Int) -> Bool {
+pub fn Rule.allows_pause(self, pause: Int) -> Bool {
   if @max_pause is some(limit) { pause <= limit } else { true }
 }
 
@@ -102,6 +102,15 @@ pub fn Partition.new(take requests: List<Request>, rule: Rule) -> Partition {
 }
 
 pub fn Partition.is_random(self, position: Size) -> Bool { @owners[position] is none }
+
+pub fn Partition.random_positions(self) -> List<Size> {
+  var positions = List<Size>()
+  for position, owner in @owners {
+    if owner is none { positions.push(position) }
+  }
+
+  positions
+}
 
 // Adds the stream, unless it breaks the rule or wants a request that another stream has.
 pub fn Partition.declare(edit self, stream: Stream) -> Bool {

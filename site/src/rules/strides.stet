@@ -1,5 +1,6 @@
 // Finding streams in which each request starts a fixed distance beyond the last one's start.
 import ./doubts { Doubts }
+import ./openings { Openings }
 import ./runs { Addresses, longest_by_chance }
 import ./span { Span }
 import ./streams { Distance, Partition, Stream }
@@ -32,13 +33,13 @@ fn search_in_rounds(edit partition: Partition, addresses: Addresses) {
   var doubts = Doubts(partition.requests.size)
   for round in 0..=round_of(partition.rule.max_stride) {
     if not due.has(round) { continue }
-    starts = random_positions(partition)
-    var upcoming = Upcoming(partition.requests, starts)
+    starts = partition.random_positions()
+    var upcoming = Upcoming(partition.requests, starts), openings = Openings()
     for start in starts {
       upcoming.pass(partition.requests[start].address, start)
       if due[start] != round or not partition.is_random(start) { continue }
       search = Search { partition, addresses, upcoming }
-      match search.stream_from(start, round, edit doubts) {
+      match search.stream_from(start, round, edit doubts, edit openings) {
         some(stream) => _ = partition.declare(stream)
         none => due[start] = search.next_round(start, round, doubts)
       }
@@ -50,21 +51,20 @@ fn round_of(stride: Int) -> Int { stride.bit_width() }
 
 fn strides_in(round: Int) -> Span { Span { from: max((1 << round) / 2, 1), to: 1 << round } }
 
-fn random_positions(partition: Partition) -> List<Size> {
-  var positions = List<Size>()
-  for position, owner in partition.owners {
-    if owner is none { positions.push(position) }
-  }
-
-  positions
-}
-
 type Search { partition: read Partition, addresses: read Addresses, upcoming: read Upcoming }
 
 // The stream that `start` leads to in this round. A run that's refused is added to the doubts.
-fn Search.stream_from(self, start: Size, round: Int, edit doubts: Doubts) -> Stream? {
+fn Search.stream_from(
+  self,
+  start: Size,
+  round: Int,
+  edit doubts: Doubts,
+  edit openings: Openings,
+) -> Stream? {
   seconds = @seconds_after(start, doubts)
-  (second, stride) = try @first_step(start, seconds, strides_in(round), @partition.rule.min_steps)
+  (second, stride) = try @first_step(start, seconds, strides_in(round), (next, distance) => {
+    @opens_stream(start, next, distance, edit openings)
+  })
 
   // Judging a run by its opening limits the work that's wasted if it's refused.
   opening = [start] + @run_from(second, stride, longest_by_chance)
@@ -80,6 +80,25 @@ fn Search.stream_from(self, start: Size, round: Int, edit doubts: Doubts) -> Str
   Stream { pattern: :strided(stride), members: if is_extended { whole } else { members } }
 }
 
+// Whether a stride that has taken one step, from `start` to `second`, takes enough for a stream.
+fn Search.opens_stream(
+  self,
+  start: Size,
+  second: Size,
+  stride: Distance,
+  edit openings: Openings,
+) -> Bool {
+  if openings.rule_out(start, stride) { return false }
+  steps = @steps_taken(second, stride, u16(@partition.rule.min_steps))
+
+  // A run that ends within the preview costs too little to keep track of.
+  if most_steps_previewed <= steps < @partition.rule.min_steps {
+    openings.add_waste(@partition, stride, steps)
+  }
+
+  steps == @partition.rule.min_steps
+}
+
 fn Search.is_doubtful(self, members: [Size], doubts: Doubts) -> Bool {
   doubts.explain(@partition, members) or runs.is_by_chance(@partition, @addresses, members)
 }
@@ -87,12 +106,17 @@ fn Search.is_doubtful(self, members: [Size], doubts: Doubts) -> Bool {
 // The first round after this one that has a promising stride from `start`. Most random requests
 // have none, and so are searched only once.
 fn Search.next_round(self, start: Size, round: Int, doubts: Doubts) -> Int? {
-  steps = min(@partition.rule.min_steps, most_steps_previewed)
+  steps = u16(min(@partition.rule.min_steps, most_steps_previewed))
   finest = strides_in(round).to
   var strides = Span { from: finest, to: max(finest, @partition.rule.max_stride + 1) }
   var seconds = @seconds_after(start, doubts)
   var soonest: Int? = none
-  while @first_step(start, seconds, strides, steps) is some((second, stride)) {
+  while @first_step(
+    start,
+    seconds,
+    strides,
+    (next, distance) => @steps_taken(next, distance, steps) == steps,
+  ) is some((second, stride)) {
     soonest = round_of(stride)
     seconds.from = second + 1
     strides.to = strides_in(round_of(stride)).from
@@ -108,12 +132,17 @@ fn Search.seconds_after(self, start: Size, doubts: Doubts) -> Span {
 }
 
 // Tries each of `seconds` as a stream's second request, soonest first. Returns the first whose
-// stride is one of `strides` and lasts for this many steps, along with that stride.
-fn Search.first_step(self, start: Size, seconds: Span, strides: Span, steps: Int) -> (Size, Int)? {
+// stride is one of `strides` and lasts, along with that stride.
+fn Search.first_step(
+  self,
+  start: Size,
+  seconds: Span,
+  strides: Span,
+  lasts: fn(Size, Distance) -> Bool,
+) -> (Size, Int)? {
   if strides.size() == 0 { return none }
   (requests, rule) = (@partition.requests[..], @partition.rule)
   first = requests[start]
-  steps_left = u16(steps - 1)
   chosen = try @addresses.find_near(
     seconds.from - 1,
     seconds.size(),
@@ -124,30 +153,32 @@ fn Search.first_step(self, start: Size, seconds: Span, strides: Span, steps: Int
       @partition.is_random(second)
         and strides.has(stride)
         and rule.fits(:strided(stride), first, requests[second])
-        and @goes_on(second, stride, steps_left)
+        and lasts(second, stride)
     },
   )
 
   (chosen, requests[chosen].address - first.address)
 }
 
-// Whether a stride that has taken one step, to `second`, takes this many more. This is the search's
-// busiest loop, and the narrow types spare it some tests for overflow.
-fn Search.goes_on(self, second: Size, stride: Distance, steps: u16) -> Bool {
+// How many of the wanted steps a stride takes, counting its first, to `second`. It may stop at 1 if
+// it can't take them all. This is the search's busiest loop, and the narrow types spare it some
+// tests for overflow.
+fn Search.steps_taken(self, second: Size, stride: Distance, wanted: u16) -> u16 {
   (requests, rule) = (@partition.requests[..], @partition.rule)
 
   // In a busy region most strides take a few steps by luck, so it's quicker to try the last first.
-  goal = requests[second].address + steps * stride
-  if @upcoming.find(goal, second + steps * rule.reach, _ => true) is none { return false }
+  left = wanted - 1
+  goal = requests[second].address + left * stride
+  if @upcoming.find(goal, second + left * rule.reach, _ => true) is none { return 1 }
 
   var position = second
-  for _ in 0..steps {
+  for taken in 1..wanted {
     position = @upcoming.find(requests[position].address + stride, position + rule.reach, next => {
       rule.allows_step(requests, :strided(stride), position, next) and @partition.is_random(next)
-    }) else return false
+    }) else return taken
   }
 
-  true
+  wanted
 }
 
 // This scans for each step, since the index gets slower the further a run is from where it started.

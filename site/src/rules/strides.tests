@@ -149,6 +149,20 @@ test "a stretch with enough steps is one whole stream, and no multiple has any o
   }
 }
 
+test "runs that are just too short don't hide a stretch that has enough steps" (seed: u32) {
+  var rng = random.new(seed)
+  rule = Rule { ..draw_rule(edit rng, each(false, true)), min_steps: rng.between(9, 30) }
+  requests = scan(200, without: List.filled_by(rng.between(5, 25), _ => rng.below(200)), pace: 2)
+  partition = untangle(requests, rule)
+  for stride in 64..=min(rule.max_stride, 1500) by 64 {
+    for members in stretches(partition, stride) {
+      if members.size > rule.min_steps {
+        expect partition.streams.has(Stream { pattern: :strided(stride), members })
+      }
+    }
+  }
+}
+
 // Up to four scans that keep meeting at the same addresses, as they cross, follow and overtake.
 fn meeting_scans(edit rng: Rng) -> List<Request> {
   var requests = List<Request>()

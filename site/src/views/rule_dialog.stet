@@ -41,7 +41,10 @@ pub view RuleDialog(on.close) {
         <label>
           "Steps in a row"
           <input id="min-steps" inputmode="numeric" required value={edit @min_steps}/>
-          <small>"From 2 to 1,000. With only a few, chance makes streams too."</small>
+          <small>
+            "From 2 to 1,000. With only a few, chance makes streams too. More steps are slower, and "
+            "can take minutes."
+          </small>
         </label>
         <label>
           "Reach, in requests"

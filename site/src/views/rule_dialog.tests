@@ -30,6 +30,12 @@ test "each part of the rule has its effect, and lasts into the next trace" {
   expect tab.is_visible("3 in 1 stream")
 }
 
+test "the dialog warns that more steps are slower" {
+  tab = open_known_trace()
+  tab.click("Change the rule")
+  expect tab.has_text(css("#min-steps + small"), "More steps are slower")
+}
+
 test "a rule that's out of range or canceled changes nothing" {
   tab = open_known_trace()
   tab.click("Change the rule")
