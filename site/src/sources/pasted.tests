@@ -84,6 +84,24 @@ test "a separator in quotes doesn't move the columns after it" {
   expect requests_in("op,latency,time,tags,pid,lba,size\nR,1.5,7,\"web,db\",77,16,8") == [one_read]
 }
 
+test "a quoted field may have a separator that its table doesn't use" {
+  text = each(
+    "time,lba,size,op,note\n0,1000,8,W,\"retry; slow\"",
+    "time,lba,size,op,note\n0,1000,8,W,\"retry\tslow\"",
+    "time;lba;size;op;note\n0;1000;8;W;\"retry\tslow\"",
+    "time,lba,size,op,\"note; free\"\n0,1000,8,W,ok",
+  )
+
+  expect requests_in(text)
+    == [Request { time: 0, address: 1000, length: 8, latency: 200_000, is_latency_assumed: true }]
+}
+
+test "a drive's name may have one too" {
+  text = "time,lba,size,op,disk\n0,1000,8,W,\"a;1\"\n10,1000,8,W,\"a;2\""
+  expect read(text, Assumptions {}).map(drive => (drive.name, drive.requests.size))
+    == [("a;1", 1), ("a;2", 1)]
+}
+
 test "a line is refused if it can't be told which title each field is under" {
   expect problem_with("time program pid lba size\n0 Web Content 77 16 8")
     == "Line 2 has 6 fields, but the header has 5."
