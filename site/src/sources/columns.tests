@@ -66,6 +66,34 @@ test "any table whose fields can be told apart is read as it was meant" (seed: u
     == [meant]
 }
 
+fn draw_quoted(edit rng: Rng, opening: Str) -> Text {
+  pieces =
+    List.filled_by(rng.below(6), _ => pick(edit rng, [",", ";", "\t", " ", "\"\"", "5", "#"]))
+  "\"{opening}{pieces.join("")}\""
+}
+
+test "what's in quotes never changes what's read, in a remark or its title" (seed: u32) {
+  var rng = random.new(seed), table = draw_table(edit rng)
+  for _ in 0..rng.between(1, 3) {
+    remark = Entry { title: draw_quoted(edit rng, "note"), value: draw_quoted(edit rng, "") }
+    table = with_entry(table, remark, edit rng)
+  }
+
+  table = with_entry(table, Entry { title: "bay", value: each("5", "5\"") }, edit rng)
+  separator = each(",", ", ", ";", "\t", " ")
+  text = "{each("", "# ")}{titles_of(table, separator)}\n{values_of(table, separator)}"
+  expect requests_in(text + pick(edit rng, ["", "\r\n"])) == [meant]
+}
+
+test "a quoted remark that goes on to more lines never makes a request of one" (seed: u32) {
+  var rng = random.new(seed)
+  (table, separator) = (draw_table(edit rng), each(",", ";", "\t", " "))
+  line = values_of(table, separator) + separator
+  ending = draw_quoted(edit rng, "\n{line}x".repeat(each(1, 2)))
+  text = "{titles_of(table, separator)}{separator}note\n{line}{ending}"
+  expect (requests_in(text) else [meant]) == [meant]
+}
+
 test "a title or a value that falls apart never changes what's read" (seed: u32) {
   var rng = random.new(seed)
   separator = each(",", ";", "\t", " ")
