@@ -278,7 +278,10 @@ That stops in three places:
   figures say so. Flushes, trims and empty requests are counted and left out. Any other line that
   can't be read refuses the whole paste, and so does a carriage return in the middle of a line, or an
   operation such as "reset".
-- **Quotes** keep a comma, tab or semicolon in its field, but not a space.
+- **A line is split** at its tabs, or else its semicolons, commas or spaces, counting only those outside
+  quotes. A quoted field starts with a quote, and doubles any inside it. Where spaces separate the
+  fields, the quotes stay part of the text, so they suit only remarks and drives' names. A quoted field
+  that goes on to a later line refuses the paste, since its lines could pass for requests.
 - **Blocks** are 512 bytes, and a request in bytes takes in each one that it touches. Time is counted
   from the first request, to the nanosecond, for up to 52 days.
 - **The list** has the 10,000 largest streams. All are drawn and counted, but with hundreds of

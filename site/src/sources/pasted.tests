@@ -96,7 +96,20 @@ test "a quoted field may have a separator that its table doesn't use" {
     == [Request { time: 0, address: 1000, length: 8, latency: 200_000, is_latency_assumed: true }]
 }
 
-test "a drive's name may have one too" {
+test "a quote that's never closed hides no separator, and refuses nothing" {
+  text = each(
+    "time note lba size\n0 \"a 16 8\n0 \"b c\" 16 8",
+    "note\ttime\tlba\tsize\nan \"a\t0\t16\t8\nb\t0\t16\t8",
+    "time,lba,size,note\n0,16,8,\"cut of\n0,16,8,\"whole\"",
+  )
+
+  expect requests_in(text).map(request => (request.address, request.length)) == [(16, 8), (16, 8)]
+}
+
+expect problem_with("time,lba,size,note,op\n0,16,8,\"first\n# second\",R")
+  == "Line 3 ends a quoted field that began on line 2."
+
+test "a drive's name may have a separator in quotes" {
   text = "time,lba,size,op,disk\n0,1000,8,W,\"a;1\"\n10,1000,8,W,\"a;2\""
   expect read(text, Assumptions {}).map(drive => (drive.name, drive.requests.size))
     == [("a;1", 1), ("a;2", 1)]
