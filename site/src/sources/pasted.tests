@@ -302,3 +302,14 @@ test "no other word is a read or a write, whatever it starts with" (seed: u32) {
   for _ in 0..rng.below(5) { word.push(u8('a' + rng.below(26))) }
   expect operation_named(word) is none
 }
+
+test "reading a drive's capacity or its log isn't a read of blocks" {
+  drive = only_drive(
+    "time,lba,size,op\n0,0,1,READ CAPACITY(16)\n5,0,1,read_log_ext\n"
+      + "10,8,8,READ(10)\n20,16,8,READ FPDMA QUEUED",
+    Assumptions {},
+  )
+
+  expect drive.requests.map(request => (request.address, request.length)) == [(8, 8), (16, 8)]
+  expect drive.caveats.left_out == 2
+}
