@@ -313,3 +313,12 @@ test "reading a drive's capacity or its log isn't a read of blocks" {
   expect drive.requests.map(request => (request.address, request.length)) == [(8, 8), (16, 8)]
   expect drive.caveats.left_out == 2
 }
+
+test "those two are left out however they're written, and any other read or write is kept" {
+  (verb, noun) =
+    (each("read", "READ", "Write"), each("capacity", "Log", "LOG", "logical", "long", "buffer"))
+  kind = verb + each(" ", "  ", "_", "-", " (", "") + noun + each("", "(16)", " DMA EXT", "_log")
+  drive = only_drive("0,0,8,W\n1,8,8,{kind}", Assumptions {})
+  is_left_out = verb != "Write" and noun is "capacity" | "Log" | "LOG"
+  expect (drive.requests.size, drive.caveats.left_out) == if is_left_out { (1, 1) } else { (2, 0) }
+}
