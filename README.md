@@ -278,6 +278,10 @@ That stops in three places:
   figures say so. Flushes, trims and empty requests are counted and left out. Any other line that
   can't be read refuses the whole paste, and so does a carriage return in the middle of a line, or an
   operation such as "reset".
+- **An operation whose first two words are "read capacity" or "read log"** is left out like a flush.
+  Case and punctuation are as in titles, so `READ CAPACITY(16)`, `read_log_ext` and `ReadCapacity` all
+  are. Any other that starts with "read" or "write" is still taken for one, such as `READ BUFFER`,
+  `ReadLogExt` or `WRITE LOG EXT`.
 - **A line is split** at its tabs, or else its semicolons, commas or spaces, counting only those outside
   quotes. A quoted field starts with a quote, and doubles any inside it. Where spaces separate the
   fields, the quotes stay part of the text, so they suit only remarks and drives' names. A quoted field

@@ -134,7 +134,7 @@ fn is_unit_in_brackets(field: Str) -> Bool {
     and (time_unit_named(name.trim()) is not none or size_unit_named(name.trim()) is not none)
 }
 
-fn to_words(title: Str) -> Text {
+pub fn to_words(title: Str) -> Text {
   var words = title.lower_ascii()
   for mark in "_-()[]".bytes {
     if words.has(mark) { words = words.replace("{Char(mark)}", " ") }

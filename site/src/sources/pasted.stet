@@ -243,9 +243,7 @@ fn Line.read_row(self, columns: Columns, usual_latency: Time) -> Row? {
   }
 
   kind = @field(columns, :operation).lower_ascii()
-  if kind is "d" | "ds" | "discard" | "t" | "trim" | "unmap" | "f" | "ff" | "fn" | "flush" | "n" {
-    return none
-  }
+  if moves_no_blocks(kind) { return none }
 
   if columns.header is some(header) and not columns.line_up_with(@fields, @content) {
     fail @misfit(header)
@@ -265,6 +263,17 @@ fn Line.read_row(self, columns: Columns, usual_latency: Time) -> Row? {
   }
 
   Row { line_number: @number, time, request }
+}
+
+fn moves_no_blocks(kind: Str) -> Bool {
+  if kind is "d" | "ds" | "discard" | "t" | "trim" | "unmap" | "f" | "ff" | "fn" | "flush" | "n" {
+    return true
+  }
+
+  // Taking every line's operation apart would be slow.
+  if not (kind.contains("capacity") or kind.contains("log")) { return false }
+  spaced = columns.to_words(kind)
+  spaced.words().list() is ["read", "capacity" | "log", ..] | ["readcapacity" | "readlog", ..]
 }
 
 fn Line.drive_names(self, columns: Columns) -> List<Text> {
