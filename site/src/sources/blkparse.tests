@@ -92,8 +92,14 @@ test "a line that can't be read refuses the paste, by its number" {
 }
 
 expect problem_with("8,0 0 1 1.2 7 D W 100 + x").contains("sector + blocks")
-expect problem_with("8,0 0 1 1.2 7 C W 100 + 8") == "There are no reads or writes here."
 expect problem_with("0 0 8\n{one_write}").starts_with("Line 2 ")
+
+const no_issues = "This blkparse output has no issue (D) events, and only those are plotted."
+
+expect problem_with("8,0 0 1 1.2 7 C W 100 + 8") == no_issues
+
+expect problem_with("253,0 0 1 0.000000000 1 Q W 0 + 8 [a]\n253,0 0 2 0.001000000 1 C W 0 + 8 [0]")
+  == no_issues
 
 test "a tie goes to the drive whose request is higher, and not its other events" {
   text = "8,0 0 1 0 7 D W 1 + 8\n8,0 0 1 0 7 R W 1 + 8\n8,16 0 1 9 7 D W 1 + 8\n{one_write}"
