@@ -101,6 +101,16 @@ expect problem_with("8,0 0 1 1.2 7 C W 100 + 8") == no_issues
 expect problem_with("253,0 0 1 0.000000000 1 Q W 0 + 8 [a]\n253,0 0 2 0.001000000 1 C W 0 + 8 [0]")
   == no_issues
 
+test "it's said to have no issues just when it has none" (seed: u32) {
+  var rng = random.new(seed)
+  actions = List.filled_by(rng.between(1, 4), _ => pick(edit rng, ["Q", "C", "R", "D"]))
+  lines = actions.map(action => {
+    "8,{rng.below(2)} 0 1 0 7 {action} {pick(edit rng, ["W 0 + 8", "R 0 + 8", "FWS [app]"])}"
+  })
+
+  expect (problem_with(lines.join("\n")) == no_issues) == not actions.has("D")
+}
+
 test "a tie goes to the drive whose request is higher, and not its other events" {
   text = "8,0 0 1 0 7 D W 1 + 8\n8,0 0 1 0 7 R W 1 + 8\n8,16 0 1 9 7 D W 1 + 8\n{one_write}"
   expect drives_in(text).map(drive => drive.name) == ["8,16", "8,0"]
