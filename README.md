@@ -128,7 +128,8 @@ That stops here:
 - Only blkparse's usual format is read. The tables that `-s` prints before the summary are refused.
 - A request that completes in parts is never closed, and each part is a completion with no issue.
 - Of two like requests in flight at once, the later gets the first completion, whichever it was for.
-- A drive that never logs a D, as is usual for a device mapper's, has no requests and isn't listed.
+- A drive that never logs a D, as is usual for a device mapper's, has no requests and isn't listed. Output
+  with no D at all is refused, and the message says so.
 - A broken `sector + blocks` refuses the paste in any event but a message (`m`), even one that doesn't
   matter. So does a D, C or R with blocks and both R and W. A D that's cut off before its `+` can't be
   told from one that moves no data, and is counted as left out.

@@ -74,6 +74,12 @@ pub fn read(text: Str, usual_latency: Time) -> Reading fails Unreadable {
     left_out += withdrawn
   }
 
+  if left_out == 0 and parts.all(part => part.rows.is_empty()) {
+    fail Unreadable {
+      message: "This blkparse output has no issue (D) events, and only those are plotted.",
+    }
+  }
+
   Reading { parts, left_out }
 }
 
