@@ -182,6 +182,17 @@ test "the page fits a phone" {
   expect tab.bounding_box(css(".field")).height > 250.0
 }
 
+test "the help button shares a row on a phone" {
+  tab = open_page()
+  for width in [360, 390] {
+    tab.resize(width, 800)
+    settle()
+    (help, paste) = (tab.bounding_box("Help"), tab.bounding_box("Paste requests"))
+    expect help.y < paste.y + paste.height and paste.y < help.y + help.height
+    expect not tab.overflows_horizontally(css("html, .masthead"))
+  }
+}
+
 test "no random clicking or typing breaks it" {
   set_time_limit(2m)
   open_page().run_random_steps(60)
