@@ -183,8 +183,10 @@ test "the page fits a phone" {
 }
 
 test "the help button shares a row on a phone" {
+  set_time_limit(2m)
   tab = open_page()
-  for width in [360, 390] {
+  if each(false, true) { plot_text(tab, "time,lba,size,disk\n0,0,8,sda\n0,0,8,sdb") }
+  for width in [320, 344, 360, 375, 390, 412, 430, 600] {
     tab.resize(width, 800)
     settle()
     (help, paste) = (tab.bounding_box("Help"), tab.bounding_box("Paste requests"))
