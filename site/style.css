@@ -49,3 +49,9 @@ dialog.help p { margin: 0.7rem 0 }
   .toolbar .segmented button { padding-inline: 0.45rem }
   .toolbar .segmented svg { display: none }
 }
+
+/* Without their icons, the masthead's buttons fit on one row. */
+@media (width < 26rem) {
+  .masthead > .row > button:not(.icon) { padding-inline: 0.45rem }
+  .masthead > .row > button:not(.icon) svg { display: none }
+}
