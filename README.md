@@ -88,8 +88,8 @@ its download after nine ways of zooming. `test/million.mjs` gives the built page
 million lines, and checks it against separate counts. It gives the first one again as five million
 events, beside a second drive, and pastes the last one's download back. `test/pauses.mjs` tries four
 limits on a million requests. `test/pasting.mjs` pastes with the browser's own clipboard and keys, after
-each way of filling the dialog. `test/steps.mjs` times the search for long streams in scans with gaps.
-The starts that it rules out to save time are compared with a slow, plain count of their steps.
+six ways of filling the dialog. `test/steps.mjs` times the search for long streams in scans with gaps.
+The starts that the search skips to save time are compared with a slow, plain count of their steps.
 
 ## Pasting
 
@@ -128,8 +128,8 @@ That stops here:
 - Only blkparse's usual format is read. The tables that `-s` prints before the summary are refused.
 - A request that completes in parts is never closed, and each part is a completion with no issue.
 - Of two like requests in flight at once, the later gets the first completion, whichever it was for.
-- A drive that never logs a D, as is usual for a device mapper's, has no requests and isn't listed. Output
-  with no D at all is refused, and the message says so.
+- A drive that never logs a D, as is usual for a device mapper's, has no requests and isn't listed.
+  Output with no D at all is refused, and the message says so.
 - A broken `sector + blocks` refuses the paste in any event but a message (`m`), even one that doesn't
   matter. So does a D, C or R with blocks and both R and W. A D that's cut off before its `+` can't be
   told from one that moves no data, and is counted as left out.
@@ -303,10 +303,10 @@ On the machine where this was last measured, a million requests load in 1 to 3 s
 output with five events each, which is about 400 MB, they take 6 to 8, or 16 if some of its text isn't
 ASCII. Choosing a drive searches it afresh, which takes 1.5 seconds for a million requests. Under the
 usual rule, the worst traces tried take 9 to 37: those that are all in one small hot region or loop over
-a few addresses, and a scan with 30% missing. With a reach of 4,096, such a loop takes 11 seconds for just 50,000
-requests, and only a reload stops a search. A million comments above a trace with no header take 5
-seconds, since each is tried as one. A limit on pauses that leaves all of a million-request scan random
-takes 3 to 5. Redrawing a million requests takes 0.1 seconds, and the last picture is stretched
+a few addresses, and a scan with 30% missing. With a reach of 4,096, such a loop takes 11 seconds for
+just 50,000 requests, and only a reload stops a search. A million comments above a trace with no header
+take 5 seconds, since each is tried as one. A limit on pauses that leaves all of a million-request scan
+random takes 3 to 5. Redrawing a million requests takes 0.1 seconds, and the last picture is stretched
 meanwhile.
 
 **More steps in a row are slower,** where a trace has many runs that fall short. The search shares its
