@@ -102,6 +102,9 @@ That lasts until the dialog is closed, or its lines are replaced. The right clic
 browser's menu doesn't count. A paste in any other field that has a cursor, such as the latency,
 changes only that field. With the focus anywhere else, it replaces the lines, even if they were edited.
 
+**A file has to be UTF-8,** and only the last of several dropped files is read. In a review, a table of
+10 million lines loaded once, and stopped the page when it was loaded again.
+
 ## Reading blkparse
 
     8,0    0    3    5.000100000    697  D  WS 1000 + 8 [my app]
@@ -133,6 +136,7 @@ That stops here:
 - A broken `sector + blocks` refuses the paste in any event but a message (`m`), even one that doesn't
   matter. So does a D, C or R with blocks and both R and W. A D that's cut off before its `+` can't be
   told from one that moves no data, and is counted as left out.
+- blkparse's count of lost events is skipped, with the rest of the summary.
 - Traces that are joined end to end are taken to share one clock.
 - A table whose lines start with those seven fields is taken for blkparse output, even under a header
   in a comment. Under an ordinary header, it's still a table.
@@ -193,6 +197,13 @@ Columns can still be misread without a word, since fields are only counted:
 - A first column that the header leaves out, such as row numbers, is read under the first title if the
   last column is a remark, since the line seems to run on.
 
+Titles and comments can mislead too:
+
+- A unit in one title doesn't carry to its partner, as from `start_time_ns` to `end_time`.
+- The dialog's "bytes" applies even to columns titled `lba` and `blocks`.
+- The first of two titles for one thing wins.
+- A line of data that starts with `#` is a comment, and isn't counted as left out.
+
 **A download has an empty field for each latency or operation that was assumed.** It keeps all those
 that the trace gave, including a latency of 0, one from a completion time, and one that equals the
 assumed value. A generated mixture has no assumed ones. So the whole trace's download, pasted back with
@@ -221,7 +232,8 @@ keeps the other rules too:
 - **A burst may be put down to chance,** as below, even if the uncut stream was too long for that.
   Twelve readers that are two steps apart, in bursts of 100, leave 3% of their requests random.
 - **The search never takes a step that's too slow,** so it doesn't just cut the streams that it finds
-  with no limit. Requests that a slow stream would have taken are free for a quicker one.
+  with no limit. Requests that a slow stream would have taken are free for a quicker one. So a limit
+  can make streams across readers that are evenly spaced.
 
 ## What's put down to chance
 
@@ -240,6 +252,9 @@ together they are, and nor are up to eight in long runs. The check can still be 
   11% of their requests random if they're sequential, and 17% if they're strided. Two leave 0.4%.
 - **Some chance runs get through.** They had about 0.5% of the requests in the worst long-lived hot
   region tried, and 4% in one whose addresses were asked for only two or three times each.
+- **Where addresses drift upward, chance makes far more streams.** They had 49% of the requests for
+  steps of 8, 16 or 24 at random, and 70% for a scan out of a queue of 32. A log that rewrites its last
+  block is listed as many streams.
 
 ## Which stride wins
 
