@@ -1,19 +1,11 @@
 // A limit on pauses ends a stream wherever it waits for longer.
 import random { Rng }
 import ./request { Request, microsecond, millisecond, second }
+import ./samples { scan }
 import ./search { untangle }
 import ./streams { Pattern, Rule, Stream }
 
 const one_millisecond = Rule { max_pause: millisecond }
-
-// Writes of eight blocks, 100 µs apart.
-fn burst(count: Int, start: Int = 0, first: Int = 0, stride: Int = 8) -> List<Request> {
-  List.filled_by(count, i => Request {
-    time: start + 100 * microsecond * i,
-    address: first + stride * i,
-    length: 8,
-  })
-}
 
 fn sizes(requests: [Request], rule: Rule) -> List<Int> {
   untangle(requests, rule).streams.map(stream => stream.members.size)
@@ -21,9 +13,10 @@ fn sizes(requests: [Request], rule: Rule) -> List<Int> {
 
 test "a pause of exactly the limit doesn't cut a stream, and a nanosecond more does" {
   (stride, over) = (each(8, 64), each(0, 1))
-  later = burst(10, start: 1900 * microsecond + over, first: 10 * stride, stride: stride)
+  var later = scan(10, first: 10 * stride, stride: stride, pace: 100, delay: 1900)
+  for edit request in later { request.time += over }
   expected: List<Int> = if over == 0 { [20] } else { [10, 10] }
-  expect sizes(burst(10, stride: stride) + later, one_millisecond) == expected
+  expect sizes(scan(10, stride: stride, pace: 100) + later, one_millisecond) == expected
 }
 
 test "a burst with too few steps is random, wherever it comes" {
@@ -31,7 +24,7 @@ test "a burst with too few steps is random, wherever it comes" {
   var requests = List<Request>()
   for i in 0..3 {
     count = if i == short { 8 } else { 9 }
-    requests += burst(count, start: i * second, first: stride * requests.size, stride: stride)
+    requests += scan(count, first: stride * requests.size, stride: stride, delay: i * 1_000_000)
   }
 
   expect sizes(requests, Rule {}) == [26] and sizes(requests, one_millisecond) == [9, 9]
@@ -41,7 +34,7 @@ test "requests that a slow stream would have taken are free for a quicker one" {
   // Nine passes down the columns of a grid, whose rows are sequential.
   var requests = List<Request>()
   for i in 0..9 {
-    requests += burst(12, start: i * second, first: 8 * i, stride: 1000)
+    requests += scan(12, first: 8 * i, stride: 1000, delay: i * 1_000_000)
   }
 
   expect sizes(requests, Rule {}) == List.filled(12, 9)
@@ -50,23 +43,23 @@ test "requests that a slow stream would have taken are free for a quicker one" {
 }
 
 test "a stream that never pauses is whole, though it passes where another has stopped" {
-  requests = burst(10) + burst(30, start: second)
+  requests = scan(10, stride: 8) + scan(30, stride: 8, delay: 1_000_000)
   expect sizes(requests, one_millisecond) == [10, 30]
 }
 
-// Up to four scans, each in a region of its own, and each request's scan. Their latencies and their
-// waits are on both sides of the limits that are drawn.
+// Up to four scans, each in a region of its own, and each request's reader. Their latencies and
+// their waits are on both sides of the limits that are drawn.
 fn pausing_scans(edit rng: Rng) -> List<(Request, Pattern, Int)> {
   var drawn = List<(Request, Pattern, Int)>()
-  for scan in 0..rng.between(1, 4) {
+  for reader in 0..rng.between(1, 4) {
     (stride, longest_wait) = ([8, 8, 24, 64][rng.below(4)], rng.between(1, 12))
     pattern = if stride == 8 { Pattern.sequential } else { :strided(stride) }
     var time = 0
     for i in 0..rng.between(1, 60) {
       time += rng.between(0, longest_wait) * microsecond
       latency = rng.below(20) * microsecond
-      address = 1_000_000 * scan + stride * i
-      drawn.push((Request { time, address, length: 8, latency }, pattern, scan))
+      address = 1_000_000 * reader + stride * i
+      drawn.push((Request { time, address, length: 8, latency }, pattern, reader))
     }
   }
 
@@ -78,21 +71,21 @@ test "the streams are just the bursts that have enough steps" (seed: u32) {
   (drawn, limit) = (pausing_scans(edit rng), rng.between(1, 12) * microsecond)
   rule = Rule { min_steps: rng.between(2, 10), max_pause: limit }
 
-  // For each scan, its latest burst and when that last issued a request.
+  // For each reader, its latest burst and when that last issued a request.
   var bursts = List<Stream>(), latest = Map<Int, (Size, Int)>()
-  for position, (request, pattern, scan) in drawn {
+  for position, (request, pattern, reader) in drawn {
     var id = bursts.size
-    if latest.get(scan) is some((last, issued)) and request.time - issued <= limit {
+    if latest.get(reader) is some((last, issued)) and request.time - issued <= limit {
       id = last
     } else {
       bursts.push(Stream { pattern, members: [] })
     }
 
     bursts[id].members.push(position)
-    latest[scan] = (id, request.time)
+    latest[reader] = (id, request.time)
   }
 
-  // As ever, sequential streams are numbered first, and then by where they start.
+  // Sequential streams are numbered first, and then by where they start.
   expected = bursts
     .filter(stream => stream.members.size > rule.min_steps)
     .sorted_by(stream => stream.pattern != :sequential)

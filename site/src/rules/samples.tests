@@ -1,11 +1,29 @@
 // Short ways to write requests in tests.
-import ./request { Address, Operation, Request }
+import ./request { Address, Operation, Request, microsecond }
 
 // Requests of eight blocks at these addresses, a nanosecond apart.
 pub fn at_addresses(addresses: [Address], operation: Operation = :write) -> List<Request> {
   List.filled_by(addresses.size, i => Request {
     time: i,
     address: addresses[i],
+    length: 8,
+    operation,
+  })
+}
+
+// Requests of eight blocks, a stride apart. `pace` and `delay` are in microseconds.
+pub fn scan(
+  count: Int,
+  without: [Int] = [],
+  first: Int = 0,
+  stride: Int = 64,
+  pace: Int = 10,
+  delay: Int = 0,
+  operation: Operation = :write,
+) -> List<Request> {
+  List.filled_by(count, i => i).filter(i => not without.has(i)).map(i => Request {
+    time: (delay + pace * i) * microsecond,
+    address: first + stride * i,
     length: 8,
     operation,
   })

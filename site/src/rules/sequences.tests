@@ -1,6 +1,7 @@
 import random { Rng }
 import ./remainder
 import ./request { Operation, Request, microsecond }
+import ./samples { scan }
 import ./search { untangle }
 import ./streams { Rule }
 
@@ -9,20 +10,20 @@ import ./streams { Rule }
 fn crowded_scans(edit rng: Rng) -> List<Request> {
   var drawn = List<Request>()
   for _ in 0..rng.between(1, 5) {
-    var time = rng.below(100), address = rng.below(100)
+    var time = rng.below(100) * microsecond, address = rng.below(100)
     (pace, longest, skip) = (rng.between(1, 20), [1, 2, 8][rng.below(3)], [0, 0, 3][rng.below(3)])
     operation = if rng.chance(0.25) { Operation.read } else { :write }
     for _ in 0..rng.between(3, 50) {
       length = rng.between(1, longest)
       if not rng.chance(0.03) { drawn.push(Request { time, address, length, operation }) }
-      time += rng.between(0, pace)
+      time += rng.between(0, pace) * microsecond
       address += length + rng.between(0, skip)
     }
   }
 
   for _ in 0..rng.below(60) {
     drawn.push(Request {
-      time: rng.below(500),
+      time: rng.below(500) * microsecond,
       address: rng.below(300),
       length: rng.between(1, 40),
     })
@@ -48,21 +49,11 @@ test "no sequential stream is left in the remainder, whatever the rule" (seed: u
   requests = crowded_scans(edit rng)
   expect remainder.longest_sequential(untangle(requests, rule)) < rule.min_steps
 
-  slowed = requests.map(request => Request { ..request, time: request.time * microsecond })
   limited = Rule { ..rule, max_pause: rng.between(1, 20) * microsecond }
-  expect remainder.longest_sequential(untangle(slowed, limited)) < rule.min_steps
+  expect remainder.longest_sequential(untangle(requests, limited)) < rule.min_steps
 }
 
 const scan_length = 8
-
-// A scan with no gaps, from block 1,000. It takes a step every ten nanoseconds from `start`.
-fn steady_scan(count: Int, start: Int) -> List<Request> {
-  List.filled_by(count, i => Request {
-    time: start + 10 * i,
-    address: 1000 + scan_length * i,
-    length: scan_length,
-  })
-}
 
 // Whether one stream has all of the scan's requests, which are known by their length.
 fn is_scan_whole(requests: [Request], rule: Rule) -> Bool {
@@ -87,9 +78,9 @@ fn draw_rule(edit rng: Rng) -> Rule {
 test "a steady scan is whole among later requests of other lengths, whatever the skip" (seed: u32) {
   var rng = random.new(seed)
   count = rng.between(15, 60)
-  var requests = steady_scan(count, 0)
+  var requests = scan(count, first: 1000, stride: scan_length)
   for other in crowded_scans(edit rng) {
-    request = Request { ..other, time: other.time + 1, address: other.address + 1000 }
+    request = Request { ..other, time: other.time + microsecond, address: other.address + 1000 }
 
     // With the scan's own, no address is asked for more than four times.
     repeats = requests.count(earlier => remainder.is_repeat(earlier, request))
@@ -107,7 +98,7 @@ test "a steady scan is whole, whichever lone requests come before it" (seed: u32
   var strays = List<Request>()
   for time in 0..rng.between(1, 20) {
     stray = Request {
-      time,
+      time: time * microsecond,
       address: rng.between(950, 1000 + scan_length * count),
       length: [1, 4, 16, 40][rng.below(4)],
     }
@@ -119,5 +110,5 @@ test "a steady scan is whole, whichever lone requests come before it" (seed: u32
     }
   }
 
-  expect is_scan_whole(strays + steady_scan(count, 20), rule)
+  expect is_scan_whole(strays + scan(count, first: 1000, stride: scan_length, delay: 20), rule)
 }

@@ -1,27 +1,9 @@
 import random { Rng }
 import ./remainder
 import ./request { Operation, Request, microsecond }
-import ./samples { at_addresses }
+import ./samples { at_addresses, scan }
 import ./search { untangle }
 import ./streams { Partition, Pattern, Rule, Stream }
-
-// Requests of eight blocks, a stride apart. `pace` and `delay` are in microseconds.
-fn scan(
-  count: Int,
-  without: [Int] = [],
-  first: Int = 0,
-  stride: Int = 64,
-  pace: Int = 10,
-  delay: Int = 0,
-  operation: Operation = :write,
-) -> List<Request> {
-  List.filled_by(count, i => i).filter(i => not without.has(i)).map(i => Request {
-    time: (delay + pace * i) * microsecond,
-    address: first + stride * i,
-    length: 8,
-    operation,
-  })
-}
 
 // Each stream's size and pattern, largest first, and then how many requests are random.
 fn census(requests: [Request], rule: Rule = Rule {}) -> (List<(Int, Pattern)>, Int) {

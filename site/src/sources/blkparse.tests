@@ -1,14 +1,10 @@
-import random { Rng }
+import random
 import ../rules/request { Request }
 import ./drives { Caveats, Drive }
 import ./pasted { Assumptions }
+import ./samples { pick, problem_with }
 
 fn drives_in(text: Str) -> List<Drive> { pasted.read(text, Assumptions { latency: 77 }) }
-
-fn problem_with(text: Str) -> Text {
-  _ = drives_in(text) catch problem { return problem.message }
-  "none"
-}
 
 const one_write = "8,0 0 1 1.0 7 D W 100 + 8 [app]\n8,0 0 2 1.5 0 C W 100 + 8 [0]\n"
 
@@ -123,8 +119,6 @@ test "only drives that have requests count toward the 1,000" {
   expect problem_with(idle + busy + "9,0 0 1 0 7 D R 1 + 8")
     .starts_with("Line 2002 is for one drive")
 }
-
-fn pick(edit rng: Rng, choices: [Str]) -> Text { choices[rng.below(choices.size)] }
 
 test "each drive is read as if alone, and every D is a request or is left out" (seed: u32) {
   var rng = random.new(seed)

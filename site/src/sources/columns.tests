@@ -2,6 +2,7 @@
 import random { Rng }
 import ../rules/request { Request }
 import ./pasted { Assumptions }
+import ./samples { pick }
 
 // One column of a table that has one row.
 data Entry { title: Text, value: Text }
@@ -14,8 +15,6 @@ const meant = Request {
   latency: 3_000_000,
   is_operation_assumed: true,
 }
-
-fn pick(edit rng: Rng, choices: [Str]) -> Text { choices[rng.below(choices.size)] }
 
 // The request, and up to two columns that the page doesn't know, in any order. All those hold
 // numbers, so that one could pass for another.

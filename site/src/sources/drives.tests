@@ -3,6 +3,7 @@
 import random { Rng }
 import ../rules/request { Address }
 import ./pasted { Assumptions }
+import ./samples { pick }
 
 type Outcome = accepted(List<Drive>) | refused(Text)
 
@@ -20,8 +21,6 @@ fn without_names(outcome: Outcome) -> Outcome {
   :accepted(listed) = outcome else return outcome
   :accepted(listed.map(drive => Drive { ..drive, name: "" }))
 }
-
-fn pick(edit rng: Rng, choices: [Str]) -> Text { choices[rng.below(choices.size)] }
 
 fn draw_drive_title(edit rng: Rng) -> Text {
   title = pick(edit rng, ["device", "dev", "Disk", "drive", "Volume", "LUN", "nsid"])

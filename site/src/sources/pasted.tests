@@ -1,5 +1,6 @@
 import random
 import ./drives { Caveats }
+import ./samples { problem_with }
 
 fn only_drive(text: Str, assumptions: Assumptions) -> Drive {
   [drive] = read(text, assumptions) else panic("these traces are of one drive")
@@ -8,11 +9,6 @@ fn only_drive(text: Str, assumptions: Assumptions) -> Drive {
 
 fn requests_in(text: Str, assumptions: Assumptions = Assumptions {}) -> List<Request> {
   only_drive(text, assumptions).requests
-}
-
-fn problem_with(text: Str) -> Text {
-  _ = read(text, Assumptions {}) catch problem { return problem.message }
-  "none"
 }
 
 const one_read = Request { time: 0, address: 16, length: 8, operation: :read, latency: 1500 }
