@@ -8,7 +8,7 @@ import { join } from "node:path"
 import { pipeline } from "node:stream/promises"
 import { setTimeout as sleep } from "node:timers/promises"
 import { withPage } from "./support/chromium.mjs"
-import { plotFile, submitFile } from "./support/plotting.mjs"
+import { plotFile, writeLines } from "./support/plotting.mjs"
 
 const count = 1_000_000
 const driveBlocks = 20_000_000
@@ -63,8 +63,7 @@ async function checkShiftWheel(page) {
 async function checkScanWithGaps(page, scratch) {
   const step = (i) => 102 * Math.floor(i / 100) + (i % 100) + (i % 100 < 3 ? 0 : 1)
   const lines = Array.from({ length: count }, (_, i) => `${i},${64 * step(i)},8`)
-  const path = join(scratch, "gaps.csv")
-  await writeFile(path, lines.join("\n"))
+  const path = await writeLines(scratch, "gaps.csv", lines)
   console.time("the scan with gaps")
   await plotFile(page, path)
   console.timeEnd("the scan with gaps")
@@ -84,8 +83,7 @@ async function checkTwoReaders(page, scratch) {
     }
   }
 
-  const path = join(scratch, "readers.csv")
-  await writeFile(path, lines.slice(0, count).join("\n"))
+  const path = await writeLines(scratch, "readers.csv", lines.slice(0, count))
   console.time("the two readers")
   await plotFile(page, path)
   console.timeEnd("the two readers")
@@ -129,9 +127,7 @@ async function checkHeaderDriveAndDownload(page, scratch) {
   assert.deepEqual(await report(), before)
 
   await writeFile(path, `${text}0,sdb,8,0`)
-  await submitFile(page, path)
-  await page.waitFor(".masthead p", "named.csv, drive sda: 1,000,000 requests")
-  await page.waitFor("#census")
+  await plotFile(page, path, { drive: "sda" })
   assert.deepEqual(await page.texts(".chooser option"), ["sda (1,000,000 requests)", "sdb (1 request)"])
   assert.deepEqual(await report(), before)
 }
@@ -158,9 +154,7 @@ async function checkBlkparse(page, scratch, requests, figures) {
 
   await pipeline(lines, createWriteStream(path, { highWaterMark: 1 << 20 }))
   console.time("the blkparse output")
-  await submitFile(page, path)
-  await page.waitFor(".masthead p", "blkparse.txt, drive 8,0: 1,000,000 requests")
-  await page.waitFor("#census")
+  await plotFile(page, path, { drive: "8,0" })
   console.timeEnd("the blkparse output")
   assert.deepEqual(await page.texts(".report dd, .report .warning"), figures)
 
@@ -192,8 +186,7 @@ await withPage(process.env.SITE, async (page, scratch) => {
   await page.waitFor("#census", "in 10 streams")
   console.timeEnd("the opening mixture")
 
-  const path = join(scratch, "million.csv")
-  await writeFile(path, lines.join("\n"))
+  const path = await writeLines(scratch, "million.csv", lines)
   console.time("the file")
   await plotFile(page, path)
   console.timeEnd("the file")

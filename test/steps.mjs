@@ -1,10 +1,8 @@
 #!/usr/bin/env node
 // Asks the built page for long streams, in scans whose stretches are nearly all too short.
 import assert from "node:assert/strict"
-import { writeFile } from "node:fs/promises"
-import { join } from "node:path"
 import { withPage } from "./support/chromium.mjs"
-import { submitFile } from "./support/plotting.mjs"
+import { changeRule, plotFile, writeLines } from "./support/plotting.mjs"
 
 // This is twice what's promised, since the other scripts run at the same time.
 const secondsPerRequest = 60 / 1_000_000
@@ -25,31 +23,19 @@ const otherShapes = {
   "copy.csv": (i) => `${i},${8 * (i >> 1)},8,${"RW"[i % 2]}`,
 }
 
-async function plotLines(page, scratch, name, lines) {
-  const path = join(scratch, name)
-  await writeFile(path, lines.join("\n"))
-  await submitFile(page, path)
-  await page.waitFor(".masthead p", `${name}: ${lines.length.toLocaleString("en-US")} requests`)
-  await page.waitFor("#census")
-}
-
 async function askFor(page, steps, count) {
-  await page.click(".streams header > button:last-child")
-  await page.waitFor("#min-steps")
-  await page.type("#min-steps", `${steps}`)
-  const start = performance.now()
-  await page.click("dialog .primary")
-  await page.waitFor(".streams header p", `takes ${steps} steps`)
-  await page.waitFor("#census")
-  const seconds = (performance.now() - start) / 1000
+  const seconds = await changeRule(page, "#min-steps", `${steps}`, `takes ${steps} steps`)
   const outcome = `${await page.texts(".masthead p")}, ${steps} steps: ${seconds.toFixed(1)} s`
   console.log(outcome)
   assert.ok(seconds < count * secondsPerRequest, outcome)
 }
 
 await withPage(process.env.SITE, async (page, scratch) => {
+  const plot = async (name, lines) =>
+    plotFile(page, await writeLines(scratch, name, lines), { count: lines.length })
+
   await page.waitFor("#census")
-  await plotLines(page, scratch, "scan.csv", lossy(100_000, sequential))
+  await plot("scan.csv", lossy(100_000, sequential))
   for (const [steps, share, ...largest] of [
     [500, "17.4%", "every 24 blocks", "reads", "763"],
     [1000, "3.2%", "every 352 blocks", "reads", "1,152"],
@@ -61,11 +47,11 @@ await withPage(process.env.SITE, async (page, scratch) => {
 
   for (const [name, line] of Object.entries(otherShapes)) {
     await askFor(page, 8, 100_000)
-    await plotLines(page, scratch, name, lossy(100_000, line))
+    await plot(name, lossy(100_000, line))
     for (const steps of [300, 1000]) await askFor(page, steps, 100_000)
   }
 
   await askFor(page, 8, 100_000)
-  await plotLines(page, scratch, "million.csv", lossy(1_000_000, sequential))
+  await plot("million.csv", lossy(1_000_000, sequential))
   await askFor(page, 1000, 1_000_000)
 })

@@ -26,12 +26,19 @@ pub fn choose_drive(tab: BrowserTab, position: Int) {
   settle()
 }
 
-pub fn change_rule(tab: BrowserTab, field: Str, text: Str) {
+// This leaves the worker busy with the new rule.
+pub fn submit_rule(tab: BrowserTab, field: Str, text: Str) {
   tab.click("Change the rule")
   tab.type(css(field), text)
   tab.click("Find streams")
+}
+
+pub fn change_rule(tab: BrowserTab, field: Str, text: Str) {
+  submit_rule(tab, field, text)
   settle()
 }
+
+pub fn streams_listed(tab: BrowserTab) -> List<Text> { tab.texts(css("tbody tr:has(.pick)")) }
 
 pub const download_header = "time_ns,sector,sectors,op,latency_ns,stream\n"
 

@@ -1,7 +1,7 @@
 import test_tabs { BrowserTab, css, role }
 import ../driving {
-  choose_drive, download, download_header, drives_listed, headline, open_page, plot_text, set_edges,
-  settle,
+  change_rule, choose_drive, download, download_header, drives_listed, headline, open_page,
+  plot_text, set_edges, settle, submit_rule,
 }
 
 with test_tabs
@@ -63,9 +63,7 @@ fn is_zoomed_boxed_and_picked(tab: BrowserTab) -> List<Bool> {
 test "choosing a drive keeps the rule, and clears the zoom, the box and the picked stream" {
   set_time_limit(2m)
   tab = open_page()
-  tab.click("Change the rule")
-  tab.type(css("#reach"), "1")
-  tab.click("Find streams")
+  submit_rule(tab, "#reach", "1")
   lines = List.filled_by(18, i => "{10 * i},{["sda", "sdb"][i % 2]},{8 * i},8,W")
   plot_text(tab, "time,disk,lba,blocks,op\n" + lines.join("\n"))
   for position, name in ["sda", "sdb"] {
@@ -95,10 +93,7 @@ test "the last of several quick choices is plotted, and a new rule keeps it" {
   tab = open_page()
   plot_text(tab, three_luns)
   for position in ["1", "0", "2"] { tab.type(css(".chooser select"), position) }
-  tab.click("Change the rule")
-  tab.type(css("#reach"), "1")
-  tab.click("Find streams")
-  settle()
+  change_rule(tab, "#reach", "1")
   expect headline(tab).contains("disk b, lun 0") and tab.value(css(".chooser select")) == "2"
 }
 

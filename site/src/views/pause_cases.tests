@@ -1,6 +1,8 @@
 // Setting the longest pause, from the dialog to the list and the download.
 import test_tabs { BrowserTab, css }
-import ../driving { change_rule, choose_drive, download, open_page, plot_text, settle }
+import ../driving {
+  change_rule, choose_drive, download, open_page, plot_text, settle, streams_listed,
+}
 
 with test_tabs
 
@@ -19,8 +21,6 @@ fn two_bursts(extra: Int, stride: Int = 8, latency: Int = 50) -> List<Text> {
 
 fn limit_pauses(tab: BrowserTab, text: Str) { change_rule(tab, "#max-pause", text) }
 
-fn rows(tab: BrowserTab) -> List<Text> { tab.texts(css("tbody tr:has(.pick)")) }
-
 fn note(tab: BrowserTab) -> Text { tab.texts(css(".streams header p")).join("") }
 
 test "a backup that sleeps is two streams, each at the rate that it ran at" {
@@ -29,31 +29,33 @@ test "a backup that sleeps is two streams, each at the rate that it ran at" {
   }))
 
   uncut: List<Text> = ["Stream 1 sequential reads 2,000 128 KiB 4.13 MiB/s"]
-  expect rows(tab) == uncut and tab.texts(css("#blocks dd"))[0] == "512,000"
+  expect streams_listed(tab) == uncut and tab.texts(css("#blocks dd"))[0] == "512,000"
 
   limit_pauses(tab, "1000")
-  expect rows(tab) == [1, 2].map(n => "Stream {n} sequential reads 1,000 128 KiB 500 MiB/s")
+  expect streams_listed(tab)
+    == [1, 2].map(n => "Stream {n} sequential reads 1,000 128 KiB 500 MiB/s")
   expect tab.texts(css("#blocks dd"))[0] == "512,000"
   expect download(tab).lines()[1..].map(line => Text(line.cut_last(',').1 else ""))
     == List.filled_by(2000, i => "{1 + i / 1000}")
 
   limit_pauses(tab, "")
-  expect rows(tab) == uncut and note(tab) == "A stream takes 8 steps in a row."
+  expect streams_listed(tab) == uncut and note(tab) == "A stream takes 8 steps in a row."
 }
 
 test "a pause of exactly the limit doesn't cut a stream" {
   tab = open_with(two_bursts(900))
   limit_pauses(tab, "1")
-  expect rows(tab) == ["Stream 1 sequential writes 20 4 KiB 27.4 MiB/s"]
+  expect streams_listed(tab) == ["Stream 1 sequential writes 20 4 KiB 27.4 MiB/s"]
   limit_pauses(tab, "0.999")
-  expect rows(tab) == [1, 2].map(n => "Stream {n} sequential writes 10 4 KiB 41.1 MiB/s")
+  expect streams_listed(tab) == [1, 2].map(n => "Stream {n} sequential writes 10 4 KiB 41.1 MiB/s")
 }
 
 test "a stride is cut while it's still in flight, and the depth stays as it was" {
   tab = open_with(two_bursts(5000, stride: 64, latency: 20_000))
-  expect rows(tab).size == 1 and tab.texts(css("#depth dd")) == ["14.87", "20"]
+  expect streams_listed(tab).size == 1 and tab.texts(css("#depth dd")) == ["14.87", "20"]
   limit_pauses(tab, "1")
-  expect rows(tab) == [1, 2].map(n => "Stream {n} every 64 blocks writes 10 4 KiB 1.87 MiB/s")
+  expect streams_listed(tab)
+    == [1, 2].map(n => "Stream {n} every 64 blocks writes 10 4 KiB 1.87 MiB/s")
   expect tab.texts(css("#depth dd")) == ["14.87", "20"]
 }
 
@@ -61,7 +63,7 @@ test "other requests in between don't shorten a pause" {
   reads = List.filled_by(14, j => "{50 + 500 * j},{1_000_000 + 8 * j},8,R,50")
   tab = open_with(two_bursts(5000) + reads)
   limit_pauses(tab, "1")
-  expect rows(tab) == [
+  expect streams_listed(tab) == [
     "Stream 2 sequential reads 14 4 KiB 8.35 MiB/s",
     "Stream 1 sequential writes 10 4 KiB 41.1 MiB/s",
     "Stream 3 sequential writes 10 4 KiB 41.1 MiB/s",
@@ -75,9 +77,10 @@ test "the limit lasts through a new trace, drive and mixture" {
   lines = two_bursts(900).map(line => "{line},sda")
     + two_bursts(5000, stride: 64, latency: 20_000).map(line => "{line},sdb")
   plot_text(tab, "{header},disk\n{lines.join("\n")}")
-  expect rows(tab) == [1, 2].map(n => "Stream {n} sequential writes 10 4 KiB 41.1 MiB/s")
+  expect streams_listed(tab) == [1, 2].map(n => "Stream {n} sequential writes 10 4 KiB 41.1 MiB/s")
   choose_drive(tab, 1)
-  expect rows(tab) == [1, 2].map(n => "Stream {n} every 64 blocks writes 10 4 KiB 1.87 MiB/s")
+  expect streams_listed(tab)
+    == [1, 2].map(n => "Stream {n} every 64 blocks writes 10 4 KiB 1.87 MiB/s")
 
   limited = "A stream takes 8 steps in a row. It may pause for up to 0.999 ms."
   expect note(tab) == limited

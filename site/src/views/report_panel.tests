@@ -53,9 +53,7 @@ test "figures that rest on an assumption say so" {
 test "the download has the box's requests, and names their streams" {
   tab = open_known_trace()
   set_edges(tab, "0.02", "0.03", "110", "600")
-  tab.click("Download these requests, with their streams")
-  settle()
-  expect tab.downloads()[0].text().lines() == [
+  expect download(tab).lines() == [
     "time_ns,sector,sectors,op,latency_ns,stream",
     "20000000,120,10,write,4000000,1",
     "22000000,580,5,read,4000000,2",

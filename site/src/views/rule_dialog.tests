@@ -1,5 +1,7 @@
 import test_tabs { css }
-import ../driving { axes, change_rule, color_for, open_known_trace, plot_text, set_edges, settle }
+import ../driving {
+  axes, change_rule, color_for, open_known_trace, plot_text, set_edges, settle, submit_rule,
+}
 
 with test_tabs
 
@@ -49,9 +51,7 @@ test "a rule that's out of range or canceled changes nothing" {
 
 test "changes that are made while the worker is busy all take effect" {
   tab = open_known_trace()
-  tab.click("Change the rule")
-  tab.type(css("#max-stride"), "0")
-  tab.click("Find streams")
+  submit_rule(tab, "#max-stride", "0")
   for key in ["t", "b", "t", "b"] { tab.press(key) }
   settle()
 

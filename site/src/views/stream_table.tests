@@ -1,5 +1,8 @@
 import test_tabs { BrowserTab, css, in_row }
-import ../driving { axes, color_for, open_known_trace, open_page, plot_text, set_edges, settle }
+import ../driving {
+  axes, change_rule, color_for, download, open_known_trace, open_page, plot_text, set_edges, settle,
+  streams_listed,
+}
 
 with test_tabs
 
@@ -13,7 +16,7 @@ const faded = (32, 39, 52)
 
 test "each stream is listed, and the counts add up to the trace" {
   tab = open_known_trace()
-  expect tab.texts(css("tbody tr:has(.pick)")) == known_rows
+  expect streams_listed(tab) == known_rows
   expect tab.texts(css(".streams header [aria-pressed]")) == ["18 in 2 streams", "4 random"]
   expect (tab.attribute(in_row("Stream 2", css(".pick .swatch")), "style") else "").contains(
     "255, 176, 59"
@@ -31,7 +34,7 @@ test "zooming in until a stream's steps are out of view changes nothing about it
   before = color_for(tab, 50.0, 155.0)
   for _ in 0..5 { tab.click("Zoom in on time") }
   expect color_for(tab, 50.0, 155.0) == before
-  expect tab.texts(css("tbody tr:has(.pick)")) == known_rows and tab.is_visible("18 in 2 streams")
+  expect streams_listed(tab) == known_rows and tab.is_visible("18 in 2 streams")
 }
 
 type Way =
@@ -75,23 +78,15 @@ fn zoom_by(tab: BrowserTab, way: Way) {
   }
 }
 
-// Every request of the trace, with its stream.
-fn download_all(tab: BrowserTab) -> Text {
-  settle()
-  tab.click("Download these requests, with their streams")
-  settle()
-  downloads = tab.downloads()
-  downloads[downloads.size - 1].text()
-}
-
 test "no way of zooming changes any request's stream" {
   set_time_limit(2m)
   tab = open_known_trace()
-  before = download_all(tab)
+  before = download(tab)
   for way in Way.all {
     zoom_by(tab, way)
-    expect (way, download_all(tab)) == (way, before)
-    expect tab.texts(css("tbody tr:has(.pick)")) == known_rows
+    settle()
+    expect (way, download(tab)) == (way, before)
+    expect streams_listed(tab) == known_rows
 
     // This is disabled unless the plot really was zoomed.
     expect tab.is_enabled("Show everything")
@@ -104,11 +99,8 @@ test "no way of zooming changes any request's stream" {
 test "streams that are found while zoomed in are those of the whole trace" {
   tab = open_known_trace()
   zoom_by(tab, :to_box)
-  tab.click("Change the rule")
-  tab.type(css("#reach"), "100")
-  tab.click("Find streams")
-  settle()
-  expect tab.texts(css("tbody tr:has(.pick)")) == known_rows and tab.is_enabled("Show everything")
+  change_rule(tab, "#reach", "100")
+  expect streams_listed(tab) == known_rows and tab.is_enabled("Show everything")
 }
 
 test "choosing a stream or the remainder fades the rest, until it's chosen again" {
