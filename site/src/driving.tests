@@ -1,6 +1,8 @@
 // What the page tests share.
 import test_tabs { BrowserTab, css, open_tab, wait }
 
+pub const first_headline = "Generated mixture: 1,000 requests in 59.7 ms"
+
 // The page as it opens, with a mixture that's small enough to be quick.
 pub fn open_page() -> BrowserTab {
   tab = open_tab("/?requests=1000")
@@ -18,6 +20,13 @@ pub fn plot_text(tab: BrowserTab, text: Str) {
 }
 
 pub fn headline(tab: BrowserTab) -> Text { tab.texts(css(".masthead p")).join("") }
+
+// The requests and the distinct blocks, and then the share, median and soonest of any rewrites.
+pub fn figures(tab: BrowserTab) -> List<Text> {
+  tab.texts(css("#census dd"))[..1]
+    + tab.texts(css("#blocks dd"))[..1]
+    + tab.texts(css("#rewrites dd"))
+}
 
 pub fn drives_listed(tab: BrowserTab) -> List<Text> { tab.texts(css(".chooser option")) }
 

@@ -1,10 +1,38 @@
 import test_tabs { BrowserTab, css, role }
 import ../driving {
-  change_rule, choose_drive, download, download_header, drives_listed, headline, open_page,
+  change_rule, choose_drive, download, download_header, drives_listed, figures, headline, open_page,
   plot_text, set_edges, settle, submit_rule,
 }
 
 with test_tabs
+
+fn two_writes_under(title: Str) -> Text {
+  "time_ms,{title},op,lba,blocks,latency_ms\n0,sda,W,100,8,2\n1,sdb,W,100,8,2"
+}
+
+test "a trace of two drives is plotted one drive at a time" {
+  tab = open_page()
+  texts = ["disk", "DiskNumber", "device_id", "Volume ID", "LUN"].map(two_writes_under)
+  for text in texts + ["# " + texts[0]] {
+    plot_text(tab, text)
+    expect tab.count(css("dialog")) == 0 and figures(tab) == ["1", "8"]
+    expect drives_listed(tab) == ["sda (1 request)", "sdb (1 request)"]
+  }
+}
+
+test "two processes on one drive are measured together" {
+  tab = open_page()
+  plot_text(tab, two_writes_under("process"))
+  expect figures(tab) == ["2", "8", "50.0%", "1 ms", "1 ms"]
+}
+
+test "neither an empty field nor a line that's left out names a second drive" {
+  tab = open_page()
+  header = "time_ms,disk,op,lba,blocks,latency_ms\n"
+  plot_text(tab, header + "0,sda,W,100,8,2\n1,sdb,F,0,0,2\n3,,W,100,8,2\n6,sda,R,108,8,2")
+  expect headline(tab) == "Pasted requests: 3 requests in 8 ms, leaving out 1 that moved no data"
+  expect figures(tab) == ["3", "16", "50.0%", "3 ms", "3 ms"]
+}
 
 const two_disks = "time_ms,disk,op,lba,blocks,latency_ms\n0,sdb,W,100,8,2\n1,sda,W,100,8,2"
 
@@ -40,6 +68,16 @@ test "a table's drive columns name the drive together" {
     == ["disk a, lun 1 (2 requests)", "disk a, lun 0 (1 request)", "disk b, lun 0 (1 request)"]
   expect headline(tab) == "Pasted requests, drive disk a, lun 1: 2 requests in 202 µs"
   expect tab.texts(css("#rewrites dd")) == ["50.0%", "2 µs", "2 µs"]
+}
+
+test "long names are shown whole, even on a phone, since they may differ only at the end" {
+  tab = open_page()
+  tab.resize(390, 800)
+  name = "nvme_Example_Solid_State_Drive_0123456789abcdef_"
+  plot_text(tab, "time,disk,lba,size\n0,{name}1,0,8\n0,{name}2,0,8")
+  expect drives_listed(tab) == ["{name}1 (1 request)", "{name}2 (1 request)"]
+  expect headline(tab).contains("{name}1")
+  expect not tab.overflows_horizontally(css("html, .masthead p"))
 }
 
 test "warnings are the plotted drive's, and the lines left out are the whole paste's" {

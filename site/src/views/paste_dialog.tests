@@ -1,87 +1,164 @@
-// What the page makes of a trace's header, and of the drives that it names.
-import test_tabs { BrowserTab, css }
-import ../driving { drives_listed, headline, open_page, plot_text }
+import test_tabs { css, role }
+import ../driving { first_headline, headline, open_page, plot_text, settle }
 
 with test_tabs
 
-// The requests and the distinct blocks, and then the share, median and soonest of any rewrites.
-fn figures(tab: BrowserTab) -> List<Text> {
-  tab.texts(css("#census dd"))[..1]
-    + tab.texts(css("#blocks dd"))[..1]
-    + tab.texts(css("#rewrites dd"))
+test "typed requests are read in the chosen units, and can be read again in others" {
+  tab = open_page()
+  tab.click("Paste requests")
+  expect tab.is_disabled("Plot them")
+  tab.type("Lines of requests", "5 0 8\n9 8 8\n9 0 0")
+  tab.click("Plot them")
+  settle()
+  expect headline(tab) == "Pasted requests: 2 requests in 204 µs, leaving out 1 that moved no data"
+
+  tab.click("Paste requests")
+  tab.type("Times are in", "milliseconds")
+  tab.type("Latency if none is given, in µs", "")
+  expect tab.is_disabled("Plot them")
+  tab.type("Latency if none is given, in µs", "1000")
+  tab.click("Plot them")
+  settle()
+  expect headline(tab).starts_with("Pasted requests: 2 requests in 5 ms")
 }
 
-test "a header in a comment gives the units" {
+test "a bad line is named, and both the plot and the text are kept" {
   tab = open_page()
-  plot_text(
-    tab,
-    "# time_ms,offset_bytes,size_bytes,op,latency_ms\n0,0,4096,W,1\n5,4096,4096,W,1\n20,0,4096,W,1",
-  )
-  expect figures(tab) == ["3", "16", "33.3%", "20 ms", "20 ms"]
-}
-
-test "the last comment that's a header gives the order of the columns" {
-  tab = open_page()
-  comments = "# made on host 7\n# time_us lba size\n## time_us size lba\n# time is from boot\n"
-  plot_text(tab, comments + "0 8 1000\n5 8 2000")
-  expect figures(tab) == ["2", "16"]
-}
-
-test "a comment is ignored above an ordinary header, below a request, or if it's prose" {
-  tab = open_page()
-  for text in [
-    "# time_ms,size,lba\ntime_us,lba,size\n0,1000,8\n5,1000,8",
-    "0,1000,8\n# time_ms,size,lba\n5,1000,8",
-    "# each line has a time, an address and a length\n0,1000,8\n5,1000,8",
-  ] {
-    plot_text(tab, text)
-    expect figures(tab) == ["2", "8", "50.0%", "5 µs", "5 µs"] and tab.count(css("dialog")) == 0
-  }
-}
-
-test "a short line under a header that's lined up with tabs is refused, and the plot stays" {
-  tab = open_page()
-  plot_text(tab, "0,0,8\n5,8,8")
-  plot_text(tab, "time_us\t\tlba\tblocks\tlatency_us\n0\t1000\t8\t50")
-  expect tab.texts(css("[role=alert]")) == ["Line 2 has 4 fields, but the header has 5."]
+  plot_text(tab, "0 0 8\n1 oops 8")
+  expect tab.texts(role(:alert)) == ["Line 2 has “oops”, which can't be its address."]
+  expect tab.value("Lines of requests") == "0 0 8\n1 oops 8"
   tab.click("Close")
-  expect figures(tab) == ["2", "16"]
+  expect headline(tab) == first_headline
 }
 
-fn two_writes_under(title: Str) -> Text {
-  "time_ms,{title},op,lba,blocks,latency_ms\n0,sda,W,100,8,2\n1,sdb,W,100,8,2"
-}
-
-test "a trace of two drives is plotted one drive at a time" {
+test "a unit that's corrected during a load isn't taken for plotted" {
   tab = open_page()
-  texts = ["disk", "DiskNumber", "device_id", "Volume ID", "LUN"].map(two_writes_under)
-  for text in texts + ["# " + texts[0]] {
-    plot_text(tab, text)
-    expect tab.count(css("dialog")) == 0 and figures(tab) == ["1", "8"]
-    expect drives_listed(tab) == ["sda (1 request)", "sdb (1 request)"]
+  tab.paste(css("h1"), "0 0 8\n5 8 8")
+  tab.click("Plot them")
+  tab.type("Times are in", "seconds")
+  settle()
+  expect headline(tab) == "Pasted requests: 2 requests in 205 µs" and tab.count(css("dialog")) == 1
+}
+
+type Change = lines | size_unit | latency | file
+
+test "whatever is changed during a load waits in the dialog, and can then be plotted" {
+  (change, expected) = each(
+    (Change.lines, "0 s to 200 µs, blocks 5 to 12"),
+    (:size_unit, "0 s to 200 µs, blocks 0 to 63"),
+    (:latency, "0 s to 7 µs, blocks 0 to 7"),
+    (:file, "0 s to 200 µs, blocks 9 to 16"),
+  )
+
+  tab = open_page()
+  tab.add_file("next.csv", "text/csv", "0,9,8".bytes)
+  tab.paste(css("h1"), "0 0 8")
+  tab.click("Plot them")
+  match change {
+    :lines => tab.type("Lines of requests", "0 5 8")
+    :size_unit => tab.type("Addresses and lengths are in", "pages")
+    :latency => tab.type("Latency if none is given, in µs", "7")
+    :file => tab.drop_files("Lines of requests", ["next.csv"])
   }
+
+  settle()
+  tab.click("Plot them")
+  settle()
+  expect tab.texts(css("#edges")) == [expected] and tab.count(css("dialog")) == 0
 }
 
-test "long names are shown whole, even on a phone, since they may differ only at the end" {
+test "many lines scroll in their field, and the keyboard can leave it" {
   tab = open_page()
-  tab.resize(390, 800)
-  name = "nvme_Example_Solid_State_Drive_0123456789abcdef_"
-  plot_text(tab, "time,disk,lba,size\n0,{name}1,0,8\n0,{name}2,0,8")
-  expect drives_listed(tab) == ["{name}1 (1 request)", "{name}2 (1 request)"]
-  expect headline(tab).contains("{name}1")
-  expect not tab.overflows_horizontally(css("html, .masthead p"))
+  tab.paste(css("h1"), "0 1000 8\n".repeat(200))
+  expect tab.bounding_box(css("dialog")).height < 600.0
+  tab.press_in("Lines of requests", "escape")
+  tab.press("tab")
+  expect tab.is_focused("Times are in")
 }
 
-test "two processes on one drive are measured together" {
+test "a long paste is kept out of the field" {
   tab = open_page()
-  plot_text(tab, two_writes_under("process"))
-  expect figures(tab) == ["2", "8", "50.0%", "1 ms", "1 ms"]
+  tab.click("Paste requests")
+  tab.paste("Lines of requests", "0 1000 8 W 50\n".repeat(8000))
+  expect tab.has_text(css(".attachment"), "109 KiB")
+  tab.click("Plot them")
+  settle()
+  expect headline(tab) == "Pasted requests: 8,000 requests in 50 µs"
 }
 
-test "neither an empty field nor a line that's left out names a second drive" {
+test "a header that's typed still applies to a long paste below it" {
   tab = open_page()
-  header = "time_ms,disk,op,lba,blocks,latency_ms\n"
-  plot_text(tab, header + "0,sda,W,100,8,2\n1,sdb,F,0,0,2\n3,,W,100,8,2\n6,sda,R,108,8,2")
-  expect headline(tab) == "Pasted requests: 3 requests in 8 ms, leaving out 1 that moved no data"
-  expect figures(tab) == ["3", "16", "50.0%", "3 ms", "3 ms"]
+  tab.click("Paste requests")
+  tab.type("Lines of requests", "time_ms,size,lba,op,latency_ms\n")
+  tab.paste("Lines of requests", "0,8,1000,W,50\n".repeat(8000))
+  tab.click("Plot them")
+  settle()
+  expect headline(tab).ends_with(": 8,000 requests in 50 ms")
+  expect tab.texts(css("#edges span")) == ["blocks 1,000 to 1,007"]
+}
+
+// Each of these reads has its own length, so the distinct blocks say which of them were kept.
+const earlier_lines = "# Café\r\n0 0 1 R 50\r\n0 100 2 R 50\r\n"
+
+test "a paste of any length replaces just what's selected in the field" {
+  set_time_limit(2m)
+  (keys, blocks) = each(("end", "11"), ("ctrl+home", "11"), ("shift+up", "9"), ("ctrl+a", "8"))
+  tab = open_page()
+  tab.paste(css("h1"), earlier_lines)
+  tab.press_in("Lines of requests", "ctrl+end")
+  tab.press(keys)
+  tab.paste("Lines of requests", "0 1000 8 W 50\n".repeat(each(2, 8000)))
+  tab.click("Plot them")
+  settle()
+  expect tab.texts(css("#blocks dd"))[0] == blocks
+}
+
+test "a paste replaces the last trace, unless a key has typed or moved among its lines" {
+  set_time_limit(2m)
+  (key, is_kept) = each(
+    ("#", true),
+    ("enter", true),
+    ("tab", true),
+    ("right", true),
+    ("shift", false),
+    ("escape", false),
+    ("ctrl+c", false),
+  )
+
+  tab = open_page()
+  plot_text(tab, "0 0 8\n")
+  tab.click("Paste requests")
+  tab.press(key)
+  tab.paste("Lines of requests", "5 8 8")
+  lines = tab.value("Lines of requests")
+  expect lines.ends_with("5 8 8") and lines.starts_with("0 0 8") == is_kept
+}
+
+test "a paste with no text doesn't leave the last trace to be plotted in its place" {
+  tab = open_page()
+  plot_text(tab, "0 0 8")
+  tab.click("Paste requests")
+  expect not tab.is_disabled("Plot them")
+  tab.paste("Lines of requests", "")
+  expect tab.is_disabled("Plot them")
+}
+
+test "lines that the field shows apart are read apart" {
+  tab = open_page()
+  plot_text(tab, "0 0 8\r5 8 8\r\n9 16 8")
+  expect headline(tab) == "Pasted requests: 3 requests in 209 µs"
+}
+
+test "a file can be dropped on the page, if it's text" {
+  tab = open_page()
+  tab.add_file("trace.bin", "application/octet-stream", [0xff, 0xfe, 0xff])
+  tab.add_file("trace.csv", "text/csv", "time_s,lba,size,latency_s\n1,0,8,2".bytes)
+  tab.drop_files(css(".field"), ["trace.bin"])
+  settle()
+  expect tab.texts(role(:alert)) == ["trace.bin couldn't be read as text."]
+  tab.drop_files("Lines of requests", ["trace.csv"])
+  settle()
+  tab.click("Plot them")
+  settle()
+  expect headline(tab) == "trace.csv: 1 request in 2 s"
 }
