@@ -44,13 +44,13 @@ fn values_of(table: [Entry], separator: Str) -> Text {
   table.map(entry => entry.value).join(separator)
 }
 
-fn requests_in(text: Str) -> List<Request>? {
+fn requests_if_read(text: Str) -> List<Request>? {
   drives = pasted.read(text, Assumptions {}) catch _ { return none }
   drives.flat_map(drive => drive.requests)
 }
 
 fn read_back(table: [Entry], separator: Str) -> List<Request>? {
-  requests_in("{titles_of(table, separator)}\n{values_of(table, separator)}")
+  requests_if_read("{titles_of(table, separator)}\n{values_of(table, separator)}")
 }
 
 test "any table whose fields can be told apart is read as it was meant" (seed: u32) {
@@ -81,7 +81,7 @@ test "what's in quotes never changes what's read, in a remark or its title" (see
   table = with_entry(table, Entry { title: "bay", value: each("5", "5\"") }, edit rng)
   separator = each(",", ", ", ";", "\t", " ")
   text = "{each("", "# ")}{titles_of(table, separator)}\n{values_of(table, separator)}"
-  expect requests_in(text + pick(edit rng, ["", "\r\n"])) == [meant]
+  expect requests_if_read(text + pick(edit rng, ["", "\r\n"])) == [meant]
 }
 
 test "a quoted remark that goes on to more lines never makes a request of one" (seed: u32) {
@@ -90,7 +90,7 @@ test "a quoted remark that goes on to more lines never makes a request of one" (
   line = values_of(table, separator) + separator
   ending = draw_quoted(edit rng, "\n{line}x".repeat(each(1, 2)))
   text = "{titles_of(table, separator)}{separator}note\n{line}{ending}"
-  expect (requests_in(text) else [meant]) == [meant]
+  expect (requests_if_read(text) else [meant]) == [meant]
 }
 
 test "a title or a value that falls apart never changes what's read" (seed: u32) {
@@ -145,7 +145,7 @@ test "a table is read by its own header, in a comment or not, whatever comments 
     + "{values_of(table, separator)}\n"
     + draw_comments(edit rng, true)
     + values_of(table, separator)
-  expect requests_in(text.replace("\n", pick(edit rng, ["\n", "\r\n"]))) == [meant, meant]
+  expect requests_if_read(text.replace("\n", pick(edit rng, ["\n", "\r\n"]))) == [meant, meant]
 }
 
 test "a header in a comment accepts and refuses just what an ordinary one does" (seed: u32) {
@@ -158,7 +158,7 @@ test "a header in a comment accepts and refuses just what an ordinary one does" 
 
   table = with_entry(draw_table(edit rng), odd, edit rng)
   text = "{titles_of(table, separator)}\n{values_of(table, separator)}"
-  expect requests_in("#{text}") == requests_in(text)
+  expect requests_if_read("#{text}") == requests_if_read(text)
 }
 
 test "what only lines up or labels a header never moves a value to another title" (seed: u32) {
@@ -176,8 +176,8 @@ test "what only lines up or labels a header never moves a value to another title
   }
 
   header = marks + titles_of(padded, separator)
-  expect (requests_in("{header}\n{values_of(table, separator)}") else [meant]) == [meant]
+  expect (requests_if_read("{header}\n{values_of(table, separator)}") else [meant]) == [meant]
   if separator != " " {
-    expect requests_in("{header}\n{values_of(padded, separator)}") == [meant]
+    expect requests_if_read("{header}\n{values_of(padded, separator)}") == [meant]
   }
 }

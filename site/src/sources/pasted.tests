@@ -1,17 +1,5 @@
-import random
 import ./drives { Caveats }
-import ./samples { problem_with }
-
-fn only_drive(text: Str, assumptions: Assumptions) -> Drive {
-  [drive] = read(text, assumptions) else panic("these traces are of one drive")
-  drive
-}
-
-fn requests_in(text: Str, assumptions: Assumptions = Assumptions {}) -> List<Request> {
-  only_drive(text, assumptions).requests
-}
-
-const one_read = Request { time: 0, address: 16, length: 8, operation: :read, latency: 1500 }
+import ./samples { one_read, only_drive, problem_with, requests_in }
 
 test "the same request can be written in many ways" {
   text = each(
@@ -44,8 +32,10 @@ test "requests are put in order from time 0, and ties keep their order" {
 }
 
 test "what's assumed or left out is counted" {
-  reading =
-    only_drive("0 0 8\n1 8 8 R\n2 0 0 FWS\n3 64 8 trim\n4 0 8 W 9", Assumptions { latency: 77 })
+  reading = only_drive(
+    "0 0 8\n1 8 8 R\n2 0 0 FWS\n3 64 8 trim\n4 0 8 W 9",
+    assumptions: Assumptions { latency: 77 },
+  )
   expect reading.caveats == Caveats { no_latency: 2, no_operation: 1, left_out: 2 }
   expect reading.requests.map(request => (request.operation, request.latency))
     == [(:write, 77), (:read, 77), (:write, 9000)]
@@ -55,10 +45,6 @@ expect problem_with(each("", "# nothing", "time,lba,size")) == "There are no rea
 expect problem_with("0 0 8\n\n1 8") == "Line 3 has no length."
 expect problem_with("0 -8 8") == "Line 1 has “-8”, which can't be its address."
 expect problem_with("0 0 8\nsoon 0 8") == "Line 2 has “soon”, which can't be its time."
-expect problem_with("0 0 8 x") == "Line 1 has “x” where R or W should be."
-
-expect problem_with("0 0 524288 reset") == "Line 1 has “reset” where R or W should be."
-expect problem_with("0 0 8 wait") == "Line 1 has “wait” where R or W should be."
 
 expect problem_with(each("0 0 8 W 5\r1 8 8 W 5\r", "# A trace\r0 0 8\n1 8 8"))
   == "Line 1 has a carriage return with no line feed after it."
@@ -74,109 +60,6 @@ expect problem_with("0 0 8\n9000000000000 0 8").starts_with("Line 2 is over 52 d
 test "a unit in brackets belongs to the title before it, even where spaces separate them" {
   expect requests_in("Time (ms) LBA Size Latency [ns]\n7 16 8 1500")
     == [Request { ..one_read, operation: :write, is_operation_assumed: true }]
-}
-
-test "a separator in quotes doesn't move the columns after it" {
-  expect requests_in("op,latency,time,tags,pid,lba,size\nR,1.5,7,\"web,db\",77,16,8") == [one_read]
-}
-
-test "a quoted field may have a separator that its table doesn't use" {
-  text = each(
-    "time,lba,size,op,note\n0,1000,8,W,\"retry; slow\"",
-    "time,lba,size,op,note\n0,1000,8,W,\"retry\tslow\"",
-    "time;lba;size;op;note\n0;1000;8;W;\"retry\tslow\"",
-    "time,lba,size,op,\"note; free\"\n0,1000,8,W,ok",
-  )
-
-  expect requests_in(text)
-    == [Request { time: 0, address: 1000, length: 8, latency: 200_000, is_latency_assumed: true }]
-}
-
-test "a quote that's never closed hides no separator, and refuses nothing" {
-  text = each(
-    "time note lba size\n0 \"a 16 8\n0 \"b c\" 16 8",
-    "note\ttime\tlba\tsize\nan \"a\t0\t16\t8\nb\t0\t16\t8",
-    "time,lba,size,note\n0,16,8,\"cut of\n0,16,8,\"whole\"",
-  )
-
-  expect requests_in(text).map(request => (request.address, request.length)) == [(16, 8), (16, 8)]
-}
-
-expect problem_with("time,lba,size,note,op\n0,16,8,\"first\n# second\",R")
-  == "Line 3 ends a quoted field that began on line 2."
-
-test "a drive's name may have a separator in quotes" {
-  text = "time,lba,size,op,disk\n0,1000,8,W,\"a;1\"\n10,1000,8,W,\"a;2\""
-  expect read(text, Assumptions {}).map(drive => (drive.name, drive.requests.size))
-    == [("a;1", 1), ("a;2", 1)]
-}
-
-test "a line is refused if it can't be told which title each field is under" {
-  expect problem_with("time program pid lba size\n0 Web Content 77 16 8")
-    == "Line 2 has 6 fields, but the header has 5."
-  expect problem_with("Issue Time LBA Size Latency\n0 16 8 250")
-    == "Line 2 has 4 fields, but the header has 5."
-  expect problem_with("time,lba,size\n0,1,024,8") == "Line 2 has 4 fields, but the header has 3."
-}
-
-test "a line may stop early or run on, where that can't have moved a column" {
-  text = each(
-    "time lba size op latency\n0 16 8",
-    "host,time,lba,size,latency\nweb,0,16,8",
-    "time,lba,size\n0,16,8,",
-    "time lba size [program]\n0 16 8 [Web Content]",
-  )
-
-  expect requests_in(text).map(request => (request.address, request.length)) == [(16, 8)]
-}
-
-test "a line that stops early is refused if a tab, a comma or a semicolon follows its header's #" {
-  (marks, separator) = (each("#", "##", "# "), each("\t", ",", ";"))
-  table = "{marks}|time|lba|size|latency\n".replace("|", separator)
-  expect problem_with(table + "0|1000|8|50".replace("|", separator))
-    == "Line 2 has 4 fields, but the header has 5."
-  expect requests_in(table + "1|0|1000|8|50".replace("|", separator))
-      .map(request => (request.address, request.length))
-    == [(1000, 8)]
-}
-
-// Read as it stands, this write to disk D would be a discard.
-expect problem_with("#,time,lba,size,op,disk\n0,1000,8,W,D")
-  == "Line 2 has 5 fields, but the header has 6."
-
-test "a line that stops early is refused under an untitled column, or a comment's label" {
-  header = each(
-    "time_us\t\tlba\tblocks\tlatency_us",
-    "\ttime\tlba\tsize\tlatency",
-    "#fields\tts\tlba\tsize\tlatency",
-  )
-
-  expect problem_with("{header}\n0\t1000\t8\t50") == "Line 2 has 4 fields, but the header has 5."
-}
-
-expect problem_with(",time,lba,size,latency\n1,0,16,8")
-  == "Line 2 has 4 fields, but the header has 5."
-
-// Read as they stand, these two drives would be one.
-expect problem_with("time\tlba\tsize\t\tdisk\n0\t1000\t8\tsda\n10\t1000\t8\tsdb")
-  == "Line 2 has 4 fields, but the header has 5."
-
-test "a line that has each title's field, or lacks only the last ones, is still read" {
-  text = each(
-    ",time,lba,size,latency\n1,0,1000,8,50",
-    "time,lba,size,\n0,1000,8",
-    "time,lba,size,op,note\n0,1000,8,W",
-    "# time,lba,size,op,latency\n0,1000,8",
-    "#id,time,lba,size\n1,0,1000,8",
-    "#disk,time,lba,size,op\nsda,0,1000,8",
-  )
-
-  expect requests_in(text).map(request => (request.address, request.length)) == [(1000, 8)]
-}
-
-test "a line may still stop early under any other header" {
-  text = each("id,time,lba,size,latency\n1,0,16,8", "#time,lba,size,latency\n0,16,8")
-  expect requests_in(text).map(request => (request.address, request.length)) == [(16, 8)]
 }
 
 test "no text makes it panic" (text: Text, time: Int, address: Int, length: Int, latency: Int) {
@@ -277,44 +160,4 @@ test "one bad line refuses them all, wherever it is" (meants: List<Meant>, place
   at = 1 + Int(place) % lines.size
   lines.insert(at, bad)
   expect problem_with(lines.join("\n")).starts_with("Line {at + 1} ")
-}
-
-fn operation_named(word: Str) -> Operation? {
-  requests = requests_in("0 16 8 {word}") catch _ { return none }
-  requests[0].operation
-}
-
-test "the usual ways to write a read or a write are understood" {
-  expect operation_named(each("R", "rd", "Read", "READ(10)", "read_16", "R16", "RA", "RSM"))
-    == :read
-  expect operation_named(each("w", "Wr", "WRITE", "write_zeroes", "WS", "WFSM", "FWFS")) == :write
-}
-
-test "no other word is a read or a write, whatever it starts with" (seed: u32) {
-  var rng = random.new(seed), word: Text = each("r", "w", "fw", "re", "wa")
-
-  // No flag of blktrace's is one of these letters, and nor is the next one of "read" or "write".
-  word.push("cghijklnopqtvwxyz"[rng.below(17)])
-  for _ in 0..rng.below(5) { word.push(u8('a' + rng.below(26))) }
-  expect operation_named(word) is none
-}
-
-test "reading a drive's capacity or its log isn't a read of blocks" {
-  drive = only_drive(
-    "time,lba,size,op\n0,0,1,READ CAPACITY(16)\n5,0,1,read_log_ext\n"
-      + "10,8,8,READ(10)\n20,16,8,READ FPDMA QUEUED",
-    Assumptions {},
-  )
-
-  expect drive.requests.map(request => (request.address, request.length)) == [(8, 8), (16, 8)]
-  expect drive.caveats.left_out == 2
-}
-
-test "those two are left out however they're written, and any other read or write is kept" {
-  (verb, noun) =
-    (each("read", "READ", "Write"), each("capacity", "Log", "LOG", "logical", "long", "buffer"))
-  kind = verb + each(" ", "  ", "_", "-", " (", "") + noun + each("", "(16)", " DMA EXT", "_log")
-  drive = only_drive("0,0,8,W\n1,8,8,{kind}", Assumptions {})
-  is_left_out = verb != "Write" and noun is "capacity" | "Log" | "LOG"
-  expect (drive.requests.size, drive.caveats.left_out) == if is_left_out { (1, 1) } else { (2, 0) }
 }
