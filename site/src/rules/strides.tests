@@ -52,6 +52,20 @@ test "stretches that are too short can make streams with each other" {
     )
 }
 
+test "under a longer rule, the leftovers of a scan make a wider stream that's numbered first" {
+  requests = scan(100, without: [19, 39, 59], pace: 100, operation: :read)
+  rule = Rule { min_steps: 20 }
+  found = untangle(requests, rule).streams.map(stream => {
+    (stream.pattern, stream.members.map(member => requests[member].address / 64))
+  })
+
+  expect found == [
+    (:strided(128), List.filled_by(30, i => 2 * i)),
+    (:strided(64), List.filled_by(40, i => 60 + i)),
+  ]
+  expect census(requests, rule: rule).1 == 27
+}
+
 test "a wider stream with its own requests is found in the same region" {
   wider = scan(60, first: 16, stride: 192, pace: 30, delay: 5)
   expect census(scan(200) + wider) == ([(200, :strided(64)), (60, :strided(192))], 0)

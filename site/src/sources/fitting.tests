@@ -1,5 +1,5 @@
 // Which lines fit their header, and which are refused.
-import ./samples { blocks_in, problem_with }
+import ./samples { blocks_in, only_drive, problem_with }
 
 fn misfit(fields: Int, titles: Int) -> Text {
   "Line 2 has {fields} fields, but the header has {titles}."
@@ -64,4 +64,12 @@ test "a line may run on with empty fields, or from a last column that isn't read
 test "a line may not run on where that could have moved a column" {
   expect problem_with("time program pid lba size\n0 Web Content 77 16 8") == misfit(6, 5)
   expect problem_with("time,lba,size\n0,1,024,8") == misfit(4, 3)
+}
+
+test "a flush needn't fit, unless it stops early under a gap or a label" {
+  drive = only_drive("time,lba,size,op\n0,0,8,F,9\n5,8,8,W")
+  expect (drive.requests.size, drive.caveats.left_out) == (1, 1)
+  expect problem_with("time,lba,size,op\n0,0,8,W,9\n5,8,8,W") == misfit(5, 4)
+  expect only_drive("time lba size op pid\n0 0 8 F\n5 8 8 W 7").caveats.left_out == 1
+  expect problem_with(",time,lba,size,op,latency\n1,0,0,8,F\n2,5,8,8,W,50") == misfit(5, 6)
 }

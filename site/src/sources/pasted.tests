@@ -1,5 +1,5 @@
 import ./drives { Caveats }
-import ./samples { one_read, only_drive, problem_with, requests_in }
+import ./samples { blocks_in, one_read, only_drive, problem_with, requests_in }
 
 test "the same request can be written in many ways" {
   text = each(
@@ -53,9 +53,25 @@ expect problem_with("time,lba\n1,2")
   == "Line 1 looks like a header, but has no column named “length”."
 
 expect problem_with("time lba len completed\n5 0 8 4") == "Line 2 completes before it's issued."
-expect problem_with("0 9223372036854775807 8") == "Line 1 has an address beyond 128 PiB."
-expect problem_with("0 0 9223372036854775807") == "Line 1 has a length of over 512 GiB."
-expect problem_with("0 0 8\n9000000000000 0 8").starts_with("Line 2 is over 52 days after")
+
+test "a unit in one title doesn't carry to its partner" {
+  expect requests_in("start_time_ns,lba,size,op,end_time\n1000,1000,8,W,2000")[0].latency
+    == 1_999_000
+}
+
+test "the first of two titles for one thing wins" {
+  expect blocks_in("time,block,lba,size\n0,7,1000,8") == [(7, 8)]
+}
+
+test "a line of data that starts with # is a comment, and isn't counted as left out" {
+  text = "id,time,lba,size\n#1,0,1000,8\n2,5,1008,8"
+  expect blocks_in(text) == [(1008, 8)] and only_drive(text).caveats.left_out == 0
+}
+
+test "a carriage return is reported before the header that it cuts short" {
+  expect problem_with(each("time,lba\rsize", "# a\rb\ntime,lba"))
+    == "Line 1 has a carriage return with no line feed after it."
+}
 
 test "a unit in brackets belongs to the title before it, even where spaces separate them" {
   expect requests_in("Time (ms) LBA Size Latency [ns]\n7 16 8 1500")

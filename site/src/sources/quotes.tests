@@ -37,3 +37,15 @@ test "a drive's name may have a separator in quotes" {
   expect pasted.read(text, Assumptions {}).map(drive => (drive.name, drive.requests.size))
     == [("a;1", 1), ("a;2", 1)]
 }
+
+test "a drive's name keeps its quotes only where spaces separate the fields" {
+  (separator, name) = each((" ", "\"my disk\""), (",", "my disk"))
+  text = "time|lba|size|disk\n0|0|8|\"my disk\"\n5|8|8|sda".replace("|", separator)
+  expect pasted.read(text, Assumptions {}).map(drive => drive.name) == [name, "sda"]
+}
+
+test "a quote that's left open refuses the paste only if a later line closes it" {
+  text = "time,lba,size,note\n0,16,8,\"cut\n5,24,8,ok\n9,32,8,ok"
+  expect blocks_in(text) == [(16, 8), (24, 8), (32, 8)]
+  expect problem_with("{text}\"") == "Line 4 ends a quoted field that began on line 2."
+}

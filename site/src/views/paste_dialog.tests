@@ -86,6 +86,22 @@ test "a long paste is kept out of the field" {
   expect headline(tab) == "Pasted requests: 8,000 requests in 50 µs"
 }
 
+test "a paste is long from its 100,001st byte, and removing it brings the field back" {
+  set_time_limit(2m)
+  lines = "0,1000,80\n".repeat(10_000)
+  tab = open_page()
+  tab.click("Paste requests")
+  tab.paste("Lines of requests", lines)
+  expect tab.value("Lines of requests") == lines
+
+  tab.paste("Lines of requests", "0,0,8")
+  tab.paste("Lines of requests", lines + "\n")
+  expect tab.texts(css(".attachment strong")) == ["Pasted requests"]
+  expect tab.count(css("textarea")) == 0
+  tab.click("Remove")
+  expect tab.value("Lines of requests") == "0,0,8"
+}
+
 test "a header that's typed still applies to a long paste below it" {
   tab = open_page()
   tab.click("Paste requests")
