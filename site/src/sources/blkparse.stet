@@ -1,7 +1,8 @@
 // Reading the output of blkparse, which has one event on each line.
-import ../rules/request { Address, Length, Time }
+import ../rules/request { Time }
 import ./drives { Part, Reading }
 import ./fields
+import ./limits
 import ./pairing { Action, Event, Transfer }
 import ./unreadable { Unreadable }
 
@@ -171,21 +172,23 @@ fn Line.event(self, line_number: Int) -> Event? {
   }
 
   (is_read, is_write) = (@flags.has('R'), @flags.has('W'))
-  if blocks.parse_digits(10) == 0 or not (is_read or is_write) { return none }
+  count = number_from(blocks)
+  if count == 0 or not (is_read or is_write) { return none }
   if is_read and is_write {
     fail Unreadable.at(line_number, "has both R and W among its flags")
   }
 
   transfer = Transfer {
-    address: Address.of(sector.parse_digits(10) else -1)
-      else fail Unreadable.at(line_number, "has an address beyond 128 PiB"),
-    length: Length.of(blocks.parse_digits(10) else -1)
-      else fail Unreadable.at(line_number, "has a length of over 512 GiB"),
+    address: limits.address(number_from(sector), line_number),
+    length: limits.length(count, line_number),
     operation: if is_read { :read } else { :write },
   }
 
   Event { line_number, time: @time, action, transfer }
 }
+
+// Digits that don't fit in an Int are beyond every limit, as this is.
+fn number_from(digits: Str) -> Int { digits.parse_digits(10) else Int.max_value() }
 
 // The digits of `sector + blocks`. They aren't made numbers here, since a flush's sector may be
 // 2^64 - 1.

@@ -1,6 +1,7 @@
 // Making requests of one drive's events, by pairing each issue with what became of it.
 import ../rules/request { Address, Length, Operation, Request, Time }
 import ./drives { Row }
+import ./limits
 import ./unreadable { Unreadable }
 
 pub type Action = issue | completion | requeue
@@ -106,8 +107,7 @@ pub fn pair(take events: List<Event>, usual_latency: Time) -> Paired fails Unrea
       :issue => open.get_or_insert(event.transfer, []).push(event)
       :requeue => if close_latest(edit open, event.transfer) is not none { withdrawn += 1 }
       :completion => if close_latest(edit open, event.transfer) is some(issue) {
-        latency = Time.of(event.time - issue.time)
-          else fail Unreadable.at(event.line_number, "has a latency of over 52 days")
+        latency = limits.latency(event.time - issue.time, event.line_number)
         rows.push(issue.row(latency, is_latency_assumed: false))
       } else {
         no_issue += 1

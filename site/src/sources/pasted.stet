@@ -8,6 +8,7 @@ import ./blkparse
 import ./columns { Columns, Header, Role, SizeUnit }
 import ./drives { Drive, Reading, Row }
 import ./fields
+import ./limits
 import ./sorter { Named, Sorter }
 import ./unreadable { Unreadable }
 
@@ -303,10 +304,8 @@ fn is_flagged(kind: Str, letters: Str) -> Bool {
 fn Line.blocks(self, columns: Columns) -> (Address, Length)? {
   (start, size) = (@bytes(columns, :address), @bytes(columns, :length))
   if size == 0 { return none }
-  address = Address.of(start / block_bytes) else fail @problem("has an address beyond 128 PiB")
-  length = Length.of((start + size - 1) / block_bytes - address + 1)
-    else fail @problem("has a length of over 512 GiB")
-  (address, length)
+  (first, last) = (start / block_bytes, (start + size - 1) / block_bytes)
+  (limits.address(first, @number), limits.length(last - first + 1, @number))
 }
 
 fn Line.latency(self, columns: Columns, issued: Int) -> Time? {
@@ -319,7 +318,7 @@ fn Line.latency(self, columns: Columns, issued: Int) -> Time? {
   }
 
   if latency < 0 { fail @problem("completes before it's issued") }
-  Time.of(latency) else fail @problem("has a latency of over 52 days")
+  limits.latency(latency, @number)
 }
 
 fn Line.time(self, columns: Columns, role: Role) -> Int {
