@@ -1,5 +1,4 @@
 import random
-import ../rules/request { Operation }
 import ./samples { only_drive, problem_with, requests_in }
 
 fn operation_named(word: Str) -> Operation? {

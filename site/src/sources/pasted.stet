@@ -9,6 +9,7 @@ import ./columns { Columns, Header, Role, SizeUnit }
 import ./drives { Drive, Reading, Row }
 import ./fields
 import ./limits
+import ./operations
 import ./sorter { Named, Sorter }
 import ./unreadable { Unreadable }
 
@@ -244,7 +245,7 @@ fn Line.read_row(self, columns: Columns, usual_latency: Time) -> Row? {
   }
 
   kind = @field(columns, :operation).lower_ascii()
-  if moves_no_blocks(kind) { return none }
+  if operations.moves_no_blocks(kind) { return none }
 
   if columns.header is some(header) and not columns.line_up_with(@fields, @content) {
     fail @misfit(header)
@@ -266,17 +267,6 @@ fn Line.read_row(self, columns: Columns, usual_latency: Time) -> Row? {
   Row { line_number: @number, time, request }
 }
 
-fn moves_no_blocks(kind: Str) -> Bool {
-  if kind is "d" | "ds" | "discard" | "t" | "trim" | "unmap" | "f" | "ff" | "fn" | "flush" | "n" {
-    return true
-  }
-
-  // Taking every line's operation apart would be slow.
-  if not (kind.contains("capacity") or kind.contains("log")) { return false }
-  spaced = columns.to_words(kind)
-  spaced.words().list() is ["read", "capacity" | "log", ..] | ["readcapacity" | "readlog", ..]
-}
-
 fn Line.drive_names(self, columns: Columns) -> List<Text> {
   columns.drives.map(column => {
     columns.drive_in(@fields, column.position)
@@ -286,18 +276,7 @@ fn Line.drive_names(self, columns: Columns) -> List<Text> {
 
 fn Line.operation(self, kind: Str) -> Operation? {
   if kind.is_empty() { return none }
-  if kind.starts_with("read") or kind == "rd" or is_flagged(kind, "r") { return :read }
-  if kind.starts_with("write") or kind == "wr" or is_flagged(kind, "w") or is_flagged(kind, "fw") {
-    return :write
-  }
-
-  fail @problem("has “{kind.first_bytes(40)}” where R or W should be")
-}
-
-// blktrace puts flags after the letter, as in "WS" and "RA", and SCSI a number, as in "R16".
-fn is_flagged(kind: Str, letters: Str) -> Bool {
-  flags = kind.strip_prefix(letters) else return false
-  flags.bytes.all(flag => flag.is_digit() or "abfmsu".bytes.has(flag))
+  operations.named(kind) else fail @problem("has “{kind.first_bytes(40)}” where R or W should be")
 }
 
 // A request in bytes takes in every block that it touches.
