@@ -1,10 +1,10 @@
 // Reading the output of blkparse, which has one event on each line.
 import ../rules/request { Time }
 import ./drives { Part, Reading }
-import ./fields
 import ./limits
 import ./pairing { Action, Event, Transfer }
 import ./unreadable { Unreadable }
+import ./numbers
 
 // The seven fields that every event has, and the words after them.
 type Line { drive: Str, time: Int, action: Str, flags: Str, rest: [Str] }
@@ -158,7 +158,7 @@ fn Line.of(words: [Str]) -> Line? {
     return none
   }
 
-  Line { drive, time: try fields.read_time(time, :seconds), action, flags, rest: words[7..] }
+  Line { drive, time: try numbers.read_time(time, :seconds), action, flags, rest: words[7..] }
 }
 
 // Gives none unless this is the issue, completion or requeue of a read or a write of some blocks.

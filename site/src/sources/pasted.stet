@@ -12,6 +12,7 @@ import ./limits
 import ./operations
 import ./sorter { Named, Sorter }
 import ./unreadable { Unreadable }
+import ./numbers
 
 // What to take for granted where the text doesn't say.
 pub data Assumptions {
@@ -303,13 +304,13 @@ fn Line.latency(self, columns: Columns, issued: Int) -> Time? {
 fn Line.time(self, columns: Columns, role: Role) -> Int {
   column = columns.get(role) else fail @bad_field("", role)
   field = @field(columns, role)
-  fields.read_time(field, column.time_unit) else fail @bad_field(field, role)
+  numbers.read_time(field, column.time_unit) else fail @bad_field(field, role)
 }
 
 fn Line.bytes(self, columns: Columns, role: Role) -> i128 {
   column = columns.get(role) else fail @bad_field("", role)
   field = @field(columns, role)
-  count = fields.read_whole(field) else fail @bad_field(field, role)
+  count = numbers.read_whole(field) else fail @bad_field(field, role)
   i128(count) * column.size_unit.size
 }
 

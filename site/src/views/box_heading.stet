@@ -3,10 +3,10 @@ import icons { Icon }
 import widgets/dialog
 import ../rules/report { Area }
 import ../rules/span { Span }
-import ../sources/fields
 import ../state/camera
 import ../state/selection
 import ../units { TimeUnit }
+import ../sources/numbers
 
 pub view BoxHeading(whole: Area) {
   var is_editing = false
@@ -85,7 +85,7 @@ view EdgesDialog(area: Area, whole: Area, on.close) {
 // Like a box that's dragged, this one stops at the edges of the trace.
 fn read_edges(from: Str, to: Str, first: Str, last: Str, whole: Area) -> Area? {
   (start, end) =
-    (try fields.read_time(from.trim(), :seconds), try fields.read_time(to.trim(), :seconds))
+    (try numbers.read_time(from.trim(), :seconds), try numbers.read_time(to.trim(), :seconds))
   (lowest, highest) = (try read_block(first), min(try read_block(last), whole.addresses.to))
   if start > end or lowest > highest { return none }
   Area {
@@ -94,4 +94,4 @@ fn read_edges(from: Str, to: Str, first: Str, last: Str, whole: Area) -> Area? {
   }
 }
 
-fn read_block(text: Str) -> Int? { fields.read_whole(text.trim().replace(",", "")) }
+fn read_block(text: Str) -> Int? { numbers.read_whole(text.trim().replace(",", "")) }
