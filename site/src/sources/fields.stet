@@ -1,4 +1,11 @@
-// Reading the fields of one pasted line.
+// Splitting a table's line into fields. This is the whole rule for quotes:
+// - They count only in a field that starts with one, since elsewhere one may stand for inches.
+// - A separator between them doesn't end the field, and a doubled one doesn't close them.
+// - The field loses its outer quotes, unless spaces separate the fields.
+// - A quote that its line never closes has no say in which separator is chosen. Its field takes the
+//   rest of the line, or is split into words if spaces separate the fields.
+// - If a later line closes that quote, the paste is refused.
+import ./unreadable { Unreadable }
 
 // Fields are separated by whichever of these is outside quotes and ranks highest.
 table rank(byte: u8) -> Int {
@@ -9,70 +16,92 @@ table rank(byte: u8) -> Int {
   else => 0
 }
 
-// Only spaces can't leave a field empty, and between them a field keeps its quotes.
+pub fn is_comment(line: Str) -> Bool { line.trim().starts_with("#") }
+
+pub fn are_spaced(line: Str) -> Bool { Survey.of(line).separator == ' ' }
+
+// Spaces are the only separator that can't leave a field empty.
 pub fn split(line: Str) -> List<Str> {
-  survey = Survey.of(line)
-  if survey.separator() is some(separator) {
-    var fields = split_outside_quotes(line, separator)
+  Survey { separator, unclosed } = Survey.of(line)
+  if separator != ' ' {
+    var fields = split_at(separator, line)
     for edit field in fields { field = unquoted(field) }
     return fields
   }
 
-  if survey.rest.size == line.size { return line.words().list() }
-  before_rest = split_outside_quotes(line[..line.size - survey.rest.size], ' ')
-  before_rest.filter(field => not field.is_empty()) + survey.rest.words().list()
+  if not line.has('"') { return line.words().list() }
+  closed = split_at(' ', line[..line.size - unclosed.size])
+  closed.filter(field => not field.is_empty()) + unclosed.words().list()
 }
 
-pub fn are_spaced(line: Str) -> Bool { Survey.of(line).separator() is none }
+// `unclosed` is the line's last field if that leaves a quote open, and is otherwise empty.
+type Survey { separator: u8, unclosed: Str = "" }
 
-pub fn leaves_quote_open(line: Str) -> Bool {
-  line.has('"') and not Survey.of(line).rest.is_empty()
+// Until the separator is known, a field ends at any that's as good as the best so far.
+fn Survey.of(line: Str) -> Survey {
+  if not line.has('"') { return Survey { separator: best_separator(' ', line) } }
+  var best: u8 = ' ', start = 0
+  while end_of_field(line, start, byte => rank(byte) >= rank(best)) is some(end) {
+    if end == line.size { return Survey { separator: best } }
+    (best, start) = (line[end], end + 1)
+  }
+
+  Survey { separator: best_separator(best, line[start..]), unclosed: line[start..] }
 }
 
-// Whether this line would end a quoted field, if one were open where it starts.
-pub fn could_close_quote(line: Str) -> Bool {
+// The better of `so_far` and any separator in the text, whatever quotes that has.
+fn best_separator(so_far: u8, text: Str) -> u8 {
+  [u8('\t'), ';', ','].first_where(byte => byte == so_far or text.bytes.has(byte)) else so_far
+}
+
+fn split_at(separator: u8, line: Str) -> List<Str> {
+  var fields = List<Str>(), start = 0
+  fields.reserve(8)  // Few lines have more, and growing the list for each is slow.
+  while start <= line.size {
+    end = end_of_field(line, start, byte => byte == separator) else line.size
+    fields.push(line[start..end].trim())
+    start = end + 1
+  }
+
+  fields
+}
+
+// The next separator that's outside the field's quotes, or else the end of the line. Gives none if
+// the line ends inside them.
+fn end_of_field(line: Str, start: Size, is_separator: fn(u8) -> Bool) -> Size? {
+  var is_quoted = false
+  for at in start..line.size {
+    byte = line[at]
+    if byte == '"' and line[start..].trim().starts_with("\"") { is_quoted = not is_quoted }
+    if not is_quoted and is_separator(byte) { return at }
+  }
+
+  if is_quoted { none } else { line.size }
+}
+
+fn unquoted(field: Str) -> Str { field.strip_prefix("\"")?.strip_suffix("\"") else field }
+
+// Refuses a quoted field that goes on to a later line, since its lines could pass for requests.
+pub type QuoteWatch { opened_on: Int? }
+
+pub fn QuoteWatch.new() -> QuoteWatch { QuoteWatch { opened_on: none } }
+
+// This has to see every line, since a comment can close a quote, though it can't open one.
+pub fn QuoteWatch.check(edit self, line_number: Int, line: Str) {
+  if not line.has('"') { return }
+  if @opened_on is some(opened) and would_close_quote(line) {
+    fail Unreadable.at(line_number, "ends a quoted field that began on line {opened}")
+  }
+
+  if not is_comment(line) and not Survey.of(line).unclosed.is_empty() { @opened_on = line_number }
+}
+
+// Whether the line's first quote that isn't doubled comes at the end of a field.
+fn would_close_quote(line: Str) -> Bool {
   undoubled = line.replace("\"\"", "")
   (_, some(after)) = undoubled.cut('"') else return false
   after.is_blank() or rank(after[0]) > 0
 }
 
-// `rest` is the end of a line that's taken as it stands: a field whose quote is never closed, or
-// all of a line that has no quotes. `highest` is the best separator outside quotes before that.
-type Survey { highest: u8, rest: Str }
-
-fn Survey.of(line: Str) -> Survey {
-  if not line.has('"') { return Survey { highest: ' ', rest: line } }
-  var highest: u8 = ' ', start = 0, is_quoted = false
-  for at, byte in line.bytes {
-    if byte == '"' and starts_with_quote(line[start..]) { is_quoted = not is_quoted }
-    if not is_quoted and rank(byte) >= rank(highest) { (highest, start) = (byte, at + 1) }
-  }
-
-  Survey { highest, rest: if is_quoted { line[start..] } else { "" } }
-}
-
-fn Survey.separator(self) -> u8? {
-  [u8('\t'), ';', ','].first_where(byte => byte == @highest or @rest.bytes.has(byte))
-}
-
-// A quote counts only in a field that starts with one, since elsewhere it may stand for inches.
-fn starts_with_quote(field: Str) -> Bool { field.trim().starts_with("\"") }
-
-fn split_outside_quotes(line: Str, separator: u8) -> List<Str> {
-  var fields = List<Str>(), start = 0, is_quoted = false
-  fields.reserve(8)  // Few lines have more, and growing the list for each is slow.
-  for at, byte in line.bytes {
-    if byte == '"' and starts_with_quote(line[start..]) { is_quoted = not is_quoted }
-    if byte == separator and not is_quoted {
-      fields.push(line[start..at].trim())
-      start = at + 1
-    }
-  }
-
-  fields.push(line[start..].trim())
-  fields
-}
-
-fn unquoted(field: Str) -> Str { field.strip_prefix("\"")?.strip_suffix("\"") else field }
-
 expect split("1, \"2\",,4") == ["1", "2", "", "4"] and split(" 1   2 ") == ["1", "2"]
+expect split("1,\"2, 3") == ["1", "\"2, 3"] and split("1 \"2 3") == ["1", "\"2", "3"]

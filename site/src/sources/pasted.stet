@@ -7,7 +7,7 @@ import ../units { TimeUnit }
 import ./blkparse
 import ./columns { Columns, Header, Role, SizeUnit }
 import ./drives { Drive, Reading, Row }
-import ./fields
+import ./fields { QuoteWatch }
 import ./limits
 import ./operations
 import ./sorter { Named, Sorter }
@@ -132,7 +132,7 @@ fn read_table(text: Str, assumptions: Assumptions) -> Reading fails Unreadable {
   spec lines = text.parts('\n').count(has_content)
   spec first = text.parts('\n').first_where(has_content)
   spec line_count = text.parts('\n').size
-  var left_out = 0, is_first = true, open_quote_line: Int? = none
+  var left_out = 0, is_first = true, quotes = QuoteWatch()
   var columns = header_in_comments(text, assumptions)
     else Columns.in_usual_order(assumptions.time_unit, assumptions.size_unit)
   var number = 0, rows = sorter_for(columns)
@@ -164,14 +164,8 @@ fn read_table(text: Str, assumptions: Assumptions) -> Reading fails Unreadable {
 
     number += 1
     unreadable.check_line_end(number, content)
-
-    // The lines of a remark that goes on could pass for requests.
-    if open_quote_line is some(opened) and fields.could_close_quote(content) {
-      fail Unreadable.at(number, "ends a quoted field that began on line {opened}")
-    }
-
-    if content.is_blank() or content.trim().starts_with("#") { continue }
-    if fields.leaves_quote_open(content) { open_quote_line = number }
+    quotes.check(number, content)
+    if content.is_blank() or fields.is_comment(content) { continue }
     line = Line { number, content, fields: fields.split(content) }
     if replace(edit is_first, false) and line.is_header() {
       columns = line.read_header(assumptions)

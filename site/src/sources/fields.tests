@@ -1,4 +1,3 @@
-// What quotes do to the fields of a table.
 import ../rules/request { Request }
 import ./pasted { Assumptions }
 import ./samples { blocks_in, one_read, problem_with, requests_in }
