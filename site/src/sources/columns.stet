@@ -1,6 +1,7 @@
 // Which field of a pasted line is which, and what unit it's in.
 import ../units { TimeUnit }
 import ./fields
+import ./fitting { Header, Kind }
 
 pub table SizeUnit | size: Int | label: Str {
   blocks           | 512       | "512-byte blocks"
@@ -16,49 +17,12 @@ pub data Column { position: Size, time_unit: TimeUnit, size_unit: SizeUnit }
 pub type Columns {
   by_role: List<Column?>,
   pub readonly header: Header? = none,
-  // In order, the columns that name a drive, and the positions of the others that have no role.
   pub readonly drives: List<DriveColumn> = [],
-  remarks: List<Size> = [],
 }
 
 pub data DriveColumn { position: Size, title: Text }
 
-// A gap before a title may be a column, or may just line the titles up. A comment's first word may
-// be a column's title, or just a label. Only a line that has every field shows that they're
-// columns.
-pub data Header { titles: Size, is_spaced: Bool, needs_every_field: Bool }
-
 pub fn Columns.get(self, role: Role) -> Column? { @by_role[Int(role)] }
-
-// Whether it's sure that each field is under its own title. A title or a value that has a separator
-// in it moves the fields after it, and so does an empty value between spaces.
-pub fn Columns.line_up_with(self, row: [Str], line: Str) -> Bool {
-  header = @header else return true
-  if row.size == header.titles { return true }
-  known = @by_role.count(column => column is not none)
-  if row.size < header.titles {
-    return known == header.titles or not (fields.are_spaced(line) or header.is_spaced)
-  }
-
-  if row[header.titles..].all(field => field.is_empty()) { return true }
-
-  // A last column of remarks may run on, if there's no unknown one before those that are read.
-  known < header.titles and @by_role.all(column => (column?.position else 0) < known)
-}
-
-// What a row has in the column at `position`, which names a drive. If the row runs on, the extra
-// fields are a remark's, or else the last column's. With a remark on each side there's no telling.
-pub fn Columns.drive_in(self, row: [Str], position: Size) -> Text? {
-  last_title = (try @header).titles - 1
-  extra = (row.find_last_where(field => not field.is_empty()) else 0) - last_title
-  if extra <= 0 { return row.get(position) else "" }
-  if (@remarks.first() else position) < position {
-    if (@remarks.last() else position) > position { return none }
-    return row[position + extra]
-  }
-
-  if position == last_title { row[position..=position + extra].join(" ") } else { row[position] }
-}
 
 // With no header, the columns come in the order of their roles, and there's no completion.
 pub fn Columns.in_usual_order(time_unit: TimeUnit, size_unit: SizeUnit) -> Columns {
@@ -97,21 +61,19 @@ pub fn Columns.from_header(
     }
   }
 
-  var drives = List<DriveColumn>(), remarks = List<Size>()
+  var drives = List<DriveColumn>(), kinds = List<Kind>()
   for position, title in titles {
-    if by_role.any(column => column?.position == position) { continue }
-    if names_drive(title) {
+    if by_role.any(column => column?.position == position) {
+      kinds.push(:has_role)
+    } else if names_drive(title) {
+      kinds.push(:drive)
       drives.push(DriveColumn { position, title })
     } else {
-      remarks.push(position)
+      kinds.push(if title.is_blank() { :untitled } else { :remark })
     }
   }
 
-  last_title = titles.find_last_where(title => not title.is_blank()) else 0
-  needs_every_field =
-    titles[..last_title].any(title => title.is_blank()) or (is_comment and remarks.first() == 0)
-  header = Header { titles: titles.size, is_spaced: fields.are_spaced(line), needs_every_field }
-  Columns { by_role, header, drives, remarks }
+  Columns { by_role, header: Header(kinds, fields.are_spaced(line), is_comment), drives }
 }
 
 // Where spaces separate the titles, a unit in brackets is still part of the one before it.

@@ -1,4 +1,3 @@
-// Which lines fit their header, and which are refused.
 import ./samples { blocks_in, only_drive, problem_with }
 
 fn misfit(fields: Int, titles: Int) -> Text {

@@ -5,7 +5,7 @@ import ../rules/request {
 }
 import ../units { TimeUnit }
 import ./blkparse
-import ./columns { Columns, Header, Role, SizeUnit }
+import ./columns { Columns, Role, SizeUnit }
 import ./drives { Drive, Reading, Row }
 import ./fields { QuoteWatch }
 import ./limits
@@ -109,7 +109,7 @@ spec fn is_from_its_line(named: Named, text: Str, assumptions: Assumptions) -> B
     and line.is_source_of(named.row.request, columns)
     and named.names.size == columns.drives.size
     and every i, column in columns.drives {
-      columns.drive_in(line.fields, column.position) == named.names[i]
+      columns.header?.drive_in(line.fields, column.position) == named.names[i]
     }
 }
 
@@ -234,18 +234,15 @@ fn Line.read_header(self, assumptions: Assumptions, is_comment: Bool = false) ->
 
 // Gives none for a request that moves no data, such as a flush.
 fn Line.read_row(self, columns: Columns, usual_latency: Time) -> Row? {
-  // This comes first, since another field of such a line could pass for a flush or a trim.
-  if columns.header is some(header) and header.needs_every_field and @fields.size < header.titles {
-    fail @misfit(header)
-  }
-
   kind = @field(columns, :operation).lower_ascii()
-  if operations.moves_no_blocks(kind) { return none }
-
-  if columns.header is some(header) and not columns.line_up_with(@fields, @content) {
-    fail @misfit(header)
+  is_left_out = operations.moves_no_blocks(kind)
+  if columns.header is some(header) and not header.fits(@content, @fields, is_left_out) {
+    fail @problem(
+      "has {@fields.size.with_noun("field", "fields")}, but the header has {header.size}"
+    )
   }
 
+  if is_left_out { return none }
   time = @time(columns, :time)
   (address, length) = try @blocks(columns)
   (operation, latency) = (@operation(kind), @latency(columns, time))
@@ -264,7 +261,7 @@ fn Line.read_row(self, columns: Columns, usual_latency: Time) -> Row? {
 
 fn Line.drive_names(self, columns: Columns) -> List<Text> {
   columns.drives.map(column => {
-    columns.drive_in(@fields, column.position)
+    columns.header?.drive_in(@fields, column.position)
       else fail @problem("has more fields than the header, so it can't be told which is its drive")
   })
 }
@@ -312,10 +309,6 @@ fn Line.bytes(self, columns: Columns, role: Role) -> i128 {
 fn Line.field(self, columns: Columns, role: Role) -> Str {
   column = columns.get(role) else return ""
   @fields.get(column.position) else ""
-}
-
-fn Line.misfit(self, header: Header) -> Unreadable {
-  @problem("has {@fields.size.with_noun("field", "fields")}, but the header has {header.titles}")
 }
 
 fn Line.bad_field(self, field: Str, role: Role) -> Unreadable {
