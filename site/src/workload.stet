@@ -5,7 +5,8 @@ import ./plot/probe { Hit }
 import ./plot/viewport { Point }
 import ./rules/roster { Entry }
 import ./sources/drives { Caveats, Drive }
-import ./sources/pasted { Assumptions }
+import ./sources/assumptions { Assumptions }
+import ./sources/pasted
 import ./plot/picture { Picture, Scene }
 import ./rules/report { Area, Report }
 import ./rules/rewrites { Band, Rewrite }

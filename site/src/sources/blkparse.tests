@@ -1,7 +1,8 @@
 import random
 import ../rules/request { Request }
+import ./assumptions { Assumptions }
 import ./drives { Caveats, Drive }
-import ./pasted { Assumptions }
+import ./pasted
 import ./samples { pick, problem_with }
 
 fn drives_in(text: Str) -> List<Drive> { pasted.read(text, Assumptions { latency: 77 }) }

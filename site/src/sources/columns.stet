@@ -1,13 +1,8 @@
 // Which field of a pasted line is which, and what unit it's in.
 import ../units { TimeUnit }
+import ./assumptions { Assumptions, SizeUnit }
 import ./fields
 import ./fitting { Header, Kind }
-
-pub table SizeUnit | size: Int | label: Str {
-  blocks           | 512       | "512-byte blocks"
-  pages            | 4096      | "4 KiB blocks"
-  bytes            | 1         | "bytes"
-}
 
 pub type Role = time | address | length | operation | latency | completion
 
@@ -24,8 +19,14 @@ pub data DriveColumn { position: Size, title: Text }
 
 pub fn Columns.get(self, role: Role) -> Column? { @by_role[Int(role)] }
 
+// A header has to name these three.
+pub fn Columns.missing_role(self) -> Role? {
+  [Role.time, :address, :length].first_where(role => @get(role) is none)
+}
+
 // With no header, the columns come in the order of their roles, and there's no completion.
-pub fn Columns.in_usual_order(time_unit: TimeUnit, size_unit: SizeUnit) -> Columns {
+pub fn Columns.in_usual_order(assumed: Assumptions) -> Columns {
+  Assumptions { time_unit, size_unit, .. } = assumed
   Columns {
     by_role: Role.all.map(role => {
       if role == :completion {
@@ -39,12 +40,7 @@ pub fn Columns.in_usual_order(time_unit: TimeUnit, size_unit: SizeUnit) -> Colum
 
 // A title may end with a unit, as "time_ms" and "Offset (bytes)" do, which replaces the given one.
 // Titles that aren't known are passed over, and so is a second one for the same role.
-pub fn Columns.from_header(
-  line: Str,
-  time_unit: TimeUnit,
-  size_unit: SizeUnit,
-  is_comment: Bool = false,
-) -> Columns {
+pub fn Columns.from_header(line: Str, assumed: Assumptions, is_comment: Bool = false) -> Columns {
   titles = titles_in(line)
   var by_role = List<Column?>.filled(Role.all.size, none)
   for position, title in reverse titles {
@@ -56,8 +52,8 @@ pub fn Columns.from_header(
     role = role_named(words[..words.size - Int(has_suffix)].join("")) else continue
     by_role[Int(role)] = Column {
       position,
-      time_unit: own_time else time_unit,
-      size_unit: own_size else size_unit,
+      time_unit: own_time else assumed.time_unit,
+      size_unit: own_size else assumed.size_unit,
     }
   }
 

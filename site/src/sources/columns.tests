@@ -1,7 +1,7 @@
 // Whatever a table looks like, its requests are read as they were meant, or else it's refused.
 import random { Rng }
 import ../rules/request { Request }
-import ./pasted { Assumptions }
+import ./pasted
 import ./samples { pick }
 
 // One column of a table that has one row.

@@ -2,7 +2,8 @@
 // alone.
 import random { Rng }
 import ../rules/request { Address }
-import ./pasted { Assumptions }
+import ./assumptions { Assumptions }
+import ./pasted
 import ./samples { pick }
 
 type Outcome = accepted(List<Drive>) | refused(Text)

@@ -1,5 +1,6 @@
 import ../rules/request { Request }
-import ./pasted { Assumptions }
+import ./assumptions { Assumptions }
+import ./pasted
 import ./samples { blocks_in, one_read, problem_with, requests_in }
 
 test "a separator in quotes doesn't move the columns after it" {

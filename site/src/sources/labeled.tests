@@ -2,7 +2,8 @@ import ../rules/request { Request }
 import ../rules/samples { Small, from_small }
 import ../rules/search
 import ../rules/streams { Rule }
-import ./pasted { Assumptions }
+import ./assumptions { Assumptions }
+import ./pasted
 
 test "what's written reads back the same, whichever units are chosen" (
   smalls: List<Small>,

@@ -1,47 +1,19 @@
 // Reading a trace from text, which is blkparse's output or else a table with a request on each
 // line.
-import ../rules/request {
-  Address, Length, Operation, Request, Time, are_in_order, block_bytes, microsecond,
-}
-import ../units { TimeUnit }
+import ../rules/request { Address, Length, Operation, Request, Time, are_in_order, block_bytes }
+import ./assumptions { Assumptions }
 import ./blkparse
-import ./columns { Columns, Role, SizeUnit }
+import ./columns { Columns, Role }
 import ./drives { Drive, Reading, Row }
 import ./fields { QuoteWatch }
+import ./headers { columns_for, has_content, is_titles }
 import ./limits
 import ./operations
 import ./sorter { Named, Sorter }
 import ./unreadable { Unreadable }
 import ./numbers
 
-// What to take for granted where the text doesn't say.
-pub data Assumptions {
-  time_unit: TimeUnit = :microseconds,
-  size_unit: SizeUnit = :blocks,
-  latency: Time = 200 * microsecond,
-}
-
 type Line { number: Int, content: Str, fields: List<Str> }
-
-spec fn has_content(line: [u8]) -> Bool {
-  (any char in utf8_chars(line) { not is_blank_char(char) }) and not line.trim().starts_with("#")
-}
-
-spec fn is_titles(line: [u8]?) -> Bool {
-  line?.utf8() is some(content)
-    and every field in fields.split(content) { field.size == 0 or not field[0].is_digit() }
-}
-
-// An ordinary header wins over one in a comment.
-spec fn columns_for(text: Str, assumptions: Assumptions) -> Columns {
-  first = text.parts('\n').first_where(has_content)
-  if is_titles(first) and first?.utf8() is some(titles) {
-    return Columns.from_header(titles, assumptions.time_unit, assumptions.size_unit)
-  }
-
-  header_in_comments(text, assumptions)
-    else Columns.in_usual_order(assumptions.time_unit, assumptions.size_unit)
-}
 
 // The line at `index`, if it's a request and not a comment, the header or one that's left out.
 spec fn request_line(text: Str, assumptions: Assumptions, index: Size) -> Line? {
@@ -129,31 +101,14 @@ spec fn accounts_for_table(reading: Reading, text: Str, assumptions: Assumptions
 fn read_table(text: Str, assumptions: Assumptions) -> Reading fails Unreadable {
   claim if succeeds { accounts_for_table(result, text, assumptions) }
 
-  spec lines = text.parts('\n').count(has_content)
-  spec first = text.parts('\n').first_where(has_content)
-  spec line_count = text.parts('\n').size
-  var left_out = 0, is_first = true, quotes = QuoteWatch()
-  var columns = header_in_comments(text, assumptions)
-    else Columns.in_usual_order(assumptions.time_unit, assumptions.size_unit)
-  var number = 0, rows = sorter_for(columns)
-  spec var headers = 0
+  spec lines = text.parts('\n')
+  (columns, header_line) = headers.find(text, assumptions)
+  var rows = Sorter(columns.drives.map(column => column.title))
+  var quotes = QuoteWatch(), left_out = 0, number = 0
   for content in text.split('\n') {
-    invariant rows.added.size + left_out + headers + _rest.remaining().count(has_content) == lines
-    invariant if is_first {
-      headers == 0 and _rest.remaining().first_where(has_content) == first
-    } else {
-      headers == Int(is_titles(first))
-    }
-
-    // `number` lines are done, and the columns are settled before the first request.
-    invariant 0 <= number <= line_count and _rest.remaining() == text.parts('\n')[number..]
-    invariant is_first == not text.parts('\n')[..number].any(has_content)
-    invariant if is_first and is_titles(first) {
-      rows.added.size == 0
-    } else {
-      identical(columns, columns_for(text, assumptions))
-    }
-
+    invariant 0 <= number <= lines.size and _rest.remaining() == lines[number..]
+    invariant rows.added.size + left_out + Int(header_line is some(at) and at <= number)
+      == lines[..number].count(has_content)
     invariant every i in 1..rows.added.size {
       rows.added[i - 1].row.line_number < rows.added[i].row.line_number
     }
@@ -167,10 +122,8 @@ fn read_table(text: Str, assumptions: Assumptions) -> Reading fails Unreadable {
     quotes.check(number, content)
     if content.is_blank() or fields.is_comment(content) { continue }
     line = Line { number, content, fields: fields.split(content) }
-    if replace(edit is_first, false) and line.is_header() {
-      columns = line.read_header(assumptions)
-      rows = sorter_for(columns)
-      spec headers += 1
+    if number == header_line {
+      headers.check(columns, number)
     } else if line.read_row(columns, assumptions.latency) is some(row) {
       rows.add(row, line.drive_names(columns))
     } else {
@@ -179,57 +132,6 @@ fn read_table(text: Str, assumptions: Assumptions) -> Reading fails Unreadable {
   }
 
   Reading { parts: rows.into_parts(), left_out }
-}
-
-fn sorter_for(columns: Columns) -> Sorter { Sorter(columns.drives.map(column => column.title)) }
-
-// If there's no ordinary header, this is the last comment above the data that would be accepted as
-// one without its #s.
-fn header_in_comments(text: Str, assumptions: Assumptions) -> Columns? {
-  var comments = List<Str>()
-  for content in text.split('\n') {
-    if content.is_blank() { continue }
-    if not content.trim().starts_with("#") {
-      if unnumbered(content).is_header() { return none }
-      break
-    }
-
-    comments.push(content)
-  }
-
-  for comment in reverse comments {
-    line = unnumbered(uncommented(comment))
-    if line.is_header() {
-      return line.read_header(assumptions, is_comment: true) catch _ { continue }
-    }
-  }
-
-  none
-}
-
-// For a line that's only being tried, so that no message names it.
-fn unnumbered(content: Str) -> Line { Line { number: 0, content, fields: fields.split(content) } }
-
-// A tab after the last # stays, since it may end a column that has no title.
-fn uncommented(comment: Str) -> Str {
-  var content = comment
-  while content.trim_start().strip_prefix("#") is some(rest) { content = rest }
-  content
-}
-
-fn Line.is_header(self) -> Bool {
-  not @fields.any(field => field.size > 0 and field[0].is_digit())
-}
-
-fn Line.read_header(self, assumptions: Assumptions, is_comment: Bool = false) -> Columns {
-  columns = Columns.from_header(@content, assumptions.time_unit, assumptions.size_unit, is_comment)
-  for role in [Role.time, :address, :length] {
-    if columns.get(role) is none {
-      fail @problem("looks like a header, but has no column named “{role.name}”")
-    }
-  }
-
-  columns
 }
 
 // Gives none for a request that moves no data, such as a flush.

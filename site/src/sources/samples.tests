@@ -1,8 +1,9 @@
 // Short ways to draw and read pasted text in tests.
 import random { Rng }
 import ../rules/request { Request }
+import ./assumptions { Assumptions }
 import ./drives { Drive }
-import ./pasted { Assumptions }
+import ./pasted
 
 pub const one_read = Request { time: 0, address: 16, length: 8, operation: :read, latency: 1500 }
 

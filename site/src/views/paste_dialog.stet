@@ -3,8 +3,7 @@ import uploads
 import extra/code_view
 import widgets/dialog
 import ../rules/request { microsecond }
-import ../sources/columns { SizeUnit }
-import ../sources/pasted { Assumptions }
+import ../sources/assumptions { Assumptions, SizeUnit }
 import ../state/session
 import ../units { TimeUnit }
 
