@@ -1,10 +1,31 @@
-// Whatever a table looks like, its requests are read as they were meant, or else it's refused.
 import random { Rng }
 import ../rules/request { Request }
 import ./pasted
-import ./samples { pick }
+import ./samples { blocks_in, one_read, pick, requests_in }
 
-// One column of a table that has one row.
+test "the chosen units apply unless the header has its own" {
+  chosen = Assumptions { time_unit: :nanoseconds, size_unit: :pages }
+  expect requests_in("7 2 1 R 1500", assumptions: chosen) == [one_read]
+  expect requests_in("time sector sectors op lat_us\n7 16 8 R 1.5", assumptions: chosen)
+    == [one_read]
+}
+
+test "a unit in brackets belongs to the title before it, even where spaces separate them" {
+  expect requests_in("Time (ms) LBA Size Latency [ns]\n7 16 8 1500")
+    == [Request { ..one_read, operation: :write, is_operation_assumed: true }]
+}
+
+test "a unit in one title doesn't carry to its partner" {
+  expect requests_in("start_time_ns,lba,size,op,end_time\n1000,1000,8,W,2000")[0].latency
+    == 1_999_000
+}
+
+test "the first of two titles for one thing wins" {
+  expect blocks_in("time,block,lba,size\n0,7,1000,8") == [(7, 8)]
+}
+
+// Whatever a table looks like, its requests are read as they were meant, or else it's refused.
+// This is one column of a table that has one row.
 data Entry { title: Text, value: Text }
 
 const meant = Request {

@@ -1,4 +1,6 @@
-import ./drives { Caveats }
+import ../rules/request { Operation, Request }
+import ./drives { Caveats, Drive }
+import ./pasted
 import ./samples { blocks_in, one_read, only_drive, problem_with, requests_in }
 
 test "the same request can be written in many ways" {
@@ -10,14 +12,7 @@ test "the same request can be written in many ways" {
     "time_ms lba len op completed_us\n2 16 8 r 2001.5",
   )
 
-  expect read(text, Assumptions {}) == [Drive { requests: [one_read] }]
-}
-
-test "the chosen units apply unless the header has its own" {
-  chosen = Assumptions { time_unit: :nanoseconds, size_unit: :pages }
-  expect requests_in("7 2 1 R 1500", assumptions: chosen) == [one_read]
-  expect requests_in("time sector sectors op lat_us\n7 16 8 R 1.5", assumptions: chosen)
-    == [one_read]
+  expect pasted.read(text, Assumptions {}) == [Drive { requests: [one_read] }]
 }
 
 test "bytes that straddle two blocks touch both" {
@@ -54,15 +49,6 @@ expect problem_with("time,lba\n1,2")
 
 expect problem_with("time lba len completed\n5 0 8 4") == "Line 2 completes before it's issued."
 
-test "a unit in one title doesn't carry to its partner" {
-  expect requests_in("start_time_ns,lba,size,op,end_time\n1000,1000,8,W,2000")[0].latency
-    == 1_999_000
-}
-
-test "the first of two titles for one thing wins" {
-  expect blocks_in("time,block,lba,size\n0,7,1000,8") == [(7, 8)]
-}
-
 test "a line of data that starts with # is a comment, and isn't counted as left out" {
   text = "id,time,lba,size\n#1,0,1000,8\n2,5,1008,8"
   expect blocks_in(text) == [(1008, 8)] and only_drive(text).caveats.left_out == 0
@@ -71,11 +57,6 @@ test "a line of data that starts with # is a comment, and isn't counted as left 
 test "a carriage return is reported before the header that it cuts short" {
   expect problem_with(each("time,lba\rsize", "# a\rb\ntime,lba"))
     == "Line 1 has a carriage return with no line feed after it."
-}
-
-test "a unit in brackets belongs to the title before it, even where spaces separate them" {
-  expect requests_in("Time (ms) LBA Size Latency [ns]\n7 16 8 1500")
-    == [Request { ..one_read, operation: :write, is_operation_assumed: true }]
 }
 
 test "no text makes it panic" (text: Text, time: Int, address: Int, length: Int, latency: Int) {
@@ -156,7 +137,7 @@ test "each line is kept as it was meant, or counted as left out" (
   if expected.requests.is_empty() {
     expect problem_with(text) == "There are no reads or writes here."
   } else {
-    expect read(text, Assumptions { latency: 77 }) == [expected]
+    expect pasted.read(text, Assumptions { latency: 77 }) == [expected]
   }
 }
 
