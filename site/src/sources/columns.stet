@@ -6,18 +6,18 @@ import ./fitting { Header, Kind }
 
 pub type Role = time | address | length | operation | latency | completion
 
-// Each column has both kinds of unit, and uses the one that suits its role.
-pub data Column { position: Size, time_unit: TimeUnit, size_unit: SizeUnit }
+// This has both kinds of unit, and uses the one that suits its role.
+pub data RoleColumn { position: Size, time_unit: TimeUnit, size_unit: SizeUnit }
 
 pub type Columns {
-  by_role: List<Column?>,
+  by_role: List<RoleColumn?>,
   pub readonly header: Header? = none,
   pub readonly drives: List<DriveColumn> = [],
 }
 
 pub data DriveColumn { position: Size, title: Text }
 
-pub fn Columns.get(self, role: Role) -> Column? { @by_role[Int(role)] }
+pub fn Columns.get(self, role: Role) -> RoleColumn? { @by_role[Int(role)] }
 
 // A header has to name these three.
 pub fn Columns.missing_role(self) -> Role? {
@@ -32,7 +32,7 @@ pub fn Columns.in_usual_order(assumed: Assumptions) -> Columns {
       if role == :completion {
         none
       } else {
-        some(Column { position: Size(Int(role)), time_unit, size_unit })
+        some(RoleColumn { position: Size(Int(role)), time_unit, size_unit })
       }
     }),
   }
@@ -42,7 +42,7 @@ pub fn Columns.in_usual_order(assumed: Assumptions) -> Columns {
 // Titles that aren't known are passed over, and so is a second one for the same role.
 pub fn Columns.from_header(line: Str, assumed: Assumptions, is_comment: Bool = false) -> Columns {
   titles = titles_in(line)
-  var by_role = List<Column?>.filled(Role.all.size, none)
+  var by_role = List<RoleColumn?>.filled(Role.all.size, none)
   for position, title in reverse titles {
     spaced = to_words(title)
     words = spaced.words().list()
@@ -50,7 +50,7 @@ pub fn Columns.from_header(line: Str, assumed: Assumptions, is_comment: Bool = f
     (own_time, own_size) = (time_unit_named(last), size_unit_named(last))
     has_suffix = words.size > 1 and (own_time is not none or own_size is not none)
     role = role_named(words[..words.size - Int(has_suffix)].join("")) else continue
-    by_role[Int(role)] = Column {
+    by_role[Int(role)] = RoleColumn {
       position,
       time_unit: own_time else assumed.time_unit,
       size_unit: own_size else assumed.size_unit,

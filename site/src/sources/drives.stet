@@ -10,8 +10,9 @@ pub data Row { line_number: Int, time: Int, request: Request }
 // One drive's part of a paste, in the order of its lines, and its completions that had no issue.
 pub data Part { name: Text, rows: List<Row>, no_issue: Int = 0 }
 
-// A paste that has been read, with a count of the lines that weren't for a read or a write of any
-// blocks.
+// A paste that has been read. `left_out` counts the table's lines, or blkparse's issues, that made
+// no request: flushes, trims and others that move no blocks, and reads and writes that were
+// requeued.
 pub data Reading { parts: List<Part>, left_out: Int }
 
 // How many of a drive's requests and completions lacked something. `left_out` is the whole paste's.

@@ -6,14 +6,14 @@ import ./unreadable { Unreadable }
 pub data Named { row: Row, names: List<Text> }
 
 // What the rows so far have had in one of the drive columns.
-type Column { title: Text, first: Text = "", has_several: Bool = false, empty_line: Int? = none }
+type NamesSeen { title: Text, first: Text = "", has_several: Bool = false, empty_line: Int? = none }
 
 // A drive's name in each drive column, or "" for that column's first name. A field may be empty
 // only in a column that has no other, so it gets "" too, even if that name has yet to be read.
 type DriveKey = List<Text>
 
 pub type Sorter {
-  columns: List<Column>,
+  columns: List<NamesSeen>,
   by_drive: Map<DriveKey, List<Row>> = Map(),
   pub readonly added: ProofOnly<List<Named>> = proof_only([]),
 }
@@ -28,11 +28,11 @@ pub type Sorter {
     }
   }
 
-spec fn have_seen(columns: [Column], names: [Text]) -> Bool {
+spec fn have_seen(columns: [NamesSeen], names: [Text]) -> Bool {
   names.size == columns.size and every i, column in columns { column.has_seen(names[i]) }
 }
 
-spec fn Column.has_seen(self, name: Str) -> Bool {
+spec fn NamesSeen.has_seen(self, name: Str) -> Bool {
   if name == "" {
     @empty_line is not none
   } else {
@@ -40,7 +40,7 @@ spec fn Column.has_seen(self, name: Str) -> Bool {
   }
 }
 
-spec fn is_key_for(key: [Text], names: [Text], columns: [Column]) -> Bool {
+spec fn is_key_for(key: [Text], names: [Text], columns: [NamesSeen]) -> Bool {
   key.size == names.size == columns.size and every i, name in names {
     key[i] == if name == columns[i].first { "" } else { name }
   }
@@ -81,7 +81,7 @@ spec fn are_one_drives(rows: [Row], all: [Named]) -> Bool {
 pub fn Sorter.new(titles: [Text]) -> Sorter {
   claim result.added.size == 0
 
-  Sorter { columns: titles.map(title => Column { title }) }
+  Sorter { columns: titles.map(title => NamesSeen { title }) }
 }
 
 pub fn Sorter.add(edit self, row: Row, take names: List<Text>) {
@@ -93,7 +93,7 @@ pub fn Sorter.add(edit self, row: Row, take names: List<Text>) {
   @by_drive.get_or_insert(key, []).push(row)
 }
 
-fn to_key(take names: List<Text>, edit columns: [Column], line_number: Int) -> DriveKey {
+fn to_key(take names: List<Text>, edit columns: [NamesSeen], line_number: Int) -> DriveKey {
   require names.size == columns.size
   claim have_seen(columns, old names) and is_key_for(result, old names, columns)
   claim every earlier: List<Text> {
@@ -150,7 +150,7 @@ pub fn Sorter.into_parts(take self) -> List<Part> fails Unreadable {
 }
 
 // Where several columns name a drive, each name comes after its title, as in "disk a, lun 1".
-fn drive_name(key: DriveKey, columns: [Column]) -> Text {
+fn drive_name(key: DriveKey, columns: [NamesSeen]) -> Text {
   var names = List<Text>()
   for i, column in columns {
     name = if key[i].is_empty() { column.first } else { key[i] }
