@@ -49,7 +49,7 @@ File names are in site/src. Later sections explain blkparse's events, drives, ch
 | A pause within the limit doesn't cut a stream, and with no limit, no pause does. | It's **proved** there that the check allows such a step. That the search takes it is only tested, on scans that have their blocks to themselves. Another request for a scan's next block can lead the search astray, and the limit may then cut a scan that never paused. |
 | No sequential stream is left among the random requests, unless it leads to an address that's read, or written, more than four times. | **Proved,** in `rules/search.stet`. The count is over the whole trace, so this says nothing of a file that's read five times. Which stream gets a request that two want, and that a stream isn't split, are only tested. |
 | No strided stream is left among the random requests, or shared out among multiples of its stride. | Only **tested,** in `rules/strides.tests`. The sections on chance and on strides give its exceptions, and a scan that a limit on pauses cuts by mistake is another. |
-| A run is put down to chance only if one of its addresses is read, or written, more than four times. | **Proved** of the check for hot regions, in `rules/runs.stet`. A wider stride that's picked out of such a run is left as random too, even if its own addresses aren't repeated. That, and the rest of the section on chance, are only tested. |
+| A run is put down to chance only if one of its addresses is read, or written, more than four times. | **Proved** of the check for hot regions, in `rules/chance.stet`. A wider stride that's picked out of such a run is left as random too, even if its own addresses aren't repeated. That, and the rest of the section on chance, are only tested. |
 | Zooming never changes what's a stream. | It's **proved** in `workload.stet` that the streams depend only on the plotted drive's requests and the rule, and in `state/session.stet`, by Stet's experimental model of a page, that only a new trace, drive or rule starts a search. The compiler checks that only the three dialogs and the drive's chooser ask for those, but not that `state/session.stet` never changes them by itself. |
 | The counts above the list, and each listed stream's pattern and number of requests, are right. | **Proved,** in `workload.stet`. Which streams are listed, and their other columns, such as the rate, are only tested. |
 

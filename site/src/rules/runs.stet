@@ -1,116 +1,5 @@
-// What the searches for sequential and strided streams share.
-import ./streams { Partition }
-import ./request { Request }
-
-// The low 32 bits of each request's address. The search spends most of its time scanning these, and
-// packing them lets it test several at once.
-pub type Addresses { low_bits: List<u32> }
-
-const batch = 32
-
-// A longer run is taken to be real. That also limits the work that a rejected run can waste.
-pub const longest_by_chance = 256
-const steps_looked_ahead = 4
-
-// This many readers of the same blocks are never taken for a hot region.
-const most_readers = 4
-const members_sampled = 9
-const steps_looked_around = 32
-
-pub spec fn Addresses.are_for(self, requests: [Request]) -> Bool {
-  @low_bits.size == requests.size
-    and every position, request in requests { @low_bits[position] == u32.wrap(request.address) }
-}
-
-pub fn Addresses.new(requests: [Request]) -> Addresses {
-  claim result.are_for(requests)
-
-  Addresses { low_bits: requests.map(request => u32.wrap(request.address)) }
-}
-
-pub spec fn Addresses.may_be_near(self, position: Int, lowest: Int, spread: Int) -> Bool {
-  0 <= position < @low_bits.size
-    and @low_bits[position] -% u32.wrap(lowest) <= (u32.of(spread) else u32.max_value())
-}
-
-// The first position that's wanted, among those within `reach` after `position` whose address may
-// be from `lowest` to `lowest + spread`. Some are false alarms, so `is_wanted` has to check.
-pub fn Addresses.find_near(
-  self,
-  position: Size,
-  reach: Size,
-  lowest: Int,
-  spread: Int,
-  is_wanted: fn(Size) -> Bool,
-) -> Size? {
-  claim if result is some(hit) {
-    position < hit <= position + reach and hit < @low_bits.size and is_wanted(hit)
-  }
-
-  claim if result is none {
-    every next in position + 1..min(position + 1 + reach, @low_bits.size) {
-      not (@may_be_near(next, lowest, spread) and is_wanted(next))
-    }
-  }
-
-  (base, most) = (u32.wrap(lowest), u32.of(spread) else u32.max_value())
-  end = min(position + 1 + reach, @low_bits.size)
-  for first in position + 1..end by batch {
-    invariant every next in position + 1..min(first, end) {
-      not (@may_be_near(next, lowest, spread) and is_wanted(next))
-    }
-
-    group = @low_bits[first..min(first + batch, end)]
-    var nearest = u32.max_value()
-    for i, bits in group {
-      invariant every k in 0..i { nearest <= group[k] -% base }
-
-      nearest = min(nearest, bits -% base)
-    }
-
-    if nearest > most { continue }
-
-    // Gathering the hits as bits saves a branch for each address.
-    var hits: u32 = 0
-    for i, bits in group {
-      invariant every k in 0..32 { has_bit32(hits, k) == (k < i and group[k] -% base <= most) }
-
-      hits |= u32(bits -% base <= most) << i
-    }
-
-    while hits != 0 {
-      invariant every k in 0..32 {
-        if has_bit32(hits, k) { k < group.size }
-      }
-
-      invariant every k in 0..group.size {
-        if group[k] -% base <= most and is_wanted(first + k) { has_bit32(hits, k) }
-      }
-
-      hit = first + hits.trailing_zeros()
-      if is_wanted(hit) { return hit }
-      hits &= hits - 1
-    }
-  }
-
-  none
-}
-
-// The last position that's wanted, among those within `reach` before `position` that may be for
-// this address.
-pub fn Addresses.find_before(
-  self,
-  position: Size,
-  reach: Size,
-  address: Int,
-  is_wanted: fn(Size) -> Bool,
-) -> Size? {
-  for earlier in reverse max(position - reach, 0)..position {
-    if @low_bits[earlier] == u32.wrap(address) and is_wanted(earlier) { return earlier }
-  }
-
-  none
-}
+// A run is some requests that follow a pattern, as positions in the trace. It may be too short for
+// a stream.
 
 // Takes steps from `start` for as long as there are any, or until it has `most` members.
 pub fn follow(start: Size, step: fn(Size) -> Size?, most: Int = Int.max_value()) -> List<Size> {
@@ -121,98 +10,4 @@ pub fn follow(start: Size, step: fn(Size) -> Size?, most: Int = Int.max_value())
   }
 
   members
-}
-
-// The least that it takes for an address to be called hot, as README.md promises it.
-pub spec fn is_much_repeated(requests: [Request], wanted: Request) -> Bool {
-  requests.count(other => other.address == wanted.address and other.operation == wanted.operation)
-    > 4
-}
-
-// Among requests that fall at random on a few blocks, one can always pick out some that rise in
-// order. It takes two signs to tell, since a reader that follows another shows the first as well.
-pub fn is_by_chance(partition: Partition, addresses: Addresses, members: [Size]) -> Bool {
-  // However the check is tuned, it never refuses a run that has its blocks nearly to itself.
-  claim if result {
-    any member in members {
-      member < partition.requests.size
-        and is_much_repeated(partition.requests, partition.requests[member])
-    }
-  }
-
-  members.size <= longest_by_chance
-    and is_often_out_of_turn(partition, addresses, members)
-    and opens_in_hot_region(partition.requests, addresses, members)
-}
-
-// At most steps of a chance run, one of its next few addresses is asked for before its turn. For a
-// lone stream that's rare, so one step in eight is enough.
-fn is_often_out_of_turn(partition: Partition, addresses: Addresses, members: [Size]) -> Bool {
-  var out_of_turn = 0
-  for step in 2..members.size {
-    coming = members[step..min(step + steps_looked_ahead, members.size)]
-    out_of_turn += Int(coming.any(member => {
-      is_asked_for_between(partition, addresses, member, members[step - 2], members[step - 1])
-    }))
-
-    if 8 * out_of_turn >= members.size - 1 { return true }
-  }
-
-  false
-}
-
-fn is_asked_for_between(
-  partition: Partition,
-  addresses: Addresses,
-  member: Size,
-  from: Size,
-  to: Size,
-) -> Bool {
-  wanted = partition.requests[member]
-  found = addresses.find_near(from, to - from, wanted.address, 0, position => {
-    partition.is_random(position) and partition.requests[position].repeats(wanted)
-  })
-
-  found is not none
-}
-
-// Each reader asks for an address once, but a hot region asks again and again, about as often as a
-// chance run there takes a step. A longer run needs more repeats, so more readers are allowed.
-fn opens_in_hot_region(requests: [Request], addresses: Addresses, members: [Size]) -> Bool {
-  around = steps_looked_around * (members[members.size - 1] - members[0]) / (members.size - 1)
-  readers = (members.size / 2).clamp(most_readers, 2 * most_readers)
-  members[..min(members.size, members_sampled)].any(member => {
-    is_asked_for_more_than(readers, requests, addresses, member, around)
-  })
-}
-
-// Counts the member and its repeats, from `around` positions before it to as many after.
-fn is_asked_for_more_than(
-  times: Int,
-  requests: [Request],
-  addresses: Addresses,
-  member: Size,
-  around: Size,
-) -> Bool {
-  claim member < requests.size
-  claim if result {
-    requests.count(other => other.repeats(requests[member])) > times
-  }
-
-  wanted = requests[member]
-  var position: Size = max(member - around, 0)
-  for found in Int(requests[position].repeats(wanted))..times + 1 {
-    invariant position < requests.size
-      and found <= requests[..position + 1].count(other => other.repeats(wanted))
-
-    position = addresses.find_near(
-      position,
-      member + around - position,
-      wanted.address,
-      0,
-      next => { requests[next].repeats(wanted) },
-    ) else return false
-  }
-
-  true
 }

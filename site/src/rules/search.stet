@@ -1,7 +1,7 @@
 // Pulling the streams out of a trace. It's given the whole trace and the rule, and nothing about
 // what's on the screen, which is why zooming can't change its answer.
+import ./addresses { Addresses }
 import ./request { Request }
-import ./runs { Addresses }
 import ./sequences
 import ./streams { Partition, Rule, Stream }
 import ./strides

@@ -1,8 +1,10 @@
 // Finding streams in which each request starts where the last one ended.
 part proofs/sequences
 
-import ./runs { Addresses }
+import ./addresses { Addresses }
+import ./chance
 import ./request { Request }
+import ./runs
 import ./streams { Partition, Rule, Stream }
 
 // A sequential stream that keeps the rule, but whose requests are all random.
@@ -19,7 +21,7 @@ pub spec fn leads_to_repeats(position: Size, requests: [Request], rule: Rule) ->
   decreases requests.size - position
 
   position < requests.size
-    and (runs.is_much_repeated(requests, requests[position])
+    and (chance.is_much_repeated(requests, requests[position])
       or any next in position + 1..requests.size {
         rule.allows_step(requests, :sequential, position, next)
           and leads_to_repeats(next, requests, rule)
@@ -88,7 +90,7 @@ fn run_from(
   }
 
   proof repeats_are_reached(members, partition)
-  if runs.is_by_chance(partition, addresses, members) { none } else { members }
+  if chance.is_by_chance(partition, addresses, members) { none } else { members }
 }
 
 // A run that opens with stray requests may join a later stream partway. That shows where the length
@@ -107,7 +109,7 @@ fn stream_joined(partition: Partition, addresses: Addresses, members: [Size]) ->
     if backward.size <= joint or not partition.is_random(first) { continue }
     joined = extended(partition, addresses, [first])
     if joined.size > partition.rule.min_steps
-        and not runs.is_by_chance(partition, addresses, joined) {
+        and not chance.is_by_chance(partition, addresses, joined) {
       return joined
     }
   }

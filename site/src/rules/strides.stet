@@ -1,7 +1,9 @@
 // Finding streams in which each request starts a fixed distance beyond the last one's start.
+import ./addresses { Addresses }
+import ./chance { longest_by_chance }
 import ./doubts { Doubts }
 import ./openings { Openings }
-import ./runs { Addresses, longest_by_chance }
+import ./runs
 import ./span { Span }
 import ./streams { Distance, Partition, Stream }
 import ./upcoming { Upcoming }
@@ -100,7 +102,7 @@ fn Search.opens_stream(
 }
 
 fn Search.is_doubtful(self, members: [Size], doubts: Doubts) -> Bool {
-  doubts.explain(@partition, members) or runs.is_by_chance(@partition, @addresses, members)
+  doubts.explain(@partition, members) or chance.is_by_chance(@partition, @addresses, members)
 }
 
 // The first round after this one that has a promising stride from `start`. Most random requests

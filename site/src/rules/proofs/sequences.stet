@@ -36,7 +36,7 @@ proof fn repeats_are_reached(members: [Size], partition: Partition) {
   require is_free_run(members, partition)
   decreases members.size
   claim if any member in members {
-    runs.is_much_repeated(partition.requests, partition.requests[member])
+    chance.is_much_repeated(partition.requests, partition.requests[member])
   } {
     leads_to_repeats(members[0], partition.requests, partition.rule)
   }
