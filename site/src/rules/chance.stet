@@ -31,7 +31,7 @@ pub fn is_by_chance(partition: Partition, addresses: Addresses, members: [Size])
 
   members.size <= longest_by_chance
     and is_often_out_of_turn(partition, addresses, members)
-    and opens_in_hot_region(partition.requests, addresses, members)
+    and starts_in_hot_region(partition.requests, addresses, members)
 }
 
 // At most steps of a chance run, one of its next few addresses is asked for before its turn. For a
@@ -67,7 +67,7 @@ fn is_asked_for_between(
 
 // Each reader asks for an address once, but a hot region asks again and again, about as often as a
 // chance run there takes a step. A longer run needs more repeats, so more readers are allowed.
-fn opens_in_hot_region(requests: [Request], addresses: Addresses, members: [Size]) -> Bool {
+fn starts_in_hot_region(requests: [Request], addresses: Addresses, members: [Size]) -> Bool {
   around = steps_looked_around * (members[members.size - 1] - members[0]) / (members.size - 1)
   readers = (members.size / 2).clamp(most_readers, 2 * most_readers)
   members[..min(members.size, members_sampled)].any(member => {

@@ -74,7 +74,7 @@ test "an earlier stray request that ends in the middle of a stream doesn't take 
   expect found(requests) == [(:sequential, [1, 2, 3, 4, 5, 6, 7])]
 }
 
-test "a stream whose lengths grow doesn't give up its opening to a shorter one" {
+test "a stream whose lengths grow doesn't give up its first requests to a shorter one" {
   requests = with_lengths([(100, 4), (104, 8), (96, 16), (112, 16), (128, 16), (144, 16)])
   expect found(requests) == [(:sequential, [0, 1, 3, 4, 5])]
 }

@@ -85,16 +85,16 @@ fn run_from(
 
   // A stray request may have led it into a dead end.
   if members.size <= min_steps {
-    opening = try find_opening(partition, addresses, start, edit prospects)
-    members = extended(partition, addresses, opening)
+    shortest = try backtrack_from(partition, addresses, start, edit prospects)
+    members = extended(partition, addresses, shortest)
   }
 
   proof repeats_are_reached(members, partition)
   if chance.is_by_chance(partition, addresses, members) { none } else { members }
 }
 
-// A run that opens with stray requests may join a later stream partway. That shows where the length
-// changes, and at least as many requests of the new length lead up to the same place.
+// A run that starts with stray requests may join a later stream partway. That shows where the
+// length changes, and at least as many requests of the new length lead up to the same place.
 fn stream_joined(partition: Partition, addresses: Addresses, members: [Size]) -> List<Size>? {
   proved require addresses.are_for(partition.requests) and members.size > partition.rule.min_steps
   claim if result is some(joined) {
@@ -145,7 +145,7 @@ fn extended(partition: Partition, addresses: Addresses, take members: List<Size>
 
 // Any run from `start` that has just enough steps, found by backing out of dead ends. It lowers
 // their `prospects`, so that they aren't explored again.
-fn find_opening(
+fn backtrack_from(
   partition: Partition,
   addresses: Addresses,
   start: Size,
@@ -155,9 +155,8 @@ fn find_opening(
   proved require are_upper_bounds(prospects, partition)
   claim are_upper_bounds(prospects, partition)
   claim match result {
-    some(opening) => is_free_run(opening, partition)
-      and opening[0] == start
-      and opening.size > partition.rule.min_steps
+    some(run) =>
+      is_free_run(run, partition) and run[0] == start and run.size > partition.rule.min_steps
     none => prospects[start] < partition.rule.min_steps
   }
 

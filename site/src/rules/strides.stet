@@ -2,7 +2,7 @@
 import ./addresses { Addresses }
 import ./chance { longest_by_chance }
 import ./doubts { Doubts }
-import ./openings { Openings }
+import ./shortfalls { Shortfalls }
 import ./runs
 import ./span { Span }
 import ./streams { Distance, Partition, Stream }
@@ -36,12 +36,12 @@ fn search_in_rounds(edit partition: Partition, addresses: Addresses) {
   for round in 0..=round_of(partition.rule.max_stride) {
     if not due.has(round) { continue }
     starts = partition.random_positions()
-    var upcoming = Upcoming(partition.requests, starts), openings = Openings()
+    var upcoming = Upcoming(partition.requests, starts), shortfalls = Shortfalls()
     for start in starts {
       upcoming.pass(partition.requests[start].address, start)
       if due[start] != round or not partition.is_random(start) { continue }
       search = Search { partition, addresses, upcoming }
-      match search.stream_from(start, round, edit doubts, edit openings) {
+      match search.stream_from(start, round, edit doubts, edit shortfalls) {
         some(stream) => _ = partition.declare(stream)
         none => due[start] = search.next_round(start, round, doubts)
       }
@@ -61,17 +61,17 @@ fn Search.stream_from(
   start: Size,
   round: Int,
   edit doubts: Doubts,
-  edit openings: Openings,
+  edit shortfalls: Shortfalls,
 ) -> Stream? {
   seconds = @seconds_after(start, doubts)
   (second, stride) = try @first_step(start, seconds, strides_in(round), (next, distance) => {
-    @opens_stream(start, next, distance, edit openings)
+    @opens_stream(start, next, distance, edit shortfalls)
   })
 
-  // Judging a run by its opening limits the work that's wasted if it's refused.
-  opening = [start] + @run_from(second, stride, longest_by_chance)
-  if @is_doubtful(opening, doubts) {
-    doubts.add(opening)
+  // Judging a run by its first members limits the work that's wasted if it's refused.
+  sample = [start] + @run_from(second, stride, longest_by_chance)
+  if @is_doubtful(sample, doubts) {
+    doubts.add(sample)
     return none
   }
 
@@ -88,14 +88,14 @@ fn Search.opens_stream(
   start: Size,
   second: Size,
   stride: Distance,
-  edit openings: Openings,
+  edit shortfalls: Shortfalls,
 ) -> Bool {
-  if openings.rule_out(start, stride) { return false }
+  if shortfalls.rule_out(start, stride) { return false }
   steps = @steps_taken(second, stride, u16(@partition.rule.min_steps))
 
   // A run that ends within the preview costs too little to keep track of.
   if most_steps_previewed <= steps < @partition.rule.min_steps {
-    openings.add_waste(@partition, stride, steps)
+    shortfalls.add_waste(@partition, stride, steps)
   }
 
   steps == @partition.rule.min_steps

@@ -1,6 +1,6 @@
-// Where a strided stream could start. A run that's too short is followed to its end from each of
-// its requests in turn, which is slow if a stream takes hundreds of steps. So once a stride has
-// wasted enough work, all of its runs are measured in one pass.
+// A cache of the requests from which a stride can't take enough steps. A run that's too short is
+// followed to its end from each of its requests in turn, which is slow if a stream takes hundreds
+// of steps. So once a stride has wasted enough work, all of its runs are measured in one pass.
 import bitset { BitSet }
 import ./request { Address, Operation, Time }
 import ./streams { Distance, Partition, Rule }
@@ -12,29 +12,30 @@ const requests_per_step = 10
 // share a slot. A Map made the slowest searches take half as long again.
 const slot_count = 8191
 
-// `starts` is for the last stride that was measured in this slot. No stream has a stride of 0.
+// `starts` has the requests that aren't ruled out, for the last stride that was measured in this
+// slot. No stream has a stride of 0.
 type Slot { stride: Distance = 0, starts: BitSet = BitSet(), steps_wasted: Int = 0 }
 
 // What the pass needs of a request. It's read hundreds of times, so it's kept small.
 type Place { address: Address, time: Time, position: u32, operation: Operation }
 
-pub type Openings {
+pub type Shortfalls {
   slots: List<Slot> = [],
   // The requests that were random when a stride was first measured, by address and position.
   places: List<Place> = [],
 }
 
-pub fn Openings.new() -> Openings { Openings {} }
+pub fn Shortfalls.new() -> Shortfalls { Shortfalls {} }
 
 // Streams only ever take requests away, so what's been ruled out stays so.
-pub inline fn Openings.rule_out(self, start: Size, stride: Distance) -> Bool {
+pub inline fn Shortfalls.rule_out(self, start: Size, stride: Distance) -> Bool {
   if @slots.is_empty() { return false }
   slot = @slots[stride % slot_count]
   slot.stride == stride and not slot.starts.has(start)
 }
 
 // Records that a run at this stride took some steps, but too few.
-pub fn Openings.add_waste(edit self, partition: Partition, stride: Distance, steps: Int) {
+pub fn Shortfalls.add_waste(edit self, partition: Partition, stride: Distance, steps: Int) {
   if @slots.is_empty() { @slots = List.filled(slot_count, Slot {}) }
   edit slot = @slots[stride % slot_count]
   if slot.stride == stride { return }

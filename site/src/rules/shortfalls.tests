@@ -52,12 +52,12 @@ fn most_steps(partition: Partition, stride: Int) -> List<Int> {
 }
 
 test "once a stride is measured, just the requests with too few steps are ruled out" (seed: u32) {
-  var rng = random.new(seed), openings = Openings()
+  var rng = random.new(seed), shortfalls = Shortfalls()
   partition = draw_partition(edit rng)
-  for stride in [4, 8, 12] { openings.add_waste(partition, stride, 1000) }
+  for stride in [4, 8, 12] { shortfalls.add_waste(partition, stride, 1000) }
   for stride in [4, 8, 12] {
     for start, steps in most_steps(partition, stride) {
-      expect openings.rule_out(start, stride) == (steps < partition.rule.min_steps)
+      expect shortfalls.rule_out(start, stride) == (steps < partition.rule.min_steps)
     }
   }
 }
@@ -66,9 +66,9 @@ test "a stride isn't judged by another that shares its slot" {
   wider = 4 + slot_count
   requests = List.filled_by(9, i => Request { time: i, address: wider * i, length: 1 })
   partition = Partition(requests, Rule {})
-  var openings = Openings()
-  openings.add_waste(partition, 4, 1000)
-  expect openings.rule_out(0, 4) and not openings.rule_out(0, wider)
-  openings.add_waste(partition, wider, 1000)
-  expect openings.rule_out(1, wider) and not openings.rule_out(0, wider)
+  var shortfalls = Shortfalls()
+  shortfalls.add_waste(partition, 4, 1000)
+  expect shortfalls.rule_out(0, 4) and not shortfalls.rule_out(0, wider)
+  shortfalls.add_waste(partition, wider, 1000)
+  expect shortfalls.rule_out(1, wider) and not shortfalls.rule_out(0, wider)
 }
