@@ -63,10 +63,7 @@ fn Search.stream_from(
   edit doubts: Doubts,
   edit shortfalls: Shortfalls,
 ) -> Stream? {
-  seconds = @seconds_after(start, doubts)
-  (second, stride) = try @first_step(start, seconds, strides_in(round), (next, distance) => {
-    @opens_stream(start, next, distance, edit shortfalls)
-  })
+  (second, stride) = try @lasting_step(start, round, doubts, edit shortfalls)
 
   // Judging a run by its first members limits the work that's wasted if it's refused.
   sample = [start] + @run_from(second, stride, longest_by_chance)
@@ -82,23 +79,27 @@ fn Search.stream_from(
   Stream { pattern: :strided(stride), members: if is_extended { whole } else { members } }
 }
 
-// Whether a stride that has taken one step, from `start` to `second`, takes enough for a stream.
-fn Search.opens_stream(
+// The soonest step from `start`, at one of this round's strides, that leads to enough for a stream.
+// The shortfalls only save time: a step that they rule out would have fallen short here too.
+fn Search.lasting_step(
   self,
   start: Size,
-  second: Size,
-  stride: Distance,
+  round: Int,
+  doubts: Doubts,
   edit shortfalls: Shortfalls,
-) -> Bool {
-  if shortfalls.rule_out(start, stride) { return false }
-  steps = @steps_taken(second, stride, u16(@partition.rule.min_steps))
-
-  // A run that ends within the preview costs too little to keep track of.
-  if most_steps_previewed <= steps < @partition.rule.min_steps {
+) -> (Size, Int)? {
+  wanted = u16(@partition.rule.min_steps)
+  var seconds = @seconds_after(start, doubts)
+  while @first_step(start, seconds, strides_in(round), (next, distance) => {
+    not shortfalls.rule_out(start, distance) and @is_promising(next, distance, wanted)
+  }) is some((second, stride)) {
+    steps = @steps_taken(second, stride, wanted)
+    if steps == wanted { return (second, stride) }
     shortfalls.add_waste(@partition, stride, steps)
+    seconds.from = second + 1
   }
 
-  steps == @partition.rule.min_steps
+  none
 }
 
 fn Search.is_doubtful(self, members: [Size], doubts: Doubts) -> Bool {
@@ -117,7 +118,7 @@ fn Search.next_round(self, start: Size, round: Int, doubts: Doubts) -> Int? {
     start,
     seconds,
     strides,
-    (next, distance) => @steps_taken(next, distance, steps) == steps,
+    (next, distance) => @is_promising(next, distance, steps),
   ) is some((second, stride)) {
     soonest = round_of(stride)
     seconds.from = second + 1
@@ -134,13 +135,13 @@ fn Search.seconds_after(self, start: Size, doubts: Doubts) -> Span {
 }
 
 // Tries each of `seconds` as a stream's second request, soonest first. Returns the first whose
-// stride is one of `strides` and lasts, along with that stride.
+// stride is one of `strides` and is wanted, along with that stride.
 fn Search.first_step(
   self,
   start: Size,
   seconds: Span,
   strides: Span,
-  lasts: fn(Size, Distance) -> Bool,
+  is_wanted: fn(Size, Distance) -> Bool,
 ) -> (Size, Int)? {
   if strides.size() == 0 { return none }
   (requests, rule) = (@partition.requests[..], @partition.rule)
@@ -155,24 +156,28 @@ fn Search.first_step(
       @partition.is_random(second)
         and strides.has(stride)
         and rule.fits(:strided(stride), first, requests[second])
-        and lasts(second, stride)
+        and is_wanted(second, stride)
     },
   )
 
   (chosen, requests[chosen].address - first.address)
 }
 
-// How many of the wanted steps a stride takes, counting its first, to `second`. It may stop at 1 if
-// it can't take them all. This is the search's busiest loop, and the narrow types spare it some
-// tests for overflow.
-fn Search.steps_taken(self, second: Size, stride: Distance, wanted: u16) -> u16 {
-  (requests, rule) = (@partition.requests[..], @partition.rule)
-
-  // In a busy region most strides take a few steps by luck, so it's quicker to try the last first.
+// A quick look at whether a stride could take the wanted steps, counting its first, to `second`.
+// It tries only the last and the first few. In a busy region most strides take a few steps by luck,
+// so the last goes first.
+inline fn Search.is_promising(self, second: Size, stride: Distance, wanted: u16) -> Bool {
   left = wanted - 1
-  goal = requests[second].address + left * stride
-  if @upcoming.find(goal, second + left * rule.reach, _ => true) is none { return 1 }
+  goal = @partition.requests[second].address + left * stride
+  if @upcoming.find(goal, second + left * @partition.rule.reach, _ => true) is none { return false }
+  previewed = min(wanted, most_steps_previewed)
+  @steps_taken(second, stride, previewed) == previewed
+}
 
+// How many of the wanted steps a stride takes, counting its first, to `second`. This is the
+// search's busiest loop, so it's inlined, and the narrow types spare it some tests for overflow.
+inline fn Search.steps_taken(self, second: Size, stride: Distance, wanted: u16) -> u16 {
+  (requests, rule) = (@partition.requests[..], @partition.rule)
   var position = second
   for taken in 1..wanted {
     position = @upcoming.find(requests[position].address + stride, position + rule.reach, next => {
