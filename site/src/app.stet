@@ -30,7 +30,7 @@ const layout = [
 ]
 
 view Page() {
-  <div class="dark" on.paste={take_paste(event)} on.keydown={help.press(event)}>
+  <div class="dark" on.paste={paste_dialog.take_paste(event, :page)} on.keydown={help.press(event)}>
     if session.has_stopped {
       <p class="alert danger" role="alert">
         "The plot has stopped. The browser may have run out of memory. Reload the page to start again."
@@ -50,10 +50,6 @@ view Page() {
       </uploads.DropZone>
     }
   </div>
-}
-
-fn take_paste(event: TextEvent) {
-  if not event.text.is_blank() { paste_dialog.take_unless_in_field(event) }
 }
 
 view Masthead() {

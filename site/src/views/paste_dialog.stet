@@ -10,6 +10,8 @@ import ../units { TimeUnit }
 // A browser takes minutes to lay out a million lines, so a longer paste is kept out of the field.
 const most_bytes_in_field = 100_000
 
+const pasted_name = "Pasted requests"
+
 const byte_order_mark_size = 3
 
 // Pasting from the mouse's menu takes a press of this button, which doesn't count as a click.
@@ -20,12 +22,16 @@ const example =
 
 type Microseconds = Int where 1 <= it <= 60_000_000, "Choose from 1 to 60,000,000."
 
-data Attachment { name: Text, text: Text }
+// A trace's text, and what the headline will call it.
+data Trace { name: Text, text: Text }
+
+// Where a paste was heard. Among the lines, it comes with what their field holds.
+pub type Place = page | dialog | lines(Text)
 
 // These outlast the dialog, so that a trace can be read again with other units.
 var is_open = false
 var typed = ""
-var attachment: Attachment? = none
+var attachment: Trace? = none  // A file or a long paste, which is shown in place of the field.
 var time_unit = Assumptions {}.time_unit
 var size_unit = Assumptions {}.size_unit
 var usual_latency: Microseconds? = Assumptions {}.latency / microsecond
@@ -37,31 +43,60 @@ var is_editing = false
 
 pub fn show() { (@is_open, @problem, @is_editing) = (true, none, false) }
 
-// This goes by the cursor, since a select counts as a text field but can't be pasted into.
-pub fn take_unless_in_field(event: TextEvent) {
-  if event.selection is none { take_as_trace(event) }
-}
+// Every paste comes here. One among the lines comes again, as it passes through the dialog.
+pub fn take_paste(event: TextEvent, place: Place) {
+  is_long = event.text.size > most_bytes_in_field
 
-// The paste replaces whatever the dialog holds, or is about to.
-fn take_as_trace(event: TextEvent) {
+  // A field other than the lines keeps its paste if it has a cursor. A select counts as a text
+  // field, but has none.
+  is_replacing = match place {
+    :page => event.selection is none and not event.text.is_blank()
+    :dialog => event.selection is none
+    :lines(_) => not @is_editing
+  }
+
+  if is_replacing {
+    show_with_file.stop()
+    if is_long {
+      @attachment = Trace { name: pasted_name, text: event.text }
+    } else {
+      // The field shows a carriage return as the end of a line, so it has to be read as one.
+      (@typed, @attachment) = (event.text.replace("\r\n", "\n").replace("\r", "\n"), none)
+    }
+  } else if is_long and place is :lines(field) {
+    @attachment = with_pasted(field, event.text, event.selection else (field.size, field.size))
+  } else {
+    return
+  }
+
   // Or else the browser would paste it again, into the field.
   event.prevent_default()
-  show_with_file.stop()
   show()
-  if event.text.size > most_bytes_in_field {
-    @attachment = Attachment { name: "Pasted requests", text: event.text }
-  } else {
-    // The field shows a carriage return as the end of a line, so it has to be read as one.
-    (@typed, @attachment) = (event.text.replace("\r\n", "\n").replace("\r", "\n"), none)
+}
+
+// What the field would hold after a paste. The pasted text gets lines of its own, since nobody
+// could see or mend two that ran together.
+fn with_pasted(field: Str, text: Str, selection: (Int, Int)) -> Trace {
+  (before, after) = (field[..selection.0], field[selection.1..])
+  has_more = not (before.is_empty() and after.is_empty())
+  parts = [before, text, after].filter(part => not part.is_empty())
+  Trace {
+    name: if has_more { "{pasted_name} and the field's lines" } else { pasted_name },
+    text: parts.map(part => part.strip_suffix("\n") else part).join("\n"),
   }
 }
+
+expect with_pasted("0 0 8 W 5", "1 8 8\n", (9, 9))
+  == Trace { name: "Pasted requests and the field's lines", text: "0 0 8 W 5\n1 8 8" }
+
+expect with_pasted("0 0 8", "1 8 8", (0, 5)) == Trace { name: "Pasted requests", text: "1 8 8" }
 
 pub action show_with_file(file: File) {
   restart if running
 
   show()
   name = Files.name(file)
-  @attachment = (await Files.read_text(file)).map(text => Attachment { name, text })
+  @attachment = (await Files.read_text(file)).map(text => Trace { name, text })
   if @attachment is none { @problem = "{name} couldn't be read as text." }
 
   // Chromium reads a file as empty if it's over 512 MiB. A smaller one may be just a byte-order
@@ -72,9 +107,9 @@ pub action show_with_file(file: File) {
 }
 
 // What the dialog asks to have plotted.
-fn entered() -> (Attachment, Assumptions)? {
+fn entered() -> (Trace, Assumptions)? {
   latency = (try @usual_latency) * microsecond
-  given = @attachment else Attachment { name: "Pasted requests", text: @typed }
+  given = @attachment else Trace { name: pasted_name, text: @typed }
   (given, Assumptions { time_unit: @time_unit, size_unit: @size_unit, latency })
 }
 
@@ -100,7 +135,7 @@ pub view PasteDialog() {
     class="roomy"
     aria-label="Your requests"
     on.close={@is_open = false}
-    on.paste={take_unless_in_field(event)}
+    on.paste={take_paste(event, :dialog)}
   >
     <form on.submit={submit()}>
       <h2>"Your requests"</h2>
@@ -129,34 +164,11 @@ pub view PasteDialog() {
   </dialog.Dialog>
 }
 
-// What the field would hold after a paste. The pasted text gets lines of its own, since nobody
-// could see or mend two that ran together.
-fn with_pasted(field: Str, text: Str, selection: (Int, Int)) -> Text {
-  parts = [field[..selection.0], text, field[selection.1..]].filter(part => not part.is_empty())
-  parts.map(part => part.strip_suffix("\n") else part).join("\n")
-}
-
-expect with_pasted("0 0 8 W 5", "1 8 8\n", (9, 9)) == "0 0 8 W 5\n1 8 8"
-
 fn moves_cursor(key: Str) -> Bool {
   key.starts_with("Arrow") or key is "Home" | "End" | "PageUp" | "PageDown"
 }
 
 view Lines() {
-  fn take_paste(event: TextEvent, field: Str) {
-    if @is_editing { divert_if_long(event, field) } else { take_as_trace(event) }
-  }
-
-  fn divert_if_long(event: TextEvent, field: Str) {
-    if event.text.size <= most_bytes_in_field { return }
-    event.prevent_default()
-    selection = event.selection else (field.size, field.size)
-    has_more = selection.1 - selection.0 < field.size
-    name = if has_more { "Pasted requests and the field's lines" } else { "Pasted requests" }
-    @attachment = Attachment { name, text: with_pasted(field, event.text, selection) }
-    (@problem, @is_editing) = (none, false)
-  }
-
   if @attachment is some(attachment) {
     <div class="card row attachment">
       <strong>{attachment.name}</strong>
@@ -172,7 +184,7 @@ view Lines() {
       autofocus
       placeholder={example}
       value={edit @typed}
-      on.paste={take_paste(event, value)}
+      on.paste={take_paste(event, :lines(value))}
       on.input={@is_editing = true}
       on.mousedown={if event.button != menu_button { @is_editing = true }}
       on.keydown={if moves_cursor(event.key) { @is_editing = true }}
