@@ -49,8 +49,19 @@ pub fn check(columns: Columns, line_number: Int) {
 type Top { comments: List<Str>, next_line: (Int, Str)? }
 
 fn Top.of(text: Str) -> Top {
+  spec lines = text.parts('\n')
+  claim match result.next_line {
+    some((number, content)) => 0 < number <= lines.size
+      and lines.find_where(has_content) == Size.of(number - 1)
+      and lines[number - 1] == content.bytes
+    none => not lines.any(has_content)
+  }
+
   var comments = List<Str>(), number = 0
   for content in text.split('\n') {
+    invariant 0 <= number <= lines.size and _rest.remaining() == lines[number..]
+    invariant not lines[..number].any(has_content)
+
     number += 1
     if content.is_blank() { continue }
     if not fields.is_comment(content) { return Top { comments, next_line: (number, content) } }
