@@ -18,10 +18,14 @@ table rank(byte: u8) -> Int {
 
 pub fn is_comment(line: Str) -> Bool { line.trim().starts_with("#") }
 
-pub fn are_spaced(line: Str) -> Bool { Survey.of(line).separator == ' ' }
+pub fn are_spaced(line: Str) -> Bool {
+  separator = if line.has('"') { Survey.of(line).separator } else { best_separator(' ', line) }
+  separator == ' '
+}
 
 // Spaces are the only separator that can't leave a field empty.
 pub fn split(line: Str) -> List<Str> {
+  if not line.has('"') { return split_plain(line) }
   Survey { separator, unclosed } = Survey.of(line)
   if separator != ' ' {
     var fields = split_at(separator, line)
@@ -29,9 +33,13 @@ pub fn split(line: Str) -> List<Str> {
     return fields
   }
 
-  if not line.has('"') { return line.words().list() }
   closed = split_at(' ', line[..line.size - unclosed.size])
   closed.filter(field => not field.is_empty()) + unclosed.words().list()
+}
+
+fn split_plain(line: Str) -> List<Str> {
+  separator = best_separator(' ', line)
+  if separator == ' ' { line.words().list() } else { split_at(separator, line) }
 }
 
 // `unclosed` is the line's last field if that leaves a quote open, and is otherwise empty.
@@ -39,7 +47,6 @@ type Survey { separator: u8, unclosed: Str = "" }
 
 // Until the separator is known, a field ends at any that's as good as the best so far.
 fn Survey.of(line: Str) -> Survey {
-  if not line.has('"') { return Survey { separator: best_separator(' ', line) } }
   var best: u8 = ' ', start = 0
   while end_of_field(line, start, byte => rank(byte) >= rank(best)) is some(end) {
     if end == line.size { return Survey { separator: best } }
@@ -68,12 +75,11 @@ fn split_at(separator: u8, line: Str) -> List<Str> {
 
 // The next separator that's outside the field's quotes, or else the end of the line. Gives none if
 // the line ends inside them.
-fn end_of_field(line: Str, start: Size, is_separator: fn(u8) -> Bool) -> Size? {
+inline fn end_of_field(line: Str, start: Size, is_separator: fn(u8) -> Bool) -> Size? {
   var is_quoted = false
-  for at in start..line.size {
-    byte = line[at]
+  for offset, byte in line.bytes[start..] {
     if byte == '"' and line[start..].trim().starts_with("\"") { is_quoted = not is_quoted }
-    if not is_quoted and is_separator(byte) { return at }
+    if not is_quoted and is_separator(byte) { return start + offset }
   }
 
   if is_quoted { none } else { line.size }
@@ -87,7 +93,7 @@ pub type QuoteWatch { opened_on: Int? }
 pub fn QuoteWatch.new() -> QuoteWatch { QuoteWatch { opened_on: none } }
 
 // This has to see every line, since a comment can close a quote, though it can't open one.
-pub fn QuoteWatch.check(edit self, line_number: Int, line: Str) {
+pub inline fn QuoteWatch.check(edit self, line_number: Int, line: Str) {
   if not line.has('"') { return }
   if @opened_on is some(opened) and would_close_quote(line) {
     fail Unreadable.at(line_number, "ends a quoted field that began on line {opened}")
