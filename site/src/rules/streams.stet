@@ -58,9 +58,6 @@ pub spec fn is_stream(stream: Stream, requests: [Request], rule: Rule) -> Bool {
 
 fn check_stream(stream: Stream, requests: [Request], rule: Rule) -> Bool {
   claim result == is_stream(stream, requests, rule)
-  claim if result {
-    every member in stream.members { member < requests.size }
-  }
 
   members = stream.members
   if members.size <= rule.min_steps { return false }

@@ -106,11 +106,8 @@ pub fn list(take reading: Reading) -> List<Drive> fails Unreadable {
 
 fn Part.into_drive(take self, left_out: Int) -> Drive {
   require @rows.size > 0
-  claim if succeeds { result.is_made_from(old self, left_out) }
   claim if succeeds {
-    result.requests.size == old @rows.size
-      and result.requests[0].time == 0
-      and are_in_order(result.requests)
+    result.is_made_from(old self, left_out) and are_in_order(result.requests)
   }
 
   Part { name, rows, no_issue } = take self
@@ -127,10 +124,8 @@ fn Part.into_drive(take self, left_out: Int) -> Drive {
 fn from_time_zero(take rows: List<Row>) -> List<Request> {
   require rows.size > 0
   claim if succeeds {
-    result.size == old rows.size > 0 and result[0].time == 0 and are_in_order(result)
+    are_rows_from_time_zero(result, old rows) and are_in_order(result)
   }
-
-  claim if succeeds { are_rows_from_time_zero(result, old rows) }
 
   rows.sort_by_int(row => row.time)
   start = rows[0].time
