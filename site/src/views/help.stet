@@ -1,7 +1,7 @@
 // The keyboard's shortcuts, and the sheet that explains them and the figures.
 import icons { Icon }
 import widgets/dialog
-import widgets/shortcuts { Command, Keys }
+import widgets/shortcuts { Command }
 import ../plot/picture { Coloring }
 import ../plot/viewport { Point }
 import ../state/camera
