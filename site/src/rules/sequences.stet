@@ -40,6 +40,7 @@ pub fn find_all(edit partition: Partition, addresses: Addresses) {
   // For each request, at most how many steps could follow it, counting no further than `min_steps`.
   var prospects = List<Size>.filled(partition.requests.size, partition.rule.min_steps)
   for start in 0..partition.requests.size {
+    // This is why a start with poor prospects can be skipped.
     invariant are_upper_bounds(prospects, partition)
     invariant every stream: Stream {
       if is_missed(stream, partition) and stream.members[0] < start {

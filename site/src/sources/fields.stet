@@ -2,8 +2,8 @@
 // - They count only in a field that starts with one, since elsewhere one may stand for inches.
 // - A separator between them doesn't end the field, and a doubled one doesn't close them.
 // - The field loses its outer quotes, unless spaces separate the fields.
-// - A quote that its line never closes has no say in which separator is chosen. Its field takes the
-//   rest of the line, or is split into words if spaces separate the fields.
+// - A quote that its line never closes hides nothing while the separator is being chosen. Its field
+//   then takes the rest of the line, or is split into words if spaces separate the fields.
 // - If a later line closes that quote, the paste is refused.
 import ./unreadable { Unreadable }
 
