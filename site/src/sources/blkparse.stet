@@ -111,6 +111,8 @@ fn read_events(text: Str) -> (Map<Text, List<Event>>, Int) {
     number += 1
     unreadable.check_line_end(number, content)
     words = content.words().list()
+    prove lines[..number].count(is_issue)
+      == lines[..number - 1].count(is_issue) + Int(starts_with_drive(words) and words.get(5) == "D")
     if Line.of(words) is some(line) {
       if line.event(number) is some(event) {
         by_drive.get_or_insert(line.drive, []).push(event)
@@ -163,6 +165,8 @@ fn Line.of(words: [Str]) -> Line? {
 
 // Gives none unless this is the issue, completion or requeue of a read or a write of some blocks.
 fn Line.event(self, line_number: Int) -> Event? {
+  claim if succeeds and result is some(event) { (event.action == :issue) == (@action == "D") }
+
   (sector, blocks) = try @extent(line_number)
   action: Action = match @action {
     "D" => :issue
