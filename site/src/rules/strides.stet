@@ -91,11 +91,13 @@ fn Search.lasting_step(
   wanted = u16(@partition.rule.min_steps)
   var seconds = @seconds_after(start, doubts)
   while @first_step(start, seconds, strides_in(round), (next, distance) => {
-    not shortfalls.rule_out(start, distance) and @is_promising(next, distance, wanted)
+    not shortfalls.rule_out(start, distance) and @has_last_step(next, distance, wanted)
   }) is some((second, stride)) {
     steps = @steps_taken(second, stride, wanted)
     if steps == wanted { return (second, stride) }
-    shortfalls.add_waste(@partition, stride, steps)
+
+    // A run that ends within the preview costs too little to keep track of.
+    if steps >= most_steps_previewed { shortfalls.add_waste(@partition, stride, steps) }
     seconds.from = second + 1
   }
 
@@ -114,12 +116,9 @@ fn Search.next_round(self, start: Size, round: Int, doubts: Doubts) -> Int? {
   var strides = Span { from: finest, to: max(finest, @partition.rule.max_stride + 1) }
   var seconds = @seconds_after(start, doubts)
   var soonest: Int? = none
-  while @first_step(
-    start,
-    seconds,
-    strides,
-    (next, distance) => @is_promising(next, distance, steps),
-  ) is some((second, stride)) {
+  while @first_step(start, seconds, strides, (next, distance) => {
+    @has_last_step(next, distance, steps) and @steps_taken(next, distance, steps) == steps
+  }) is some((second, stride)) {
     soonest = round_of(stride)
     seconds.from = second + 1
     strides.to = strides_in(round_of(stride)).from
@@ -163,15 +162,13 @@ fn Search.first_step(
   (chosen, requests[chosen].address - first.address)
 }
 
-// A quick look at whether a stride could take the wanted steps, counting its first, to `second`.
-// It tries only the last and the first few. In a busy region most strides take a few steps by luck,
-// so the last goes first.
-inline fn Search.is_promising(self, second: Size, stride: Distance, wanted: u16) -> Bool {
+// Whether there may be a request where the last of the wanted steps would end, counting the first,
+// to `second`. In a busy region most strides take a few steps by luck, so it's quicker to ask this
+// before taking any.
+inline fn Search.has_last_step(self, second: Size, stride: Distance, wanted: u16) -> Bool {
   left = wanted - 1
   goal = @partition.requests[second].address + left * stride
-  if @upcoming.find(goal, second + left * @partition.rule.reach, _ => true) is none { return false }
-  previewed = min(wanted, most_steps_previewed)
-  @steps_taken(second, stride, previewed) == previewed
+  @upcoming.find(goal, second + left * @partition.rule.reach, _ => true) is not none
 }
 
 // How many of the wanted steps a stride takes, counting its first, to `second`. This is the
