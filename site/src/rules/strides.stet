@@ -89,9 +89,15 @@ fn Search.lasting_step(
   edit shortfalls: Shortfalls,
 ) -> (Size, Int)? {
   wanted = u16(@partition.rule.min_steps)
+
+  // Stopping the scan for each short run is slow, and so is taking many of a long one's steps
+  // twice.
+  screened = min(wanted / 4 + 1, most_steps_previewed)
   var seconds = @seconds_after(start, doubts)
   while @first_step(start, seconds, strides_in(round), (next, distance) => {
-    not shortfalls.rule_out(start, distance) and @has_last_step(next, distance, wanted)
+    not shortfalls.rule_out(start, distance)
+      and @has_last_step(next, distance, wanted)
+      and @steps_taken(next, distance, screened) == screened
   }) is some((second, stride)) {
     steps = @steps_taken(second, stride, wanted)
     if steps == wanted { return (second, stride) }
